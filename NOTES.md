@@ -1,0 +1,19 @@
+# Notes
+
+## Open questions about the spec
+- **May the result turn two recorded steps round?** We say yes. A requirement can be supplied by a step that was recorded later, so the recorded sequence need not be one that the result allows.
+- **What makes one order looser than another?** We count the pairs of steps whose order is fixed, directly or through other steps. Fewer is looser, even if that takes more stages.
+- **Which wins, fewer steps or a looser order?** Fewer steps. A needless step goes even if keeping it would free others.
+
+## Rules that must always hold
+1. Whichever way I run the kept steps, if I follow the orderings, every step has what it needs and I reach the goal. There is always at least one such way.
+2. Every ordering tells me a fact that it supplies or protects, and what it tells me is true.
+3. If my plan doesn't work, it's refused at the first step that fails. If it works, it's never refused.
+4. Steps in one stage can run together: none waits for another, or undoes what another needs.
+5. I'm not left with a step that serves nothing, and I never lose one that I said to keep.
+6. If I'm told that the order is the loosest, no other choice of suppliers and protections for those steps is looser.
+
+## Other rules
+- A step that both adds and removes a fact leaves it true.
+- Facts are compared byte for byte. Listing one twice is the same as listing it once.
+- A refusal names one unmet requirement: the first in `needs`, or else the first in `needs_absent`. The goal is treated in the same way.
