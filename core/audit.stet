@@ -1,0 +1,159 @@
+// The last check of a loosened plan. It works from the user's own plan and shares no code with the
+// search, so that a mistake in the search can't become a wrong answer.
+
+part proofs/audit
+
+import bitset { BitSet }
+import ./loose_plan { Consumer, Link, LoosePlan, Ordering, Reason, place }
+import ./plan { Condition, Plan, Step }
+
+// Checks that each requirement has a link that no step can cut. That covers every sequence that
+// the orderings allow, without trying any.
+pub fn is_safe(plan: Plan, loose: LoosePlan) -> Bool {
+  claim if result { loose.is_followed_by(loose.kept) }
+  claim if result {
+    every sequence: List<Int> {
+      if loose.is_followed_by(sequence) { plan.works(sequence) }
+    }
+  }
+
+  if not loose.allows(loose.kept) or not links_every_need(plan, loose) { return false }
+  earlier = earlier_steps(loose, plan.steps.size) else return false
+  if not loose.links.all(link => is_protected(plan, loose.kept, earlier, link)) { return false }
+
+  prove every sequence: List<Int> {
+    if loose.is_followed_by(sequence) { plan.works(sequence) }
+  } by {
+    protected_links_work(plan, loose, earlier, sequence)
+  }
+
+  true
+}
+
+// Checks that each ordering has a reason, and that each reason is true of the steps that it orders.
+pub fn has_true_reasons(plan: Plan, loose: LoosePlan) -> Bool {
+  claim if result {
+    every ordering in loose.orderings {
+      not ordering.reasons.is_empty() and every reason in ordering.reasons {
+        loose.links.has(reason.link()) and is_true_reason(plan, ordering, reason)
+      }
+    }
+  }
+
+  links = Set.of(loose.links)
+  loose.orderings.all(ordering => {
+    not ordering.reasons.is_empty()
+      and ordering.reasons.all(
+        reason => links.has(reason.link()) and is_true_reason(plan, ordering, reason)
+      )
+  })
+}
+
+pub fn is_true_reason(plan: Plan, ordering: Ordering, reason: Reason) -> Bool {
+  is_supplied(plan, reason.link()) and is_wanted(plan, reason.link()) and match reason {
+    :supplies(link) =>
+      link.supplier == :step(ordering.before) and link.consumer == :step(ordering.after)
+    :protects(link) => (link.supplier == :step(ordering.after)
+        and undoes(plan, ordering.before, link.condition))
+      or (link.consumer == :step(ordering.before) and undoes(plan, ordering.after, link.condition))
+  }
+}
+
+// The value that a step gives a fact, or none if it leaves the fact alone.
+fn effect(plan: Plan, index: Int, fact: Text) -> Bool? {
+  step = try plan.steps.get(index)
+  if step.adds.has(fact) { true } else if step.removes.has(fact) { false } else { none }
+}
+
+fn undoes(plan: Plan, index: Int, condition: Condition) -> Bool {
+  effect(plan, index, condition.fact) == some(not condition.is_true)
+}
+
+fn is_supplied(plan: Plan, link: Link) -> Bool {
+  match link.supplier {
+    :start => plan.start.has(link.condition.fact) == link.condition.is_true
+    :step(index) => effect(plan, index, link.condition.fact) == some(link.condition.is_true)
+  }
+}
+
+fn is_wanted(plan: Plan, link: Link) -> Bool {
+  Condition { fact, is_true } = link.condition
+  match link.consumer {
+    :step(index) => plan.steps.get(index) is some(step)
+      and if is_true { step.needs.has(fact) } else { step.needs_absent.has(fact) }
+    :goal => if is_true { plan.goal.has(fact) } else { plan.goal_absent.has(fact) }
+  }
+}
+
+fn links_every_need(plan: Plan, loose: LoosePlan) -> Bool {
+  claim if result { all_linked(plan, loose) }
+
+  links_needs_of(loose.links, :goal, plan.goal, plan.goal_absent) and loose.kept.all(index => {
+    plan.steps.get(index) is some(step)
+      and links_needs_of(loose.links, :step(index), step.needs, step.needs_absent)
+  })
+}
+
+fn links_needs_of(links: [Link], consumer: Consumer, present: [Text], absent: [Text]) -> Bool {
+  claim if result {
+    linked(links, consumer, present, true) and linked(links, consumer, absent, false)
+  }
+
+  own = links.filter(link => link.consumer == consumer)
+  present.all(fact => own.any(link => link.condition.fact == fact and link.condition.is_true))
+    and absent.all(
+      fact => own.any(link => link.condition.fact == fact and not link.condition.is_true)
+    )
+}
+
+// For each step, the steps that the orderings put before it. One pass finds them all, given how the
+// orderings are listed. Returns none if an ordering names a step that doesn't exist.
+fn earlier_steps(loose: LoosePlan, step_count: Size) -> List<BitSet>? {
+  claim if result is some(sets) {
+    every sequence: List<Int> {
+      if loose.is_followed_by(sequence) { agrees(sets, sequence) }
+    }
+  }
+
+  var earlier = List.filled(step_count, BitSet.new())
+  for ordering in loose.orderings {
+    invariant earlier.size == step_count
+    invariant every sequence: List<Int> {
+      if loose.is_followed_by(sequence) { agrees(earlier, sequence) }
+    }
+
+    if not (0 <= ordering.before < step_count and 0 <= ordering.after < step_count) { return none }
+    var gained = copy earlier[ordering.before]
+    gained.add(ordering.before)
+    earlier[ordering.after].add_all(gained)
+  }
+
+  earlier
+}
+
+fn precedes(earlier: [BitSet], first: Int, second: Int) -> Bool {
+  earlier.get(second) is some(steps) and steps.has(first)
+}
+
+// Whether a link's supplier establishes its condition in time, and no step can then undo it before
+// it's used.
+fn is_protected(plan: Plan, kept: [Int], earlier: [BitSet], link: Link) -> Bool {
+  if link.supplier is :step(supplier) {
+    if not kept.has(supplier) { return false }
+    if link.consumer is :step(consumer) and not precedes(earlier, supplier, consumer) {
+      return false
+    }
+  }
+
+  is_supplied(plan, link)
+    and kept.all(
+      index => is_outside(earlier, link, index) or not undoes(plan, index, link.condition)
+    )
+}
+
+// Whether a step's effects can never fall between the two ends of a link.
+fn is_outside(earlier: [BitSet], link: Link, index: Int) -> Bool {
+  (link.supplier is :step(supplier) and precedes(earlier, index, supplier))
+    or (link.consumer is :step(consumer)
+      and (index == consumer or precedes(earlier, consumer, index)))
+}

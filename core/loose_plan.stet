@@ -1,0 +1,59 @@
+// A loosened plan: a partial order of steps, with the reasons for it. A step is known by its index
+// in the recorded plan.
+
+import ./plan { Condition }
+
+pub type Supplier = start | step(Int)
+pub type Consumer = step(Int) | goal
+
+// The supplier establishes a condition, and nothing may undo it until the consumer has used it.
+pub data Link { supplier: Supplier, consumer: Consumer, condition: Condition }
+
+// Why one step goes before another. With `supplies`, they're the two ends of the link. With
+// `protects`, one of them would undo the link's condition, and so it either goes before the link's
+// supplier or waits for its consumer.
+pub type Reason = supplies(Link) | protects(Link)
+
+pub fn Reason.link(self) -> read Link {
+  match self {
+    :supplies(link) | :protects(link) => link
+  }
+}
+
+// One step has to finish before another starts, for one or more reasons.
+pub data Ordering { before: Int, after: Int, reasons: List<Reason> }
+
+pub data LoosePlan {
+  // The steps to run, in one of the sequences that the orderings allow.
+  kept: List<Int>,
+  // None of these follows from the others. They're listed by the place of `after` in `kept`.
+  orderings: List<Ordering>,
+  // There's one for each requirement of each kept step, and of the goal.
+  links: List<Link>,
+}
+
+// Whether a sequence runs each kept step once and no other, and follows every ordering.
+pub spec fn LoosePlan.is_followed_by(self, sequence: [Int]) -> Bool {
+  (every at, step in sequence { @kept.has(step) and place(sequence, step) == at })
+    and (every step in @kept { sequence.has(step) })
+    and every ordering in @orderings {
+      place(sequence, ordering.before) < place(sequence, ordering.after)
+    }
+}
+
+// Where a step first appears in a sequence.
+pub spec fn place(sequence: [Int], step: Int) -> Int { sequence.find(step) else sequence.size }
+
+// Says whether a sequence runs each kept step once and no other, and follows every ordering.
+pub fn LoosePlan.allows(self, sequence: [Int]) -> Bool {
+  claim result == @is_followed_by(sequence)
+
+  for at, step in sequence {
+    if not @kept.has(step) or sequence.find(step) != at { return false }
+  }
+
+  @kept.all(step => sequence.has(step)) and @orderings.all(ordering => {
+    (sequence.find(ordering.before) else sequence.size)
+      < (sequence.find(ordering.after) else sequence.size)
+  })
+}
