@@ -2,10 +2,49 @@
 
 pub module
 
+import ./core/answer
+import ./core/audit
+import ./core/loose_plan
+import ./core/numbered { NumberedPlan }
 import ./core/plan as plans
+import ./core/problem { Problem }
 
 pub type Plan = plans.Plan
 pub type Step = plans.Step
 pub type Condition = plans.Condition
 pub type Refusal = plans.Refusal
 pub type FailedStep = plans.FailedStep
+
+pub type LoosePlan = loose_plan.LoosePlan
+pub type Ordering = loose_plan.Ordering
+pub type Reason = loose_plan.Reason
+pub type Link = loose_plan.Link
+pub type Supplier = loose_plan.Supplier
+pub type Consumer = loose_plan.Consumer
+
+// Returns a partial order of a plan's steps, or refuses a plan that doesn't work as it's recorded.
+pub fn partial_order(plan: Plan) -> LoosePlan fails Refusal {
+  claim succeeds == plan.works(range_list(0, plan.steps.size))
+  claim if fails Refusal(refusal) { plan.first_fails_with(refusal) }
+
+  // Some sequence follows the result, and every one that does so works.
+  claim if succeeds { result.is_followed_by(result.kept) }
+  claim if succeeds {
+    every sequence: List<Int> {
+      if result.is_followed_by(sequence) { plan.works(sequence) }
+    }
+  }
+
+  claim if succeeds { audit.has_true_reasons(plan, result) }
+
+  plan.check()
+  loose = propose(NumberedPlan.of(plan))
+  if not audit.is_safe(plan, loose) { panic("the search found an order that isn't safe") }
+  if not audit.has_true_reasons(plan, loose) { panic("an ordering lacks a true reason") }
+  loose
+}
+
+fn propose(plan: NumberedPlan) -> LoosePlan {
+  problem = Problem.new(plan, List.filled_by(plan.steps.size, index => Size(index)))
+  answer.of(plan, problem, problem.first_solution())
+}

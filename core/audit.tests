@@ -20,8 +20,10 @@ const protecting = Ordering { before: 1, after: 2, reasons: [:protects(ladder)] 
 
 const good = LoosePlan {
   kept: [0, 3, 1, 2],
+  stages: [[0, 3], [1], [2]],
   orderings: [supplying, protecting],
   links: [link(:start, :step(0), "rain", false), ladder, link(:step(1), :goal, "painted")],
+  ordered_pairs: 3,
 }
 
 expect is_safe(painting, good) and has_true_reasons(painting, good)

@@ -26,10 +26,14 @@ pub data Ordering { before: Int, after: Int, reasons: List<Reason> }
 pub data LoosePlan {
   // The steps to run, in one of the sequences that the orderings allow.
   kept: List<Int>,
+  // The kept steps in groups, each as early as it can be. A group's steps can all run at once.
+  stages: List<List<Int>>,
   // None of these follows from the others. They're listed by the place of `after` in `kept`.
   orderings: List<Ordering>,
   // There's one for each requirement of each kept step, and of the goal.
   links: List<Link>,
+  // How many pairs of kept steps have a fixed order, directly or through other steps.
+  ordered_pairs: Int,
 }
 
 // Whether a sequence runs each kept step once and no other, and follows every ordering.

@@ -1,0 +1,34 @@
+// Plans for the tests to loosen.
+
+import loosen { Plan, Step }
+import random { Rng }
+import ./model
+
+// A working plan of random steps. With few facts, most have several suppliers and several threats.
+pub fn random_plan(seed: u64, step_count: Size, fact_count: Size) -> Plan {
+  var rng = random.new(seed)
+  all = List.filled_by(fact_count, n => "f{n}")
+  start = all.filter(_ => rng.below(3) == 0)
+  var facts = start, steps = List<Step>()
+  for index in 0..step_count {
+    read = a_few(edit rng, all)
+    step = Step {
+      name: "s{index}",
+      needs: read.filter(fact => facts.has(fact)),
+      needs_absent: read.filter(fact => not facts.has(fact)),
+      adds: a_few(edit rng, all) + if rng.below(2) == 0 { ["done{index}"] } else { [] },
+      removes: a_few(edit rng, all),
+    }
+
+    facts = model.facts_after(facts, step)
+    steps.push(step)
+  }
+
+  goal = facts.filter(fact => fact.starts_with("done") or rng.below(2) == 0)
+  Plan { start, steps, goal, goal_absent: a_few(edit rng, all).filter(fact => not facts.has(fact)) }
+}
+
+// The same fact may be drawn twice.
+fn a_few(edit rng: Rng, facts: [Text]) -> List<Text> {
+  List.filled_by(rng.below(3), _ => facts[rng.below(facts.size)])
+}
