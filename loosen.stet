@@ -5,6 +5,7 @@ pub module
 import ./core/answer
 import ./core/audit
 import ./core/loose_plan
+import ./core/needless
 import ./core/numbered { NumberedPlan }
 import ./core/plan as plans
 import ./core/problem { Problem }
@@ -44,7 +45,16 @@ pub fn partial_order(plan: Plan) -> LoosePlan fails Refusal {
   loose
 }
 
+// Loosening moves steps, which can leave more of them needless, so the two jobs take turns.
 fn propose(plan: NumberedPlan) -> LoosePlan {
-  problem = Problem.new(plan, List.filled_by(plan.steps.size, index => Size(index)))
-  answer.of(plan, problem, problem.first_solution())
+  var sequence = needless.remove(plan, List.filled_by(plan.steps.size, index => Size(index)))
+  loop {
+    decreases sequence.size
+
+    problem = Problem.new(plan, sequence)
+    loose = answer.of(plan, problem, problem.first_solution())
+    shorter = needless.remove(plan, loose.kept.map(index => Size(index)))
+    if shorter.size >= sequence.size { return loose }
+    sequence = shorter
+  }
 }

@@ -30,10 +30,12 @@ pub fn of(plan: NumberedPlan, problem: Problem, solution: Solution) -> LoosePlan
   links = links_of(plan, problem, solution)
   add_reasons(edit orderings, links, problem, solution)
   kept = stages.flat_map(stage => stage)
+  kept_set = Set.of(kept)
+  removed = List.filled_by(plan.steps.size, index => index).filter(index => not kept_set.has(index))
 
   // The start precedes every step and the goal, and every step precedes the goal.
   ordered_pairs = solution.order.pairs - (2 * kept.size + 1)
-  LoosePlan { kept, stages, orderings: orderings.values(), links, ordered_pairs }
+  LoosePlan { kept, removed, stages, orderings: orderings.values(), links, ordered_pairs }
 }
 
 // Groups the nodes by the length of the longest chain that leads to them.

@@ -20,6 +20,7 @@ const protecting = Ordering { before: 1, after: 2, reasons: [:protects(ladder)] 
 
 const good = LoosePlan {
   kept: [0, 3, 1, 2],
+  removed: [],
   stages: [[0, 3], [1], [2]],
   orderings: [supplying, protecting],
   links: [link(:start, :step(0), "rain", false), ladder, link(:step(1), :goal, "painted")],

@@ -26,6 +26,8 @@ pub data Ordering { before: Int, after: Int, reasons: List<Reason> }
 pub data LoosePlan {
   // The steps to run, in one of the sequences that the orderings allow.
   kept: List<Int>,
+  // The needless steps, in rising order.
+  removed: List<Int>,
   // The kept steps in groups, each as early as it can be. A group's steps can all run at once.
   stages: List<List<Int>>,
   // None of these follows from the others. They're listed by the place of `after` in `kept`.

@@ -5,7 +5,7 @@
 import ./plan { Condition, Plan }
 
 // Neither list has repeats, and `makes` never has both a condition and its opposite.
-pub data NumberedStep { needs: List<Size>, makes: List<Size> }
+pub data NumberedStep { needs: List<Size>, makes: List<Size>, must_keep: Bool }
 
 pub data NumberedPlan {
   facts: List<Text>,
@@ -20,6 +20,7 @@ pub fn NumberedPlan.of(plan: Plan) -> NumberedPlan {
   steps = plan.steps.map(step => NumberedStep {
     needs: number(edit facts, step.needs, step.needs_absent),
     makes: number(edit facts, step.adds, step.removes.filter(fact => not step.adds.has(fact))),
+    must_keep: step.must_keep,
   })
 
   goal = number(edit facts, plan.goal, plan.goal_absent)

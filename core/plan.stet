@@ -7,6 +7,8 @@ pub data Step {
   needs_absent: List<Text> = [],
   adds: List<Text> = [],
   removes: List<Text> = [],
+  // Keeps a step that matters in a way that the facts don't show, even if nothing needs it.
+  must_keep: Bool = false,
 }
 
 // The facts in `start` are true at first, and all others are false. At the end, all of `goal` have

@@ -18,6 +18,7 @@ pub fn random_plan(seed: u64, step_count: Size, fact_count: Size) -> Plan {
       needs_absent: read.filter(fact => not facts.has(fact)),
       adds: a_few(edit rng, all) + if rng.below(2) == 0 { ["done{index}"] } else { [] },
       removes: a_few(edit rng, all),
+      must_keep: rng.below(4) == 0,
     }
 
     facts = model.facts_after(facts, step)

@@ -95,3 +95,18 @@ test "a shuffled plan is refused where it first fails" (
 
   expect expected is none
 }
+
+test "a step is kept only if it serves, or has to be" (
+  seed: u64,
+  steps: MoreSteps,
+  facts: FactCount,
+) {
+  plan = random_plan(seed, steps, facts)
+  loose = partial_order(plan)
+  expect (loose.kept + loose.removed).sorted() == List.filled_by(steps, index => index)
+  expect loose.removed.is_sorted() and loose.removed.all(step => not plan.steps[step].must_keep)
+  for step in loose.kept.filter(index => not plan.steps[index].must_keep) {
+    expect loose.links.any(link => link.supplier == :step(step))
+    expect model.first_failure(plan, loose.kept.filter(other => other != step)) is not none
+  }
+}

@@ -1,0 +1,62 @@
+// Removes the steps that a working sequence can do without.
+//
+// A step is left out along with each later one that then can't run, which also catches a detour
+// such as putting a tool down and picking it up again. Finding the very fewest steps is NP-hard,
+// and this doesn't promise it.
+
+import ./numbered { NumberedPlan, NumberedStep, opposite }
+
+type Direction = forward | backward
+
+// Returns a part of the sequence that still works, and from which no step can be left out.
+pub fn remove(plan: NumberedPlan, sequence: [Size]) -> List<Size> {
+  // Where a plan does a job in two ways, a sweep drops whichever it meets first. So try both ends.
+  backward = remove_from(:backward, plan, sequence)
+  if backward.size == sequence.size { return backward }
+  forward = remove_from(:forward, plan, sequence)
+  if forward.size < backward.size { forward } else { backward }
+}
+
+// Sweeps the sequence until a whole pass removes nothing.
+fn remove_from(direction: Direction, plan: NumberedPlan, sequence: [Size]) -> List<Size> {
+  var kept = copy sequence
+  loop {
+    candidates = match direction {
+      :forward => copy kept
+      :backward => kept.reversed()
+    }
+
+    for step in candidates {
+      at = kept.find(step) else continue
+      if without(plan, kept, at) is some(shorter) { kept = shorter }
+    }
+
+    if kept.size == candidates.size { return kept }
+  }
+}
+
+// Leaves out the step at one place, and those that then can't run. Returns none if that would miss
+// the goal, or lose a step that has to be kept.
+fn without(plan: NumberedPlan, sequence: [Size], skipped: Size) -> List<Size>? {
+  var holds = copy plan.start, kept = copy sequence[..skipped]
+  for index in kept { apply(plan.steps[index], edit holds) }
+
+  for at in skipped..sequence.size {
+    step = plan.steps[sequence[at]]
+    if at != skipped and step.needs.all(condition => holds[condition]) {
+      apply(step, edit holds)
+      kept.push(sequence[at])
+    } else if step.must_keep {
+      return none
+    }
+  }
+
+  if plan.goal.all(condition => holds[condition]) { kept } else { none }
+}
+
+fn apply(step: NumberedStep, edit holds: [Bool]) {
+  for condition in step.makes {
+    holds[condition] = true
+    holds[opposite(condition)] = false
+  }
+}

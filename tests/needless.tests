@@ -1,0 +1,37 @@
+import loosen { Plan, Step, partial_order }
+
+fn removed(steps: List<Step>, goal: Str) -> List<Int> {
+  partial_order(Plan { start: ["in hand"], steps, goal: [goal] }).removed
+}
+
+const buy = Step { name: "buy bread", adds: ["bread"] }
+const knead = Step { name: "knead", adds: ["dough"] }
+const bake = Step { name: "bake", needs: ["dough"], adds: ["bread"] }
+
+test "steps that the goal doesn't call for are removed" {
+  expect removed([knead, bake], "dough") == [1]
+  expect removed([knead, bake], "in hand") == [0, 1]
+}
+
+test "of a repeated step, the first is kept" { expect removed([buy, buy, buy], "bread") == [1, 2] }
+
+test "of two ways to do a job, the shorter is kept" {
+  expect removed([buy, knead, bake], "bread") == [1, 2]
+  expect removed([knead, bake, buy], "bread") == [0, 1]
+}
+
+test "a detour is removed, though neither half of it could go alone" {
+  put_down = Step { name: "put down", needs: ["in hand"], adds: ["on bench"], removes: ["in hand"] }
+  pick_up = Step { name: "pick up", needs: ["on bench"], adds: ["in hand"], removes: ["on bench"] }
+  cut = Step { name: "cut", needs: ["in hand"], adds: ["slices"] }
+  expect removed([put_down, pick_up, cut], "slices") == [0, 1]
+}
+
+test "a step that has to be kept also keeps its suppliers" {
+  expect removed([knead, Step { ..bake, must_keep: true }, buy], "in hand") == [2]
+}
+
+test "a step is removed if one that was recorded later can do its job" {
+  toast = Step { name: "toast", needs: ["bread"], adds: ["toast"] }
+  expect removed([knead, bake, toast, Step { ..buy, must_keep: true }], "toast") == [0, 1]
+}
