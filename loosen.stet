@@ -9,6 +9,7 @@ import ./core/needless
 import ./core/numbered { NumberedPlan }
 import ./core/plan as plans
 import ./core/problem { Problem }
+import ./core/relink
 
 pub type Plan = plans.Plan
 pub type Step = plans.Step
@@ -23,8 +24,15 @@ pub type Link = loose_plan.Link
 pub type Supplier = loose_plan.Supplier
 pub type Consumer = loose_plan.Consumer
 
-// Returns a partial order of a plan's steps, or refuses a plan that doesn't work as it's recorded.
-pub fn partial_order(plan: Plan) -> LoosePlan fails Refusal {
+pub const default_effort = 100_000_000
+
+// Returns a partial order of the steps that a plan needs, or refuses a plan that doesn't work as
+// it's recorded.
+//
+// Finding the loosest order is NP-hard, so `effort` limits the search for it. It counts work and
+// not time, so a call always gives the same answer. The count starts again if loosening shows that
+// more steps are needless.
+pub fn partial_order(plan: Plan, effort: Size = default_effort) -> LoosePlan fails Refusal {
   claim succeeds == plan.works(range_list(0, plan.steps.size))
   claim if fails Refusal(refusal) { plan.first_fails_with(refusal) }
 
@@ -39,20 +47,23 @@ pub fn partial_order(plan: Plan) -> LoosePlan fails Refusal {
   claim if succeeds { audit.has_true_reasons(plan, result) }
 
   plan.check()
-  loose = propose(NumberedPlan.of(plan))
+  loose = propose(NumberedPlan.of(plan), effort)
   if not audit.is_safe(plan, loose) { panic("the search found an order that isn't safe") }
   if not audit.has_true_reasons(plan, loose) { panic("an ordering lacks a true reason") }
   loose
 }
 
 // Loosening moves steps, which can leave more of them needless, so the two jobs take turns.
-fn propose(plan: NumberedPlan) -> LoosePlan {
+fn propose(plan: NumberedPlan, effort: Size) -> LoosePlan {
   var sequence = needless.remove(plan, List.filled_by(plan.steps.size, index => Size(index)))
   loop {
     decreases sequence.size
 
     problem = Problem.new(plan, sequence)
-    loose = answer.of(plan, problem, problem.first_solution())
+    var solution = problem.first_solution()
+    all_needs = List.filled_by(problem.needs.size, id => Size(id))
+    outcome = relink.improve(problem, edit solution, all_needs, effort)
+    loose = answer.of(plan, problem, solution, outcome.is_complete)
     shorter = needless.remove(plan, loose.kept.map(index => Size(index)))
     if shorter.size >= sequence.size { return loose }
     sequence = shorter

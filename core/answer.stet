@@ -7,7 +7,7 @@ import ./problem { Problem, Solution, start_node }
 // Two nodes, of which the first goes directly before the second.
 type Edge = (Size, Size)
 
-pub fn of(plan: NumberedPlan, problem: Problem, solution: Solution) -> LoosePlan {
+pub fn of(plan: NumberedPlan, problem: Problem, solution: Solution, is_loosest: Bool) -> LoosePlan {
   predecessors = solution.order.immediate_predecessors()
   levels = levels_of(predecessors, solution.order.sequence())
   var stages = List<List<Int>>(), orderings = Map<Edge, Ordering>()
@@ -35,7 +35,15 @@ pub fn of(plan: NumberedPlan, problem: Problem, solution: Solution) -> LoosePlan
 
   // The start precedes every step and the goal, and every step precedes the goal.
   ordered_pairs = solution.order.pairs - (2 * kept.size + 1)
-  LoosePlan { kept, removed, stages, orderings: orderings.values(), links, ordered_pairs }
+  LoosePlan {
+    kept,
+    removed,
+    stages,
+    orderings: orderings.values(),
+    links,
+    ordered_pairs,
+    is_loosest,
+  }
 }
 
 // Groups the nodes by the length of the longest chain that leads to them.

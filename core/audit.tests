@@ -25,6 +25,7 @@ const good = LoosePlan {
   orderings: [supplying, protecting],
   links: [link(:start, :step(0), "rain", false), ladder, link(:step(1), :goal, "painted")],
   ordered_pairs: 3,
+  is_loosest: true,
 }
 
 expect is_safe(painting, good) and has_true_reasons(painting, good)

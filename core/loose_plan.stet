@@ -36,6 +36,9 @@ pub data LoosePlan {
   links: List<Link>,
   // How many pairs of kept steps have a fixed order, directly or through other steps.
   ordered_pairs: Int,
+  // True if no other suppliers and protections would give the kept steps fewer ordered pairs. If
+  // it's false, the search ran out of effort before it could tell. The order is safe either way.
+  is_loosest: Bool,
 }
 
 // Whether a sequence runs each kept step once and no other, and follows every ordering.

@@ -58,3 +58,77 @@ pub fn fixed_pairs(all: [List<Int>]) -> List<(Int, Int)> {
 
   pairs
 }
+
+// The fewest ordered pairs that any suppliers and protections could give these steps. Each partial
+// order has a working sequence, so this tries every supplier within every working sequence.
+pub fn fewest_pairs(plan: Plan, steps: [Int]) -> Int? {
+  permutations(steps)
+    .filter(sequence => first_failure(plan, sequence) is none)
+    .flat_map(sequence => linkings(plan, sequence).map(edges => implied_pairs(edges, steps.size)))
+    .min()
+}
+
+fn permutations(items: [Int]) -> List<List<Int>> {
+  if items.is_empty() { return [[]] }
+  items.flat_map(
+    last => permutations(items.filter(item => item != last)).map(rest => rest + [last])
+  )
+}
+
+// Orderings between places in a sequence, where the start is at -1 and the goal is at its size.
+type Edges = List<(Int, Int)>
+
+// Every way to link and protect all the requirements of a sequence.
+fn linkings(plan: Plan, sequence: [Int]) -> List<Edges> {
+  steps = sequence.map(index => plan.steps[index])
+  var ways: List<Edges> = [[]]
+  for at in 0..=steps.size {
+    wanted = if at < steps.size {
+      requirements(steps[at])
+    } else {
+      conditions(plan.goal, plan.goal_absent)
+    }
+
+    for condition in Set.of(wanted) {
+      ways =
+        links_to(plan.start, steps, at, condition).flat_map(link => ways.map(way => way + link))
+    }
+  }
+
+  ways
+}
+
+fn links_to(start: [Text], steps: [Step], consumer: Int, condition: Condition) -> List<Edges> {
+  opposite = Condition { ..condition, is_true: not condition.is_true }
+  undoers = List
+    .filled_by(steps.size, at => at)
+    .filter(at => at != consumer and undoes(steps[at], condition))
+  var links = List<Edges>()
+  for supplier in -1..consumer {
+    supplies = if supplier < 0 {
+      meets(start, [condition])
+    } else {
+      undoes(steps[supplier], opposite)
+    }
+
+    if not supplies or undoers.any(at => supplier < at < consumer) { continue }
+    protections = undoers.map(at => if at < supplier { (at, supplier) } else { (consumer, at) })
+    links.push(protections + [(supplier, consumer)])
+  }
+
+  links
+}
+
+fn implied_pairs(edges: Edges, size: Size) -> Int {
+  var earlier = List<Set<Int>>()
+  for at in 0..size {
+    var found = Set<Int>()
+    for (first, second) in edges {
+      if second == at and first >= 0 { found.extend(earlier[first].keys() + [first]) }
+    }
+
+    earlier.push(found)
+  }
+
+  earlier.sum(found => found.size)
+}

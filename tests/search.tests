@@ -1,0 +1,62 @@
+import loosen { Plan, Step, partial_order }
+import ./model
+import ./plans { random_plan }
+
+// The light was first switched on at the end of a chain, but a lamp would do as well.
+const reading = Plan {
+  steps: [
+    Step { name: "fetch fuel", adds: ["fuel"] },
+    Step { name: "start generator", needs: ["fuel"], adds: ["power", "light"] },
+    Step { name: "read", needs: ["light"], adds: ["read"] },
+    Step { name: "light lamp", adds: ["warm", "light"] },
+  ],
+  goal: ["power", "warm", "read"],
+}
+
+test "another supplier loosens the order, even one that was recorded later" {
+  loose = partial_order(reading)
+  expect loose.stages == [[0, 3], [1, 2]]
+  expect loose.ordered_pairs == 2 and loose.is_loosest
+}
+
+test "with no effort, the recorded suppliers stay and the order isn't called the loosest" {
+  loose = partial_order(reading, effort: 0)
+  expect loose.stages == [[0, 3], [1], [2]]
+  expect loose.ordered_pairs == 3 and not loose.is_loosest
+}
+
+test "a threat moves to the side of a link where it costs less" {
+  plan = Plan {
+    steps: [
+      Step { name: "fetch saw", adds: ["saw"] },
+      Step { name: "saw", needs: ["saw"], adds: ["planks"], removes: ["clean"] },
+      Step { name: "sweep", adds: ["clean"] },
+      Step { name: "varnish", needs: ["clean"], adds: ["varnished"] },
+    ],
+    goal: ["planks", "varnished"],
+  }
+
+  expect partial_order(plan, effort: 0).ordered_pairs == 6
+  loose = partial_order(plan)
+  expect loose.stages == [[0, 2], [3], [1]] and loose.ordered_pairs == 4
+}
+
+test "a small plan gets the loosest order that there is" {
+  set_time_limit(120s)
+  var improved = 0
+  for seed in 0..800 {
+    plan = random_plan(u64(seed), 3 + seed % 4, 1 + seed % 3)
+    loose = partial_order(plan)
+    expect loose.is_loosest and loose.ordered_pairs == model.fewest_pairs(plan, loose.kept)
+    if loose.ordered_pairs < partial_order(plan, effort: 0).ordered_pairs { improved += 1 }
+  }
+
+  // These plans would show little if the search had nothing to find in them.
+  expect improved > 50
+}
+
+test "a search that's cut short is only called the loosest if it is" (seed: u64, effort: u8) {
+  plan = random_plan(seed, 6, 2)
+  loose = partial_order(plan, effort: 4 * Int(effort))
+  expect not loose.is_loosest or loose.ordered_pairs == model.fewest_pairs(plan, loose.kept)
+}
