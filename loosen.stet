@@ -9,7 +9,7 @@ import ./core/needless
 import ./core/numbered { NumberedPlan }
 import ./core/plan as plans
 import ./core/problem { Problem }
-import ./core/relink
+import ./core/search
 
 pub type Plan = plans.Plan
 pub type Step = plans.Step
@@ -24,7 +24,8 @@ pub type Link = loose_plan.Link
 pub type Supplier = loose_plan.Supplier
 pub type Consumer = loose_plan.Consumer
 
-pub const default_effort = 100_000_000
+// About a second of searching.
+pub const default_effort = 1_000_000_000
 
 // Returns a partial order of the steps that a plan needs, or refuses a plan that doesn't work as
 // it's recorded.
@@ -60,10 +61,8 @@ fn propose(plan: NumberedPlan, effort: Size) -> LoosePlan {
     decreases sequence.size
 
     problem = Problem.new(plan, sequence)
-    var solution = problem.first_solution()
-    all_needs = List.filled_by(problem.needs.size, id => Size(id))
-    outcome = relink.improve(problem, edit solution, all_needs, effort)
-    loose = answer.of(plan, problem, solution, outcome.is_complete)
+    found = search.loosest(problem, effort)
+    loose = answer.of(plan, problem, found.solution, found.is_loosest)
     shorter = needless.remove(plan, loose.kept.map(index => Size(index)))
     if shorter.size >= sequence.size { return loose }
     sequence = shorter

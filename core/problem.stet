@@ -48,8 +48,20 @@ pub fn Problem.step(self, node: Size) -> Size { @sequence[node - 1] }
 
 pub fn Problem.makers_of(self, need: Need) -> [Size] { @makers[need.condition] }
 
-// The nodes that undo a need's condition. The consumer may be among them, and is no threat.
+// The nodes that undo a need's condition. The start and the consumer may be among them, and are no
+// threat.
 pub fn Problem.undoers_of(self, need: Need) -> [Size] { @makers[opposite(need.condition)] }
+
+// Leaves out each need that has just one possible supplier and no threats.
+pub fn Problem.needs_with_a_choice(self) -> List<Size> {
+  var ids = List<Size>()
+  for id, need in @needs {
+    is_threatened = @undoers_of(need).any(node => node != start_node and node != need.consumer)
+    if is_threatened or @makers_of(need).size > 1 { ids.push(id) }
+  }
+
+  ids
+}
 
 // The solution that the sequence itself suggests. Each need gets the earliest supplier whose work
 // lasts until it's used, and each threat stays on the side of the link where it was.

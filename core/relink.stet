@@ -39,11 +39,11 @@ pub fn improve(problem: Problem, edit best: Solution, open_needs: [Size], effort
     open_needs,
     order,
     pairs_to_beat: best.order.pairs,
-    effort_left: effort - setup,
+    effort_left: effort,
   }
 
   is_complete = search.order.pairs == best.order.pairs or search.run(edit best)
-  Outcome { is_complete, effort_spent: effort - search.effort_left }
+  Outcome { is_complete, effort_spent: setup + effort - search.effort_left }
 }
 
 // Returns false if the effort ran out.

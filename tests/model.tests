@@ -35,12 +35,14 @@ pub fn first_failure(plan: Plan, sequence: [Int]) -> Int? {
 // Every sequence of the kept steps that begins with `done` and follows the orderings.
 pub fn sequences(loose: LoosePlan, done: List<Int> = []) -> List<List<Int>> {
   if done.size == loose.kept.size { return [done] }
-  ready = loose.kept.filter(step => {
+  ready_steps(loose, done).flat_map(step => sequences(loose, done + [step]))
+}
+
+pub fn ready_steps(loose: LoosePlan, done: [Int]) -> List<Int> {
+  loose.kept.filter(step => {
     not done.has(step)
       and loose.orderings.all(ordering => ordering.after != step or done.has(ordering.before))
   })
-
-  ready.flat_map(step => sequences(loose, done + [step]))
 }
 
 // The pairs of steps that are in the same order in all of the sequences.

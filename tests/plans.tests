@@ -33,3 +33,24 @@ pub fn random_plan(seed: u64, step_count: Size, fact_count: Size) -> Plan {
 fn a_few(edit rng: Rng, facts: [Text]) -> List<Text> {
   List.filled_by(rng.below(3), _ => facts[rng.below(facts.size)])
 }
+
+// One plan that runs several in turn, each with facts of its own.
+pub fn joined(parts: [Plan]) -> Plan {
+  var whole = Plan { steps: [], goal: [] }
+  for number, part in parts {
+    whole.start += tagged(part.start, number)
+    whole.goal += tagged(part.goal, number)
+    whole.goal_absent += tagged(part.goal_absent, number)
+    whole.steps += part.steps.map(step => Step {
+      ..step,
+      needs: tagged(step.needs, number),
+      needs_absent: tagged(step.needs_absent, number),
+      adds: tagged(step.adds, number),
+      removes: tagged(step.removes, number),
+    })
+  }
+
+  whole
+}
+
+fn tagged(facts: [Text], number: Int) -> List<Text> { facts.map(fact => "{number}.{fact}") }

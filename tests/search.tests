@@ -1,6 +1,7 @@
 import loosen { Plan, Step, partial_order }
+import random
 import ./model
-import ./plans { random_plan }
+import ./plans { joined, random_plan }
 
 // The light was first switched on at the end of a chain, but a lamp would do as well.
 const reading = Plan {
@@ -59,4 +60,31 @@ test "a search that's cut short is only called the loosest if it is" (seed: u64,
   plan = random_plan(seed, 6, 2)
   loose = partial_order(plan, effort: 4 * Int(effort))
   expect not loose.is_loosest or loose.ordered_pairs == model.fewest_pairs(plan, loose.kept)
+}
+
+test "a plan too large to search whole is still as loose as its parts can be" {
+  set_time_limit(120s)
+  var parts = List.filled_by(20, seed => random_plan(u64(seed), 5, 2))
+  for edit part in parts {
+    for edit step in part.steps { step.must_keep = true }
+  }
+
+  fewest =
+    parts.sum(part => model.fewest_pairs(part, [0, 1, 2, 3, 4]) else panic("each part works"))
+  expect partial_order(joined(parts), effort: 0).ordered_pairs > fewest
+  loose = partial_order(joined(parts), effort: 10_000_000)
+  expect loose.ordered_pairs == fewest and not loose.is_loosest
+}
+
+test "a large plan's order is safe wherever the search stops" {
+  set_time_limit(120s)
+  seed = u64(each(0..5))
+  plan = random_plan(seed, 150, 30)
+  loose = partial_order(plan, effort: each(0, 1, 100_000, 5_000_000))
+  var rng = random.new(seed), done = List<Int>()
+  while done.size < loose.kept.size {
+    done.push(rng.choice(model.ready_steps(loose, done)) else panic("no step is ready"))
+  }
+
+  expect model.first_failure(plan, done) is none
 }
