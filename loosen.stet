@@ -4,6 +4,7 @@ pub module
 
 import ./core/answer
 import ./core/audit
+import ./core/explanation
 import ./core/loose_plan
 import ./core/needless
 import ./core/numbered { NumberedPlan }
@@ -53,6 +54,10 @@ pub fn partial_order(plan: Plan, effort: Size = default_effort) -> LoosePlan fai
   if not audit.has_true_reasons(plan, loose) { panic("an ordering lacks a true reason") }
   loose
 }
+
+// Describes what `partial_order` returned for this plan, for people to read. Steps are numbered
+// from 1, as they are in a refusal's message.
+pub fn explain(plan: Plan, loose: LoosePlan) -> Text { explanation.of(plan, loose) }
 
 // Loosening moves steps, which can leave more of them needless, so the two jobs take turns.
 fn propose(plan: NumberedPlan, effort: Size) -> LoosePlan {

@@ -1,0 +1,60 @@
+import loosen { Plan, Step, explain, partial_order }
+
+const floor = Plan {
+  start: ["wood"],
+  steps: [
+    Step { name: "sand", needs: ["wood"], adds: ["smooth", "dusty"] },
+    Step { name: "sweep", removes: ["dusty"] },
+    Step { name: "buy varnish", adds: ["varnish"] },
+    Step { name: "sweep", removes: ["dusty"] },
+    Step { name: "varnish", needs: ["smooth", "varnish"], needs_absent: ["dusty"], adds: ["done"] },
+  ],
+  goal: ["done"],
+}
+
+test "an explanation gives the removed steps, the stages and each reason" {
+  expect explain(floor, partial_order(floor)) == """
+    4 steps in 3 stages. Ordered pairs: 4 of 6 (the fewest possible).
+
+    Not needed: #4 sweep
+
+    Stage 1: #1 sand, #3 buy varnish
+    Stage 2: #2 sweep
+    Stage 3: #5 varnish
+
+    #1 sand before #2 sweep
+      #1 would undo not "dusty", which #2 supplies to #5
+    #2 sweep before #5 varnish
+      #2 supplies not "dusty"
+    #3 buy varnish before #5 varnish
+      #3 supplies "varnish"
+    """
+}
+
+test "one ordering can have several reasons" {
+  plan = Plan {
+    start: ["open"],
+    steps: [
+      Step { name: "work", needs: ["open"], adds: ["takings"], removes: ["tidy"] },
+      Step { name: "close", needs: ["takings"], adds: ["tidy"], removes: ["open"] },
+    ],
+    goal: ["tidy"],
+  }
+
+  expect explain(plan, partial_order(plan)).ends_with("""
+    #1 work before #2 close
+      #2 would undo "open", which #1 needs
+      #1 supplies "takings"
+      #1 would undo "tidy", which #2 supplies to the goal
+    """)
+}
+
+test "an unfinished search says so" {
+  expect explain(floor, partial_order(floor, effort: 0)).contains("(more effort may find fewer)")
+}
+
+test "an empty plan has only a summary" {
+  plan = Plan { steps: [], goal: [] }
+  expect explain(plan, partial_order(plan))
+    == "0 steps in 0 stages. Ordered pairs: 0 of 0 (the fewest possible)."
+}
