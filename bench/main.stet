@@ -1,0 +1,83 @@
+// Times the package on plans of several shapes. The arguments are a number of steps and,
+// optionally, an effort.
+
+import loosen { Plan, Step }
+import random
+
+// Nothing needs ordering.
+fn independent(size: Size) -> Plan {
+  steps = List.filled_by(size, n => Step { name: "job {n}", adds: ["done {n}"] })
+  Plan { steps, goal: all_done(size) }
+}
+
+// Each step needs the one before.
+fn chain(size: Size) -> Plan {
+  steps =
+    List.filled_by(size, n => Step { name: "job {n}", needs: ["at {n}"], adds: ["at {n + 1}"] })
+  Plan { start: ["at 0"], steps, goal: ["at {size}"] }
+}
+
+// Jobs take turns with a few tools, so there are very many orders that are equally loose.
+fn shared_tools(size: Size) -> Plan {
+  tools: List<Text> = ["saw", "drill", "lathe"]
+  var steps = List<Step>()
+  for n in 0..size / 2 {
+    tool = tools[n % tools.size]
+    steps.push(Step { name: "begin {n}", needs: [tool], adds: ["busy {n}"], removes: [tool] })
+    steps.push(Step { name: "finish {n}", needs: ["busy {n}"], adds: [tool, "done {n}"] })
+  }
+
+  Plan { start: tools, steps, goal: all_done(size / 2) }
+}
+
+// Each step needs, adds and removes random facts, which it shares with the others in its team.
+fn tangled(size: Size, team_size: Size) -> Plan {
+  var rng = random.new(1), facts = Set<Text>(), steps = List<Step>()
+  for n in 0..size {
+    drawn = List.filled_by(6, _ => "fact {n / team_size}.{rng.below(team_size / 2 + 1)}")
+    needs = drawn[..3].filter(fact => facts.has(fact))
+    steps.push(Step {
+      name: "job {n}",
+      needs,
+      adds: drawn[3..5] + ["done {n}"],
+      removes: drawn[5..],
+    })
+
+    facts.swap_remove(drawn[5])
+    facts.extend(drawn[3..5])
+  }
+
+  Plan { steps, goal: all_done(size) }
+}
+
+fn all_done(jobs: Size) -> List<Text> { List.filled_by(jobs, n => "done {n}") }
+
+fn measure(shape: Str, plan: Plan, effort: Size) {
+  unsearched = loosen.partial_order(plan, effort: 0).ordered_pairs
+  began = Clock.monotonic()
+  loose = loosen.partial_order(plan, effort)
+  took = Clock.monotonic() - began
+  verdict = if loose.is_loosest { ", the loosest" } else { "" }
+  Console.print(
+    "{shape.pad_end(13)}{"{took.ms()}".pad_start(6)} ms  {unsearched} -> {loose.ordered_pairs} pairs{verdict}"
+  )
+}
+
+fn main() -> u8 {
+  numbers = Env.args().map(arg => Size.of(try arg.to_int()))
+  (size, effort) = match numbers {
+    [some(steps)] => (steps, Size(loosen.default_effort))
+    [some(steps), some(given)] => (steps, given)
+    else => {
+      Log.line("usage: bench STEPS [EFFORT]")
+      return 2
+    }
+  }
+
+  measure("independent", independent(size), effort)
+  measure("chain", chain(size), effort)
+  measure("shared tools", shared_tools(size), effort)
+  measure("teams of 20", tangled(size, 20), effort)
+  measure("one tangle", tangled(size, size), effort)
+  0
+}
