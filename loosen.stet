@@ -59,17 +59,24 @@ pub fn partial_order(plan: Plan, effort: Size = default_effort) -> LoosePlan fai
 // from 1, as they are in a refusal's message.
 pub fn explain(plan: Plan, loose: LoosePlan) -> Text { explanation.of(plan, loose) }
 
-// Loosening moves steps, which can leave more of them needless, so the two jobs take turns.
+// Loosening moves steps, which can leave more of them needless, so the two jobs take turns. A turn
+// with no search comes first, so that no effort goes on steps that are about to be removed.
 fn propose(plan: NumberedPlan, effort: Size) -> LoosePlan {
   var sequence = needless.remove(plan, List.filled_by(plan.steps.size, index => Size(index)))
+  var turn_effort: Size = 0
   loop {
-    decreases sequence.size
+    decreases (sequence.size, effort - turn_effort)
 
     problem = Problem.new(plan, sequence)
-    found = search.loosest(problem, effort)
+    found = search.loosest(problem, turn_effort)
     loose = answer.of(plan, problem, found.solution, found.is_loosest)
     shorter = needless.remove(plan, loose.kept.map(index => Size(index)))
-    if shorter.size >= sequence.size { return loose }
-    sequence = shorter
+    if shorter.size < sequence.size {
+      (sequence, turn_effort) = (shorter, 0)
+    } else if turn_effort < effort and not loose.is_loosest {
+      turn_effort = effort
+    } else {
+      return loose
+    }
   }
 }

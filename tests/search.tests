@@ -88,3 +88,12 @@ test "a large plan's order is safe wherever the search stops" {
 
   expect model.first_failure(plan, done) is none
 }
+
+test "searching never keeps a step that would have gone without it" {
+  set_time_limit(120s)
+  for seed in 0..300 {
+    plan = random_plan(u64(seed), 20, 3 + seed % 4)
+    removed = partial_order(plan, effort: 500_000).removed
+    expect partial_order(plan, effort: 0).removed.all(step => removed.has(step))
+  }
+}
