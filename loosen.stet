@@ -25,7 +25,7 @@ pub type Link = loose_plan.Link
 pub type Supplier = loose_plan.Supplier
 pub type Consumer = loose_plan.Consumer
 
-// About a second of searching.
+// A second or two of searching.
 pub const default_effort = 1_000_000_000
 
 // Returns a partial order of the steps that a plan needs, or refuses a plan that doesn't work as

@@ -11,8 +11,8 @@ import ./problem { Need, Problem, Solution }
 // `is_complete` says that every choice was tried or ruled out before the effort ran out.
 pub data Outcome { is_complete: Bool, effort_spent: Int }
 
-// Puts `first` before `second`, which adds `cost` ordered pairs. If `links` names a need, then
-// `first` becomes its supplier.
+// Puts `first` before `second`, which leads to at least `cost` more ordered pairs. If `links` names
+// a need, then `first` becomes its supplier.
 type Move { first: Size, second: Size, cost: Int, links: Size? }
 
 // A state to return to, and the moves that are left to try from it, with the cheapest last.
@@ -123,18 +123,22 @@ fn Search.next_choice(edit self) -> List<Move>? {
 }
 
 // Takes the moves for one flaw, and returns false if there are none. A lone move is made at once.
-// Otherwise the flaw that costs most to mend becomes the choice, since it reaches the bound
-// soonest.
+// Otherwise the flaw that leaves the least to search becomes the choice.
 fn Search.weigh(edit self, take moves: List<Move>, edit choice: List<Move>?) -> Bool {
   if moves.is_empty() { return false }
   moves.sort_by(move => move.cost)
   if moves.size == 1 {
     @make(moves[0])
-  } else if not (choice is some(chosen) and chosen[0].cost >= moves[0].cost) {
+  } else if not (choice is some(chosen) and @room_after(chosen) <= @room_after(moves)) {
     choice = moves
   }
 
   true
+}
+
+// Estimates how much there is to search below some moves, by how far each is from the bound.
+fn Search.room_after(self, moves: [Move]) -> Int {
+  moves.sum(move => @pairs_to_beat - @order.pairs - move.cost)
 }
 
 fn Search.ways_to_supply(edit self, id: Size) -> List<Move> {
@@ -151,7 +155,7 @@ fn Search.ways_to_supply(edit self, id: Size) -> List<Move> {
       continue
     }
 
-    move = @priced(maker, need.consumer, links: id) else continue
+    move = @priced_link(id, maker) else continue
 
     // Nothing can beat a link that's already ordered and protected.
     if move.cost == 0 and not undoers.any(undoer => @threatens(undoer, maker, need)) {
@@ -177,11 +181,50 @@ fn Search.threatens(self, undoer: Size, supplier: Size, need: Need) -> Bool {
     and not @order.precedes(need.consumer, undoer)
 }
 
+// A link's price includes the protections that it forces. No undoer may be between its two ends.
+// Returns none if it couldn't lead to a looser solution.
+fn Search.priced_link(edit self, id: Size, supplier: Size) -> Move? {
+  need = @problem.needs[id]
+  (mark, pairs) = (@order.mark(), @order.pairs)
+  @add(supplier, need.consumer)
+  for undoer in @problem.undoers_of(need) {
+    if @order.pairs >= @pairs_to_beat { break }
+    if not @threatens(undoer, supplier, need) { continue }
+    if @order.precedes(supplier, undoer) {
+      @add(need.consumer, undoer)
+    } else if @order.precedes(undoer, need.consumer) {
+      @add(undoer, supplier)
+    }
+  }
+
+  cost = @order.pairs - pairs
+  @order.roll_back(mark)
+  if pairs + cost >= @pairs_to_beat { return none }
+  Move { first: supplier, second: need.consumer, cost, links: id }
+}
+
 // Returns none if the move would make a cycle, or couldn't lead to a looser solution.
-fn Search.priced(edit self, first: Size, second: Size, links: Size? = none) -> Move? {
+fn Search.priced(edit self, first: Size, second: Size) -> Move? {
   cost = try @order.cost(first, second)
-  @spend(@order.size + min(cost, @order.size) * @order.row_words)
-  if @order.pairs + cost < @pairs_to_beat { Move { first, second, cost, links } } else { none }
+  @spend_on_pairs(cost)
+  if @order.pairs + cost < @pairs_to_beat {
+    Move { first, second, cost, links: none }
+  } else {
+    none
+  }
+}
+
+fn Search.add(edit self, first: Size, second: Size) {
+  pairs = @order.pairs
+  @order.add(first, second)
+  @spend_on_pairs(@order.pairs - pairs)
+}
+
+// Adding or counting new pairs looks at every node, and then at the row of each that's affected.
+fn Search.spend_on_pairs(edit self, pairs: Int) {
+  if pairs > 0 {
+    @spend(@order.size + min(pairs, @order.size) * @order.row_words)
+  }
 }
 
 type OutOfEffort {}
