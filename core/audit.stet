@@ -117,7 +117,7 @@ fn earlier_steps(loose: LoosePlan, step_count: Size) -> List<BitSet>? {
 
   var earlier = List.filled(step_count, BitSet.new())
   for ordering in loose.orderings {
-    invariant earlier.size == step_count
+    // Each pair that's been found is in that order in every sequence that follows the orderings.
     invariant every sequence: List<Int> {
       if loose.is_followed_by(sequence) { agrees(earlier, sequence) }
     }
