@@ -61,6 +61,28 @@ pub fn fixed_pairs(all: [List<Int>]) -> List<(Int, Int)> {
   pairs
 }
 
+// The steps that a chain of orderings puts before this one. Unlike `fixed_pairs`, this is quick
+// enough for a large plan.
+pub fn steps_before(loose: LoosePlan, step: Int) -> Set<Int> {
+  var found = Set<Int>(), to_visit: List<Int> = [step]
+  while to_visit.pop() is some(next) {
+    for first in awaited(loose, next) {
+      if found.add(first) { to_visit.push(first) }
+    }
+  }
+
+  found
+}
+
+// The steps that a single ordering puts before this one.
+pub fn awaited(loose: LoosePlan, step: Int) -> List<Int> {
+  loose.orderings.filter_map(ordering => if ordering.after == step {
+    some(ordering.before)
+  } else {
+    none
+  })
+}
+
 // The fewest ordered pairs that any suppliers and protections could give these steps. Each partial
 // order has a working sequence, so this tries every supplier within every working sequence.
 pub fn fewest_pairs(plan: Plan, steps: [Int]) -> Int? {

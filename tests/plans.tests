@@ -54,3 +54,36 @@ pub fn joined(parts: [Plan]) -> Plan {
 }
 
 fn tagged(facts: [Text], number: Int) -> List<Text> { facts.map(fact => "{number}.{fact}") }
+
+const absent_or_present: List<List<Text>> = [[], ["f"]]
+
+// Every list of this many steps that know just one fact.
+pub fn all_step_lists(size: Int) -> List<List<Step>> {
+  if size == 0 { return [[]] }
+  all_step_lists(size - 1).flat_map(steps => all_steps().map(last => steps + [last]))
+}
+
+fn all_steps() -> List<Step> {
+  plain = Step { name: "step" }
+  var steps = List<Step>()
+  for step in [plain, Step { ..plain, needs: ["f"] }, Step { ..plain, needs_absent: ["f"] }] {
+    for adds in absent_or_present {
+      for removes in absent_or_present {
+        for must_keep in [false, true] { steps.push(Step { ..step, adds, removes, must_keep }) }
+      }
+    }
+  }
+
+  steps
+}
+
+// Gives such a list every start and every goal.
+pub fn all_plans_of(steps: [Step]) -> List<Plan> {
+  var found = List<Plan>()
+  for start in absent_or_present {
+    plan = Plan { start, steps, goal: [] }
+    found.extend([plan, Plan { ..plan, goal: ["f"] }, Plan { ..plan, goal_absent: ["f"] }])
+  }
+
+  found
+}

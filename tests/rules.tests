@@ -2,12 +2,14 @@
 
 import loosen { partial_order }
 import random
+import ./expectations { expect_rules }
 import ./model
 import ./plans { random_plan }
 
 // Few enough steps that a test can list every sequence of them.
 type FewSteps = Int where 0 <= it <= 7
 type MoreSteps = Int where 0 <= it <= 16
+type ManySteps = Int where 0 <= it <= 40
 type FactCount = Int where 1 <= it <= 6
 
 test "every sequence that follows the orderings works" (
@@ -40,46 +42,6 @@ test "the orderings are the fixed pairs that no others imply" (
     == direct.sorted()
 }
 
-test "each ordering has a true reason" (seed: u64, steps: MoreSteps, facts: FactCount) {
-  plan = random_plan(seed, steps, facts)
-  for ordering in partial_order(plan).orderings {
-    (before, after) = (plan.steps[ordering.before], plan.steps[ordering.after])
-    expect not ordering.reasons.is_empty()
-    for reason in ordering.reasons {
-      condition = reason.link().condition
-      opposite = loosen.Condition { ..condition, is_true: not condition.is_true }
-      expect match reason {
-        :supplies(_) => model.undoes(before, opposite) and model.requirements(after).has(condition)
-        :protects(link) if link.consumer == :step(ordering.before) =>
-          model.requirements(before).has(condition) and model.undoes(after, condition)
-        :protects(_) => model.undoes(before, condition) and model.undoes(after, opposite)
-      }
-    }
-  }
-}
-
-test "a stage's steps can run together, and no sooner" (
-  seed: u64,
-  steps: MoreSteps,
-  facts: FactCount,
-) {
-  plan = random_plan(seed, steps, facts)
-  loose = partial_order(plan)
-  expect loose.stages.flat_map(stage => stage) == loose.kept
-  for number, stage in loose.stages {
-    expect not stage.is_empty() and stage.is_sorted()
-    for step in stage {
-      awaited =
-        loose.orderings.filter(ordering => ordering.after == step).map(ordering => ordering.before)
-      expect awaited.all(first => loose.stages[..number].any(earlier => earlier.has(first)))
-      expect number == 0 or awaited.any(first => loose.stages[number - 1].has(first))
-      for condition in model.requirements(plan.steps[step]) {
-        expect stage.all(other => other == step or not model.undoes(plan.steps[other], condition))
-      }
-    }
-  }
-}
-
 test "a shuffled plan is refused where it first fails" (
   seed: u64,
   steps: FewSteps,
@@ -96,17 +58,73 @@ test "a shuffled plan is refused where it first fails" (
   expect expected is none
 }
 
-test "a step is kept only if it serves, or has to be" (
+test "a result keeps the rules at the default effort" (
   seed: u64,
   steps: MoreSteps,
   facts: FactCount,
 ) {
+  set_time_limit(120s)
   plan = random_plan(seed, steps, facts)
-  loose = partial_order(plan)
-  expect (loose.kept + loose.removed).sorted() == List.filled_by(steps, index => index)
-  expect loose.removed.is_sorted() and loose.removed.all(step => not plan.steps[step].must_keep)
-  for step in loose.kept.filter(index => not plan.steps[index].must_keep) {
-    expect loose.links.any(link => link.supplier == :step(step))
-    expect model.first_failure(plan, loose.kept.filter(other => other != step)) is not none
+  expect_rules(plan, partial_order(plan))
+}
+
+test "a result keeps the rules at any effort" (
+  seed: u64,
+  steps: ManySteps,
+  facts: FactCount,
+  effort: u16,
+) {
+  plan = random_plan(seed, steps, facts)
+  expect_rules(plan, partial_order(plan, effort: 16 * Int(effort)))
+}
+
+test "a result keeps the rules wherever its search is cut short" {
+  set_time_limit(120s)
+  var partly_improved = 0
+  for seed in 0..20 {
+    plan = random_plan(u64(seed), 8 + seed, 2 + seed % 4)
+    unsearched = partial_order(plan, effort: 0)
+    for power in 4..20 {
+      loose = partial_order(plan, effort: 1 << power)
+      expect_rules(plan, loose)
+      if not loose.is_loosest and loose.ordered_pairs < unsearched.ordered_pairs {
+        partly_improved += 1
+      }
+    }
   }
+
+  // These runs would show little if each stopped before the search began, or after it ended.
+  expect partly_improved > 20
+}
+
+test "a result keeps the rules when a row of its order takes several words" {
+  set_time_limit(120s)
+  size = each(61, 62, 63, 126, 127, 200)
+  var plan = random_plan(u64(size), size, size / 4)
+  if each(true, false) {
+    for edit step in plan.steps { step.must_keep = true }
+  }
+
+  expect_rules(plan, partial_order(plan, effort: each(0, 3_000_000)))
+}
+
+test "every plan of up to three steps on one fact is loosened or rightly refused" {
+  set_time_limit(120s)
+  var loosened = 0
+  for steps in plans.all_step_lists(each(0..=3)) {
+    for plan in plans.all_plans_of(steps) {
+      failure = model.first_failure(plan, List.filled_by(steps.size, index => index))
+      loose = partial_order(plan) catch refusal {
+        expect failure == if refusal is :step_failed(step) { step.index } else { steps.size }
+        continue
+      }
+
+      expect failure is none
+      expect loose.is_loosest and loose.ordered_pairs == model.fewest_pairs(plan, loose.kept)
+      expect_rules(plan, loose)
+      loosened += 1
+    }
+  }
+
+  expect loosened > 0
 }
