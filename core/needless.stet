@@ -4,17 +4,19 @@
 // such as putting a tool down and picking it up again. Finding the very fewest steps is NP-hard,
 // and this doesn't promise it.
 
+import bitset { BitSet }
 import ./numbered { NumberedPlan, NumberedStep, opposite }
 
 type Direction = forward | backward
 
-// Returns a part of the sequence that still works, and from which no step can be left out.
+// Returns a part of the sequence that still works. That's all of it only if no step can be left
+// out.
 pub fn remove(plan: NumberedPlan, sequence: [Size]) -> List<Size> {
   // Where a plan does a job in two ways, a sweep drops whichever it meets first. So try both ends.
   backward = remove_from(:backward, plan, sequence)
   if backward.size == sequence.size { return backward }
   forward = remove_from(:forward, plan, sequence)
-  if forward.size < backward.size { forward } else { backward }
+  with_first_copies(plan, sequence, if forward.size < backward.size { forward } else { backward })
 }
 
 // Sweeps the sequence until a whole pass removes nothing.
@@ -52,6 +54,52 @@ fn without(plan: NumberedPlan, sequence: [Size], skipped: Size) -> List<Size>? {
   }
 
   if plan.goal.all(condition => holds[condition]) { kept } else { none }
+}
+
+// A sweep may leave any copy of a repeated step. Where it has left just one, this changes that for
+// the first copy that works in its own place in the sequence.
+fn with_first_copies(plan: NumberedPlan, sequence: [Size], swept: [Size]) -> List<Size> {
+  repeats = sequence.sorted()
+    .group_by(index => plan.steps[index])
+    .values()
+    .filter(copies => copies.size > 1)
+  var kept = copy swept
+  loop {
+    // Each change lowers this total, and may clear the way for another.
+    total = kept.sum()
+    for copies in repeats {
+      if with_earlier_copy(plan, sequence, kept, copies) is some(changed) { kept = changed }
+    }
+
+    if kept.sum() >= total { return kept }
+  }
+}
+
+fn with_earlier_copy(
+  plan: NumberedPlan,
+  sequence: [Size],
+  kept: [Size],
+  copies: [Size],
+) -> List<Size>? {
+  kept_set = BitSet.of(kept)
+  [only] = copies.filter(index => kept_set.has(index)) else return none
+  for earlier in copies {
+    if earlier >= only { break }
+    changed = sequence.filter(index => index == earlier or (index != only and kept_set.has(index)))
+    if works(plan, changed) { return changed }
+  }
+
+  none
+}
+
+fn works(plan: NumberedPlan, sequence: [Size]) -> Bool {
+  var holds = copy plan.start
+  for index in sequence {
+    if not plan.steps[index].needs.all(condition => holds[condition]) { return false }
+    apply(plan.steps[index], edit holds)
+  }
+
+  plan.goal.all(condition => holds[condition])
 }
 
 fn apply(step: NumberedStep, edit holds: [Bool]) {

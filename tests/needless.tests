@@ -15,6 +15,23 @@ test "steps that the goal doesn't call for are removed" {
 
 test "of a repeated step, the first is kept" { expect removed([buy, buy, buy], "bread") == [1, 2] }
 
+test "the first copy is kept when the step that undid it is removed" {
+  eat = Step { name: "eat", removes: ["dough", "bread"] }
+  expect removed([buy, eat, buy], "bread") == [1, 2]
+  expect removed([knead, bake, eat, knead, bake], "bread") == [2, 3, 4]
+}
+
+test "the first copy is kept beside a job that's best done the later way" {
+  slice = Step { name: "slice", needs: ["bread", "knife"], adds: ["slices"] }
+  fetch = Step { name: "fetch knife", adds: ["knife"] }
+  expect removed([knead, bake, buy, fetch, fetch, slice], "slices") == [0, 1, 4]
+}
+
+test "a later copy is kept if the first won't do" {
+  eat = Step { name: "eat", removes: ["bread"], must_keep: true }
+  expect removed([buy, eat, buy, buy], "bread") == [0, 3]
+}
+
 test "of two ways to do a job, the shorter is kept" {
   expect removed([buy, knead, bake], "bread") == [1, 2]
   expect removed([knead, bake, buy], "bread") == [0, 1]
