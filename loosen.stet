@@ -62,17 +62,18 @@ pub fn explain(plan: Plan, loose: LoosePlan) -> Text { explanation.of(plan, loos
 // Loosening moves steps, which can leave more of them needless, so the two jobs take turns. A turn
 // with no search comes first, so that no effort goes on steps that are about to be removed.
 fn propose(plan: NumberedPlan, effort: Size) -> LoosePlan {
-  var sequence = needless.remove(plan, List.filled_by(plan.steps.size, index => Size(index)))
+  recorded = List.filled_by(plan.steps.size, index => Size(index))
+  var problem = Problem.new(plan, needless.remove(plan, recorded))
   var turn_effort: Size = 0
   loop {
-    decreases (sequence.size, effort - turn_effort)
+    decreases (problem.sequence.size, effort - turn_effort)
 
-    problem = Problem.new(plan, sequence)
     found = search.loosest(problem, turn_effort)
     loose = answer.of(plan, problem, found.solution, found.is_loosest)
     shorter = needless.remove(plan, loose.kept.map(index => Size(index)))
-    if shorter.size < sequence.size {
-      (sequence, turn_effort) = (shorter, 0)
+    if shorter.size < problem.sequence.size {
+      problem = problem.narrowed(plan, found.solution, shorter)
+      turn_effort = 0
     } else if turn_effort < effort and not loose.is_loosest {
       turn_effort = effort
     } else {

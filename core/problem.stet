@@ -14,11 +14,13 @@ pub data Need { consumer: Size, condition: Size }
 
 pub type Problem {
   // The plan's index for each node between the start and the goal.
-  sequence: List<Size>,
+  pub readonly sequence: List<Size>,
   // These are in the order of their consumers.
   pub readonly needs: List<Need>,
   // For each condition, the nodes that make it hold, in rising order.
   makers: List<List<Size>>,
+  // The suppliers that were chosen before some steps were removed, and that are still there.
+  standing: Map<Need, Size> = Map(),
 }
 
 // A supplier for each need, and an order that protects all of those links.
@@ -39,6 +41,27 @@ pub fn Problem.new(plan: NumberedPlan, sequence: [Size]) -> Problem {
   for condition in plan.goal { needs.push(Need { consumer: sequence.size + 1, condition }) }
 
   Problem { sequence, needs, makers }
+}
+
+// The problem that's left when some steps are removed from a solution. `shorter` has to be a
+// working part of a sequence that the solution allows, so that each link that has both its ends is
+// intact.
+pub fn Problem.narrowed(self, plan: NumberedPlan, solution: Solution, shorter: [Size]) -> Problem {
+  var rest = Problem.new(plan, shorter)
+  for id, need in @needs {
+    consumer = @node_in(rest, need.consumer) else continue
+    supplier = @node_in(rest, solution.suppliers[id]) else continue
+    rest.standing[Need { ..need, consumer }] = supplier
+  }
+
+  rest
+}
+
+// The number that another problem gives to a node, or none if it doesn't have that step.
+fn Problem.node_in(self, other: Problem, node: Size) -> Size? {
+  if node == start_node { return start_node }
+  if node == @goal_node() { return other.goal_node() }
+  (try other.sequence.find(@step(node))) + 1
 }
 
 pub fn Problem.goal_node(self) -> Size { @sequence.size + 1 }
@@ -63,10 +86,11 @@ pub fn Problem.needs_with_a_choice(self) -> List<Size> {
   ids
 }
 
-// The solution that the sequence itself suggests. Each need gets the earliest supplier whose work
-// lasts until it's used, and each threat stays on the side of the link where it was.
+// The solution that the sequence itself suggests. A need with no standing supplier gets the
+// earliest whose work lasts until it's used, and each threat stays on the side of the link where it
+// was.
 pub fn Problem.first_solution(self) -> Solution {
-  suppliers = @needs.map(need => @earliest_supplier(need))
+  suppliers = @needs.map(need => @standing.get(need) else @earliest_supplier(need))
   nodes = List.filled_by(@goal_node() + 1, node => Size(node))
   Solution { order: @least_order(suppliers, nodes, without: BitSet.new()), suppliers }
 }

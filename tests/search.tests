@@ -26,6 +26,34 @@ test "with no effort, the recorded suppliers stay and the order isn't called the
   expect loose.ordered_pairs == 3 and not loose.is_loosest
 }
 
+// Baking is only seen to be needless once the steps have been loosened.
+const toasting = Plan {
+  steps: [
+    Step { name: "knead", adds: ["dough"] },
+    Step { name: "bake", needs: ["dough"], adds: ["bread"] },
+    Step { name: "toast", needs: ["bread"], adds: ["toast"] },
+    Step { name: "buy bread", adds: ["bread"], must_keep: true },
+  ],
+  goal: ["toast"],
+}
+
+test "the recorded suppliers stay when loosening removes steps elsewhere" {
+  loose = partial_order(joined([reading, toasting]), effort: 0)
+  expect loose.removed == [4, 5]
+  expect loose.stages == [[0, 3, 7], [1, 6], [2]]
+}
+
+test "a search that keeps the same steps changes nothing unless it's strictly looser" {
+  set_time_limit(120s)
+  for seed in 0..500 {
+    plan = random_plan(u64(seed), 4 + seed % 9, 1 + seed % 4)
+    (plain, searched) = (partial_order(plan, effort: 0), partial_order(plan, effort: 100_000))
+    if searched.removed == plain.removed and searched.ordered_pairs >= plain.ordered_pairs {
+      expect searched == loosen.LoosePlan { ..plain, is_loosest: searched.is_loosest }
+    }
+  }
+}
+
 test "a threat moves to the side of a link where it costs less" {
   plan = Plan {
     steps: [
