@@ -35,6 +35,7 @@ pub const default_effort = 1_000_000_000
 // not time, so a call always gives the same answer. The count starts again if loosening shows that
 // more steps are needless.
 pub fn partial_order(plan: Plan, effort: Size = default_effort) -> LoosePlan fails Refusal {
+  claim terminates
   claim succeeds == plan.works(range_list(0, plan.steps.size))
   claim if fails Refusal(refusal) { plan.first_fails_with(refusal) }
 

@@ -23,12 +23,16 @@ pub fn remove(plan: NumberedPlan, sequence: [Size]) -> List<Size> {
 fn remove_from(direction: Direction, plan: NumberedPlan, sequence: [Size]) -> List<Size> {
   var kept = copy sequence
   loop {
+    decreases kept.size
+
     candidates = match direction {
       :forward => copy kept
       :backward => kept.reversed()
     }
 
     for step in candidates {
+      invariant kept.size <= candidates.size
+
       at = kept.find(step) else continue
       if without(plan, kept, at) is some(shorter) { kept = shorter }
     }
@@ -40,6 +44,8 @@ fn remove_from(direction: Direction, plan: NumberedPlan, sequence: [Size]) -> Li
 // Leaves out the step at one place, and those that then can't run. Returns none if that would miss
 // the goal, or lose a step that has to be kept.
 fn without(plan: NumberedPlan, sequence: [Size], skipped: Size) -> List<Size>? {
+  claim if result is some(shorter) { shorter.size <= sequence.size }
+
   var holds = copy plan.start, kept = copy sequence[..skipped]
   for index in kept { apply(plan.steps[index], edit holds) }
 
@@ -65,6 +71,8 @@ fn with_first_copies(plan: NumberedPlan, sequence: [Size], swept: [Size]) -> Lis
     .filter(copies => copies.size > 1)
   var kept = copy swept
   loop {
+    decreases kept.sum()
+
     // Each change lowers this total, and may clear the way for another.
     total = kept.sum()
     for copies in repeats {

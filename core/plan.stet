@@ -50,6 +50,7 @@ pub fn Plan.check(self) fails Refusal {
 
   claim succeeds == @works(recorded)
   claim if fails Refusal(refusal) { @first_fails_with(refusal) }
+  claim never panics
 
   var facts = Set.of(@start)
   for index, step in @steps {

@@ -18,6 +18,8 @@ type Move { first: Size, second: Size, cost: Int, links: Size? }
 // A state to return to, and the moves that are left to try from it, with the cheapest last.
 type Branch { mark: Mark, link_count: Size, moves: List<Move> }
 
+spec fn moves_left(branches: [Branch]) -> Int { branches.sum(branch => branch.moves.size) }
+
 type Search {
   problem: read Problem,
   open_needs: [Size],
@@ -31,6 +33,9 @@ type Search {
 // Replaces `best` only with a strictly looser solution. A unit of effort is about one comparison of
 // two nodes.
 pub fn improve(problem: Problem, edit best: Solution, open_needs: [Size], effort: Int) -> Outcome {
+  claim result.effort_spent >= 0
+  claim result.effort_spent > 0 or problem.needs.is_empty()
+
   order = problem.least_order(best.suppliers, best.order.sequence(), without: BitSet.of(open_needs))
   setup =
     order.size * order.row_words + problem.needs.sum(need => 1 + problem.undoers_of(need).size)
@@ -48,8 +53,15 @@ pub fn improve(problem: Problem, edit best: Solution, open_needs: [Size], effort
 
 // Returns false if the effort ran out.
 fn Search.run(edit self, edit best: Solution) -> Bool {
+  claim @effort_left <= old @effort_left
+
   var branches = List<Branch>()
   loop {
+    invariant @effort_left <= old @effort_left
+
+    // Finding new moves takes effort, and each pass uses up a move.
+    decreases (max(@effort_left, 0), moves_left(branches))
+
     choice = @next_choice() catch OutOfEffort(_) { return false }
     if choice is some(moves) {
       branches.push(Branch {
@@ -74,7 +86,13 @@ fn Search.record(edit self, edit best: Solution) {
 // Backs up to the latest move that could still beat the best solution, and makes it. Returns false
 // if there's none.
 fn Search.take_next_branch(edit self, edit branches: List<Branch>) -> Bool {
+  claim @effort_left == old @effort_left
+  claim if result { moves_left(branches) < moves_left(old branches) }
+
   while not branches.is_empty() {
+    invariant moves_left(branches) <= moves_left(old branches)
+    decreases (branches.size, moves_left(branches))
+
     edit branch = branches[branches.size - 1]
     move = branch.moves.pop() else {
       _ = branches.pop()
@@ -103,15 +121,29 @@ fn Search.make(edit self, move: Move) {
 // Makes every move that's forced, and then returns the moves for one flaw, cheapest first. That's
 // an empty list at a dead end, and none if no flaw is left.
 fn Search.next_choice(edit self) -> List<Move>? {
+  claim @effort_left <= old @effort_left
+  claim if succeeds and result is some(moves) and not moves.is_empty() {
+    0 <= @effort_left < old @effort_left
+  }
+
   loop {
+    invariant @effort_left <= old @effort_left
+    decreases max(@effort_left, 0)
+
+    spec effort_before = @effort_left
     pairs = @order.pairs
     var choice: List<Move>? = none
     for id in @open_needs {
+      invariant @effort_left <= effort_before
+      invariant 0 <= @effort_left < effort_before or (choice is none and @order.pairs == pairs)
+
       need = @problem.needs[id]
       if not @suppliers.has(id) and not @weigh(@ways_to_supply(id), edit choice) { return [] }
       supplier = @suppliers.get(id) else continue
       @spend(1 + @problem.undoers_of(need).size)
       for undoer in @problem.undoers_of(need) {
+        invariant 0 <= @effort_left < effort_before
+
         if not @threatens(undoer, supplier, need) { continue }
         if not @weigh(@ways_to_protect(undoer, supplier, need), edit choice) { return [] }
       }
@@ -142,10 +174,16 @@ fn Search.room_after(self, moves: [Move]) -> Int {
 }
 
 fn Search.ways_to_supply(edit self, id: Size) -> List<Move> {
+  claim @effort_left <= old @effort_left
+  claim if succeeds and not result.is_empty() { 0 <= @effort_left < old @effort_left }
+
   need = @problem.needs[id]
   undoers = @problem.undoers_of(need)
   var moves = List<Move>()
   for maker in @problem.makers_of(need) {
+    invariant @effort_left <= old @effort_left
+    invariant moves.is_empty() or 0 <= @effort_left < old @effort_left
+
     @spend(1)
     if maker == need.consumer or @order.precedes(need.consumer, maker) { continue }
     @spend(undoers.size)
@@ -184,6 +222,9 @@ fn Search.threatens(self, undoer: Size, supplier: Size, need: Need) -> Bool {
 // A link's price includes the protections that it forces. No undoer may be between its two ends.
 // Returns none if it couldn't lead to a looser solution.
 fn Search.priced_link(edit self, id: Size, supplier: Size) -> Move? {
+  claim @effort_left <= old @effort_left
+  claim if succeeds and old @effort_left >= 0 { @effort_left >= 0 }
+
   need = @problem.needs[id]
   (mark, pairs) = (@order.mark(), @order.pairs)
   @add(supplier, need.consumer)

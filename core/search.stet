@@ -19,8 +19,15 @@ pub fn loosest(problem: Problem, effort: Size) -> Found {
   var solution = problem.first_solution(), effort_left: Int = effort, width = first_width
   needs = problem.needs_with_a_choice()
   while width < needs.size {
+    invariant width >= first_width
+    decreases (needs.size - width, max(effort_left, 0))
+
+    spec effort_before = effort_left
     pairs = solution.order.pairs
     for window in windows(problem, needs, width) {
+      invariant effort_left <= effort_before
+      invariant solution.order.pairs == pairs or (0 < effort_before and effort_left < effort_before)
+
       if effort_left <= 0 { return Found { solution, is_loosest: false } }
       allowed = min(effort_left, effort / effort_parts)
       effort_left -= relink.improve(problem, edit solution, window, allowed).effort_spent
