@@ -10,6 +10,7 @@ import ./core/needless
 import ./core/numbered { NumberedPlan }
 import ./core/plan as plans
 import ./core/problem { Problem }
+import ./core/promises
 import ./core/search
 
 pub type Plan = plans.Plan
@@ -49,8 +50,14 @@ pub fn partial_order(plan: Plan, effort: Size = default_effort) -> LoosePlan fai
 
   claim if succeeds { audit.has_true_reasons(plan, result) }
 
+  // No step is lost, and none is kept for nothing.
+  claim if succeeds { promises.lists_each_step_once(plan, result) }
+  claim if succeeds { promises.keeps_what_serves(plan, result) }
+
   plan.check()
   loose = propose(NumberedPlan.of(plan), effort)
+  if not audit.lists_each_step_once(plan, loose) { panic("a step was lost or listed twice") }
+  if not audit.keeps_what_serves(plan, loose) { panic("the wrong steps were kept") }
   if not audit.is_safe(plan, loose) { panic("the search found an order that isn't safe") }
   if not audit.has_true_reasons(plan, loose) { panic("an ordering lacks a true reason") }
   loose

@@ -6,6 +6,45 @@ part proofs/audit
 import bitset { BitSet }
 import ./loose_plan { Consumer, Link, LoosePlan, Ordering, Reason, place }
 import ./plan { Condition, Plan, Step }
+import ./promises
+
+pub fn lists_each_step_once(plan: Plan, loose: LoosePlan) -> Bool {
+  claim result == promises.lists_each_step_once(plan, loose)
+
+  kept = step_set(plan, loose.kept) else return false
+  removed = step_set(plan, loose.removed) else return false
+  (every index in 0..plan.steps.size { kept.has(index) != removed.has(index) })
+    and every at in 1..loose.removed.size { loose.removed[at - 1] < loose.removed[at] }
+}
+
+// Returns none if a step is repeated, or doesn't exist.
+fn step_set(plan: Plan, steps: [Int]) -> BitSet? {
+  claim (result is not none)
+    == (steps.all_distinct(index => index)
+      and every index in steps { 0 <= index < plan.steps.size })
+  claim if result is some(set) {
+    every index: Int { set.has(index) == steps.has(index) }
+  }
+
+  var seen = BitSet.new()
+  for at, step in steps {
+    invariant every index: Int { seen.has(index) == steps[..at].has(index) }
+    invariant steps[..at].all_distinct(index => index)
+
+    if not (0 <= step < plan.steps.size and seen.add(step)) { return none }
+  }
+
+  seen
+}
+
+pub fn keeps_what_serves(plan: Plan, loose: LoosePlan) -> Bool {
+  claim result == promises.keeps_what_serves(plan, loose)
+
+  (kept, suppliers) = (Set.of(loose.kept), Set.of(loose.links.map(link => link.supplier)))
+  every index, step in plan.steps {
+    kept.has(index) == (step.must_keep or suppliers.has(:step(index)))
+  }
+}
 
 // Checks that each requirement has a link that no step can cut. That covers every sequence that
 // the orderings allow, without trying any.

@@ -73,3 +73,28 @@ test "a missing or false reason is rejected" {
   wrong = Ordering { ..supplying, reasons: each(reasons) }
   expect not has_true_reasons(painting, LoosePlan { ..good, orderings: [wrong, protecting] })
 }
+
+test "each step has to be listed once, with the removed ones in rising order" {
+  expect lists_each_step_once(painting, LoosePlan { ..good, kept: [1, 0], removed: [2, 3] })
+  wrong: List<(List<Int>, List<Int>)> = [
+    ([0, 1], [2]),
+    ([0, 1, 2], [2, 3]),
+    ([0, 1, 1], [2, 3]),
+    ([0, 1], [2, 2, 3]),
+    ([0, 1], [3, 2]),
+    ([0, 1, -1], [2, 3]),
+    ([0, 1], [2, 3, 4]),
+  ]
+  (kept, removed) = each(wrong)
+  expect not lists_each_step_once(painting, LoosePlan { ..good, kept, removed })
+}
+
+test "an idle step is rejected, and so is the loss of one that has to be kept" {
+  needed = LoosePlan { ..good, kept: [0, 1], removed: [2, 3] }
+  with_tea = LoosePlan { ..good, kept: [0, 3, 1], removed: [2] }
+  expect keeps_what_serves(painting, needed) and not keeps_what_serves(painting, with_tea)
+
+  var thirsty = painting
+  thirsty.steps[3].must_keep = true
+  expect keeps_what_serves(thirsty, with_tea) and not keeps_what_serves(thirsty, needed)
+}
