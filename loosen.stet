@@ -4,6 +4,7 @@ pub module
 
 import ./core/answer
 import ./core/audit
+import ./core/chains { Chains }
 import ./core/explanation
 import ./core/loose_plan
 import ./core/needless
@@ -54,11 +55,19 @@ pub fn partial_order(plan: Plan, effort: Size = default_effort) -> LoosePlan fai
   claim if succeeds { promises.lists_each_step_once(plan, result) }
   claim if succeeds { promises.keeps_what_serves(plan, result) }
 
+  // The orderings are the fewest that give this order, and the count of pairs is theirs.
+  claim if succeeds { promises.has_listed_orderings(result) }
+  claim if succeeds { promises.has_no_spare_ordering(result) }
+  claim if succeeds { result.ordered_pairs == promises.ordered_pairs(result) }
+
   plan.check()
   loose = propose(NumberedPlan.of(plan), effort)
   if not audit.lists_each_step_once(plan, loose) { panic("a step was lost or listed twice") }
   if not audit.keeps_what_serves(plan, loose) { panic("the wrong steps were kept") }
-  if not audit.is_safe(plan, loose) { panic("the search found an order that isn't safe") }
+  chains = Chains.of(loose, plan.steps.size) else panic("an ordering is out of place")
+  if not audit.has_no_spare_ordering(loose, chains) { panic("an ordering follows from the others") }
+  if not audit.counts_its_pairs(loose, chains) { panic("the ordered pairs were miscounted") }
+  if not audit.is_safe(plan, loose, chains) { panic("the search found an order that isn't safe") }
   if not audit.has_true_reasons(plan, loose) { panic("an ordering lacks a true reason") }
   loose
 }

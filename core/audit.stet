@@ -4,6 +4,7 @@
 part proofs/audit
 
 import bitset { BitSet }
+import ./chains { Chains }
 import ./loose_plan { Consumer, Link, LoosePlan, Ordering, Reason, place }
 import ./plan { Condition, Plan, Step }
 import ./promises
@@ -46,9 +47,57 @@ pub fn keeps_what_serves(plan: Plan, loose: LoosePlan) -> Bool {
   }
 }
 
+pub fn has_no_spare_ordering(loose: LoosePlan, chains: Chains) -> Bool {
+  proved require chains.are_of(loose), promises.has_listed_orderings(loose)
+  claim result == promises.has_no_spare_ordering(loose)
+
+  // The orderings that lead to one step are listed together, starting here.
+  var first: Size = 0
+  for at, ordering in loose.orderings {
+    invariant first <= at
+    invariant every past in 0..first {
+      first < at
+        and place(loose.kept, loose.orderings[past].after)
+          < place(loose.kept, loose.orderings[at - 1].after)
+    }
+
+    invariant every past in first..at {
+      loose.orderings[past].after == loose.orderings[first].after
+    }
+
+    invariant every later in 0..at {
+      every past in 0..later {
+        loose.orderings[past].after != loose.orderings[later].after
+          or are_apart(chains, loose.orderings[past].before, loose.orderings[later].before)
+      }
+    }
+
+    if ordering.after != loose.orderings[first].after { first = at }
+    if any past in first..at {
+      not are_apart(chains, loose.orderings[past].before, ordering.before)
+    } {
+      return false
+    }
+  }
+
+  true
+}
+
+fn are_apart(chains: Chains, one: Int, other: Int) -> Bool {
+  one != other and not chains.lead(one, other) and not chains.lead(other, one)
+}
+
+pub fn counts_its_pairs(loose: LoosePlan, chains: Chains) -> Bool {
+  proved require chains.are_of(loose)
+  claim result == (loose.ordered_pairs == promises.ordered_pairs(loose))
+
+  loose.ordered_pairs == loose.kept.sum(to => loose.kept.count(from => chains.lead(from, to)))
+}
+
 // Checks that each requirement has a link that no step can cut. That covers every sequence that
 // the orderings allow, without trying any.
-pub fn is_safe(plan: Plan, loose: LoosePlan) -> Bool {
+pub fn is_safe(plan: Plan, loose: LoosePlan, chains: Chains) -> Bool {
+  proved require chains.are_of(loose)
   claim if result { loose.is_followed_by(loose.kept) }
   claim if result {
     every sequence: List<Int> {
@@ -57,13 +106,12 @@ pub fn is_safe(plan: Plan, loose: LoosePlan) -> Bool {
   }
 
   if not loose.allows(loose.kept) or not links_every_need(plan, loose) { return false }
-  earlier = earlier_steps(loose, plan.steps.size) else return false
-  if not loose.links.all(link => is_protected(plan, loose.kept, earlier, link)) { return false }
+  if not loose.links.all(link => is_protected(plan, loose.kept, chains, link)) { return false }
 
   prove every sequence: List<Int> {
     if loose.is_followed_by(sequence) { plan.works(sequence) }
   } by {
-    protected_links_work(plan, loose, earlier, sequence)
+    protected_links_work(plan, loose, chains, sequence)
   }
 
   true
@@ -145,54 +193,22 @@ fn links_needs_of(links: [Link], consumer: Consumer, present: [Text], absent: [T
     )
 }
 
-// For each step, the steps that the orderings put before it. One pass finds them all, given how the
-// orderings are listed. Returns none if an ordering names a step that doesn't exist.
-fn earlier_steps(loose: LoosePlan, step_count: Size) -> List<BitSet>? {
-  claim if result is some(sets) {
-    every sequence: List<Int> {
-      if loose.is_followed_by(sequence) { agrees(sets, sequence) }
-    }
-  }
-
-  var earlier = List.filled(step_count, BitSet.new())
-  for ordering in loose.orderings {
-    // Each pair that's been found is in that order in every sequence that follows the orderings.
-    invariant every sequence: List<Int> {
-      if loose.is_followed_by(sequence) { agrees(earlier, sequence) }
-    }
-
-    if not (0 <= ordering.before < step_count and 0 <= ordering.after < step_count) { return none }
-    var gained = copy earlier[ordering.before]
-    gained.add(ordering.before)
-    earlier[ordering.after].add_all(gained)
-  }
-
-  earlier
-}
-
-fn precedes(earlier: [BitSet], first: Int, second: Int) -> Bool {
-  earlier.get(second) is some(steps) and steps.has(first)
-}
-
 // Whether a link's supplier establishes its condition in time, and no step can then undo it before
 // it's used.
-fn is_protected(plan: Plan, kept: [Int], earlier: [BitSet], link: Link) -> Bool {
+fn is_protected(plan: Plan, kept: [Int], chains: Chains, link: Link) -> Bool {
   if link.supplier is :step(supplier) {
     if not kept.has(supplier) { return false }
-    if link.consumer is :step(consumer) and not precedes(earlier, supplier, consumer) {
-      return false
-    }
+    if link.consumer is :step(consumer) and not chains.lead(supplier, consumer) { return false }
   }
 
   is_supplied(plan, link)
     and kept.all(
-      index => is_outside(earlier, link, index) or not undoes(plan, index, link.condition)
+      index => is_outside(chains, link, index) or not undoes(plan, index, link.condition)
     )
 }
 
 // Whether a step's effects can never fall between the two ends of a link.
-fn is_outside(earlier: [BitSet], link: Link, index: Int) -> Bool {
-  (link.supplier is :step(supplier) and precedes(earlier, index, supplier))
-    or (link.consumer is :step(consumer)
-      and (index == consumer or precedes(earlier, consumer, index)))
+fn is_outside(chains: Chains, link: Link, index: Int) -> Bool {
+  (link.supplier is :step(supplier) and chains.lead(index, supplier))
+    or (link.consumer is :step(consumer) and (index == consumer or chains.lead(consumer, index)))
 }

@@ -28,7 +28,11 @@ const good = LoosePlan {
   is_loosest: true,
 }
 
-expect is_safe(painting, good) and has_true_reasons(painting, good)
+fn passes_as_safe(loose: LoosePlan) -> Bool {
+  Chains.of(loose, 4) is some(chains) and is_safe(painting, loose, chains)
+}
+
+expect passes_as_safe(good) and has_true_reasons(painting, good)
 
 test "a sequence has to run each kept step once, in order" {
   expect good.allows([3, 0, 1, 2]) and good.allows([0, 1, 2, 3])
@@ -39,12 +43,12 @@ test "a sequence has to run each kept step once, in order" {
 }
 
 test "an order that leaves a link open to harm is rejected" {
-  expect not is_safe(painting, LoosePlan { ..good, orderings: [each(supplying, protecting)] })
+  expect not passes_as_safe(LoosePlan { ..good, orderings: [each(supplying, protecting)] })
 }
 
 test "an order that nothing can follow is rejected" {
   back = Ordering { before: 2, after: 0, reasons: [:protects(ladder)] }
-  expect not is_safe(painting, LoosePlan { ..good, orderings: [back, supplying, protecting] })
+  expect not passes_as_safe(LoosePlan { ..good, orderings: [back, supplying, protecting] })
 }
 
 test "a requirement needs a link, from a step that really supplies it" {
@@ -52,16 +56,11 @@ test "a requirement needs a link, from a step that really supplies it" {
   var missing = good, mistaken = good
   _ = missing.links.remove(at)
   mistaken.links[at].supplier = :step(3)
-  expect not is_safe(painting, missing) and not is_safe(painting, mistaken)
+  expect not passes_as_safe(missing) and not passes_as_safe(mistaken)
 }
 
 test "a supplier has to be kept" {
-  expect not is_safe(painting, LoosePlan {
-    ..good,
-    kept: [],
-    orderings: [],
-    links: [good.links[2]],
-  })
+  expect not passes_as_safe(LoosePlan { ..good, kept: [], orderings: [], links: [good.links[2]] })
 }
 
 test "a missing or false reason is rejected" {
@@ -97,4 +96,38 @@ test "an idle step is rejected, and so is the loss of one that has to be kept" {
   var thirsty = painting
   thirsty.steps[3].must_keep = true
   expect keeps_what_serves(thirsty, with_tea) and not keeps_what_serves(thirsty, needed)
+}
+
+fn ordered(pairs: [(Int, Int)]) -> LoosePlan {
+  LoosePlan {
+    ..good,
+    orderings: pairs.map(((before, after)) => Ordering { before, after, reasons: [] }),
+  }
+}
+
+fn chains_of(loose: LoosePlan) -> Chains {
+  Chains.of(loose, 4) else panic("they're listed in order")
+}
+
+test "an ordering is rejected if it goes backward, names no kept step or is listed out of turn" {
+  wrong: List<List<(Int, Int)>> = [[(1, 0)], [(1, 1)], [(0, 4)], [(-1, 0)], [(1, 2), (0, 1)]]
+  expect Chains.of(ordered(each(wrong)), 4) is none
+}
+
+test "an ordering is rejected if it's repeated, or follows from a chain" {
+  diamond = ordered([(0, 3), (0, 1), (3, 2), (1, 2)])
+  expect has_no_spare_ordering(diamond, chains_of(diamond))
+
+  wrong: List<List<(Int, Int)>> = [
+    [(0, 1), (3, 1), (0, 1)],
+    [(0, 3), (3, 1), (0, 2), (1, 2)],
+    [(0, 1), (1, 2), (0, 2)],
+  ]
+  loose = ordered(each(wrong))
+  expect not has_no_spare_ordering(loose, chains_of(loose))
+}
+
+test "a pair counts once, however many chains order it" {
+  diamond = LoosePlan { ..ordered([(0, 3), (0, 1), (3, 2), (1, 2)]), ordered_pairs: each(-1..8) }
+  expect counts_its_pairs(diamond, chains_of(diamond)) == (diamond.ordered_pairs == 5)
 }

@@ -23,12 +23,19 @@ spec fn all_linked(plan: Plan, loose: LoosePlan) -> Bool {
     }
 }
 
-// Whether a sequence has each step after all of those that `earlier` lists for it.
-spec fn agrees(earlier: [BitSet], sequence: [Int]) -> Bool {
-  every second, steps in earlier {
-    every first: Int {
-      if steps.has(first) { place(sequence, first) < place(sequence, second) }
+// A sequence that follows each ordering follows each chain of them.
+proof fn chain_is_followed(loose: LoosePlan, sequence: List<Int>, from: Int, to: Int) {
+  require loose.is_followed_by(sequence)
+  claim if promises.leads(loose, from, to) { place(sequence, from) < place(sequence, to) }
+  decreases place(loose.kept, to)
+
+  prove every ordering in loose.orderings {
+    if place(loose.kept, ordering.before) < place(loose.kept, to)
+        and promises.leads(loose, from, ordering.before) {
+      place(sequence, from) < place(sequence, ordering.before)
     }
+  } by {
+    chain_is_followed(loose, sequence, from, ordering.before)
   }
 }
 
@@ -52,34 +59,31 @@ proof fn stays_true(plan: Plan, sequence: List<Int>, condition: Condition, from:
   if from < to { stays_true(plan, sequence, condition, from, to - 1) }
 }
 
-proof fn link_holds(
-  plan: Plan,
-  loose: LoosePlan,
-  earlier: List<BitSet>,
-  sequence: List<Int>,
-  link: Link,
-) {
-  require loose.is_followed_by(sequence), agrees(earlier, sequence)
+proof fn link_holds(plan: Plan, loose: LoosePlan, chains: Chains, sequence: List<Int>, link: Link) {
+  require loose.is_followed_by(sequence), chains.are_of(loose)
   require every index in loose.kept { 0 <= index < plan.steps.size }
-  require is_protected(plan, loose.kept, earlier, link)
+  require is_protected(plan, loose.kept, chains, link)
   claim plan.holds(sequence, used_at(sequence, link), link.condition.fact) == link.condition.is_true
+
+  prove every from: Int {
+    every to: Int {
+      if promises.leads(loose, from, to) { place(sequence, from) < place(sequence, to) }
+    }
+  } by {
+    chain_is_followed(loose, sequence, from, to)
+  }
 
   stays_true(plan, sequence, link.condition, supplied_at(sequence, link), used_at(sequence, link))
 }
 
-proof fn protected_links_work(
-  plan: Plan,
-  loose: LoosePlan,
-  earlier: List<BitSet>,
-  sequence: List<Int>,
-) {
-  require loose.is_followed_by(sequence), agrees(earlier, sequence), all_linked(plan, loose)
-  require every link in loose.links { is_protected(plan, loose.kept, earlier, link) }
+proof fn protected_links_work(plan: Plan, loose: LoosePlan, chains: Chains, sequence: List<Int>) {
+  require loose.is_followed_by(sequence), chains.are_of(loose), all_linked(plan, loose)
+  require every link in loose.links { is_protected(plan, loose.kept, chains, link) }
   claim plan.works(sequence)
 
   prove every link in loose.links {
     plan.holds(sequence, used_at(sequence, link), link.condition.fact) == link.condition.is_true
   } by {
-    link_holds(plan, loose, earlier, sequence, link)
+    link_holds(plan, loose, chains, sequence, link)
   }
 }
