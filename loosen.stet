@@ -49,7 +49,21 @@ pub fn partial_order(plan: Plan, effort: Size = default_effort) -> LoosePlan fai
     }
   }
 
-  claim if succeeds { audit.has_true_reasons(plan, result) }
+  // Each requirement has one link, which no such sequence cuts, and the reasons cite those links.
+  claim if succeeds { promises.has_one_link_each(plan, result) }
+  claim if succeeds {
+    every link in result.links { promises.is_protected(plan, result, link) }
+  }
+
+  claim if succeeds {
+    every sequence: List<Int> {
+      if result.is_followed_by(sequence) {
+        every link in result.links { promises.lasts(plan, sequence, link) }
+      }
+    }
+  }
+
+  claim if succeeds { promises.has_true_reasons(plan, result) }
 
   // No step is lost, and none is kept for nothing.
   claim if succeeds { promises.lists_each_step_once(plan, result) }
@@ -67,8 +81,20 @@ pub fn partial_order(plan: Plan, effort: Size = default_effort) -> LoosePlan fai
   chains = Chains.of(loose, plan.steps.size) else panic("an ordering is out of place")
   if not audit.has_no_spare_ordering(loose, chains) { panic("an ordering follows from the others") }
   if not audit.counts_its_pairs(loose, chains) { panic("the ordered pairs were miscounted") }
-  if not audit.is_safe(plan, loose, chains) { panic("the search found an order that isn't safe") }
+  if not audit.has_one_link_each(plan, loose) { panic("the links don't match the requirements") }
+  if not loose.links.all(link => audit.is_protected(plan, loose, chains, link)) {
+    panic("a link isn't safe")
+  }
+
   if not audit.has_true_reasons(plan, loose) { panic("an ordering lacks a true reason") }
+  prove every sequence: List<Int> {
+    if loose.is_followed_by(sequence) {
+      plan.works(sequence) and every link in loose.links { promises.lasts(plan, sequence, link) }
+    }
+  } by {
+    promises.protected_links_work(plan, loose, sequence)
+  }
+
   loose
 }
 

@@ -1,12 +1,10 @@
 // The last check of a loosened plan. It works from the user's own plan and shares no code with the
 // search, so that a mistake in the search can't become a wrong answer.
 
-part proofs/audit
-
 import bitset { BitSet }
 import ./chains { Chains }
 import ./loose_plan { Consumer, Link, LoosePlan, Ordering, Reason, place }
-import ./plan { Condition, Plan, Step }
+import ./plan { Condition, Plan }
 import ./promises
 
 pub fn lists_each_step_once(plan: Plan, loose: LoosePlan) -> Bool {
@@ -94,38 +92,106 @@ pub fn counts_its_pairs(loose: LoosePlan, chains: Chains) -> Bool {
   loose.ordered_pairs == loose.kept.sum(to => loose.kept.count(from => chains.lead(from, to)))
 }
 
-// Checks that each requirement has a link that no step can cut. That covers every sequence that
-// the orderings allow, without trying any.
-pub fn is_safe(plan: Plan, loose: LoosePlan, chains: Chains) -> Bool {
-  proved require chains.are_of(loose)
-  claim if result { loose.is_followed_by(loose.kept) }
-  claim if result {
-    every sequence: List<Int> {
-      if loose.is_followed_by(sequence) { plan.works(sequence) }
-    }
-  }
+pub fn has_one_link_each(plan: Plan, loose: LoosePlan) -> Bool {
+  proved require promises.lists_each_step_once(plan, loose)
+  claim result == promises.has_one_link_each(plan, loose)
 
-  if not loose.allows(loose.kept) or not links_every_need(plan, loose) { return false }
-  if not loose.links.all(link => is_protected(plan, loose.kept, chains, link)) { return false }
-
-  prove every sequence: List<Int> {
-    if loose.is_followed_by(sequence) { plan.works(sequence) }
-  } by {
-    protected_links_work(plan, loose, chains, sequence)
-  }
-
-  true
+  linked = linked_requirements(loose.links) else return false
+  linked == requirements(plan, loose)
 }
 
-// Checks that each ordering has a reason, and that each reason is true of the steps that it orders.
-pub fn has_true_reasons(plan: Plan, loose: LoosePlan) -> Bool {
-  claim if result {
-    every ordering in loose.orderings {
-      not ordering.reasons.is_empty() and every reason in ordering.reasons {
-        loose.links.has(reason.link()) and is_true_reason(plan, ordering, reason)
+type Requirement = (Consumer, Condition)
+
+// Returns none if a requirement has two links.
+fn linked_requirements(links: [Link]) -> Set<Requirement>? {
+  claim (result is not none) == links.all_distinct(link => (link.consumer, link.condition))
+  claim if result is some(found) {
+    every consumer: Consumer {
+      every condition: Condition {
+        found.has((consumer, condition))
+          == any link in links { link.consumer == consumer and link.condition == condition }
       }
     }
   }
+
+  var linked = Set<Requirement>()
+  for at, link in links {
+    invariant links[..at].all_distinct(done => (done.consumer, done.condition))
+    invariant every key: Requirement {
+      linked.has(key) == any done in links[..at] { (done.consumer, done.condition) == key }
+    }
+
+    if not linked.add((link.consumer, link.condition)) { return none }
+  }
+
+  linked
+}
+
+fn requirements(plan: Plan, loose: LoosePlan) -> Set<Requirement> {
+  proved require promises.lists_each_step_once(plan, loose)
+  claim every consumer: Consumer {
+    every condition: Condition {
+      result.has((consumer, condition)) == promises.requires(plan, loose, consumer, condition)
+    }
+  }
+
+  var found = Set<Requirement>()
+  add_requirements(edit found, :goal, plan.goal, plan.goal_absent)
+  for at, index in loose.kept {
+    invariant every key: Requirement {
+      found.has(key)
+        == (promises.requires(plan, loose, key.0, key.1)
+          and not (key.0 is :step(step) and not loose.kept[..at].has(step)))
+    }
+
+    add_requirements(
+      edit found,
+      :step(index),
+      plan.steps[index].needs,
+      plan.steps[index].needs_absent,
+    )
+  }
+
+  found
+}
+
+fn add_requirements(
+  edit found: Set<Requirement>,
+  consumer: Consumer,
+  present: [Text],
+  absent: [Text],
+) {
+  claim every key: Requirement {
+    found.has(key)
+      == ((old found).has(key) or (key.0 == consumer and key.1.is_among(present, absent)))
+  }
+
+  for fact in present { found.add((consumer, Condition { fact })) }
+  for fact in absent { found.add((consumer, Condition { fact, is_true: false })) }
+}
+
+pub fn is_protected(plan: Plan, loose: LoosePlan, chains: Chains, link: Link) -> Bool {
+  proved require chains.are_of(loose)
+  claim result == promises.is_protected(plan, loose, link)
+
+  if link.supplier is :step(supplier) {
+    if not loose.kept.has(supplier) { return false }
+    if link.consumer is :step(consumer) and not chains.lead(supplier, consumer) { return false }
+  }
+
+  is_supplied(plan, link)
+    and loose.kept.all(
+      index => is_outside(chains, link, index) or not undoes(plan, index, link.condition)
+    )
+}
+
+fn is_outside(chains: Chains, link: Link, index: Int) -> Bool {
+  (link.supplier is :step(supplier) and chains.lead(index, supplier))
+    or (link.consumer is :step(consumer) and (index == consumer or chains.lead(consumer, index)))
+}
+
+pub fn has_true_reasons(plan: Plan, loose: LoosePlan) -> Bool {
+  claim result == promises.has_true_reasons(plan, loose)
 
   links = Set.of(loose.links)
   loose.orderings.all(ordering => {
@@ -136,8 +202,8 @@ pub fn has_true_reasons(plan: Plan, loose: LoosePlan) -> Bool {
   })
 }
 
-pub fn is_true_reason(plan: Plan, ordering: Ordering, reason: Reason) -> Bool {
-  is_supplied(plan, reason.link()) and is_wanted(plan, reason.link()) and match reason {
+fn is_true_reason(plan: Plan, ordering: Ordering, reason: Reason) -> Bool {
+  match reason {
     :supplies(link) =>
       link.supplier == :step(ordering.before) and link.consumer == :step(ordering.after)
     :protects(link) => (link.supplier == :step(ordering.after)
@@ -161,54 +227,4 @@ fn is_supplied(plan: Plan, link: Link) -> Bool {
     :start => plan.start.has(link.condition.fact) == link.condition.is_true
     :step(index) => effect(plan, index, link.condition.fact) == some(link.condition.is_true)
   }
-}
-
-fn is_wanted(plan: Plan, link: Link) -> Bool {
-  Condition { fact, is_true } = link.condition
-  match link.consumer {
-    :step(index) => plan.steps.get(index) is some(step)
-      and if is_true { step.needs.has(fact) } else { step.needs_absent.has(fact) }
-    :goal => if is_true { plan.goal.has(fact) } else { plan.goal_absent.has(fact) }
-  }
-}
-
-fn links_every_need(plan: Plan, loose: LoosePlan) -> Bool {
-  claim if result { all_linked(plan, loose) }
-
-  links_needs_of(loose.links, :goal, plan.goal, plan.goal_absent) and loose.kept.all(index => {
-    plan.steps.get(index) is some(step)
-      and links_needs_of(loose.links, :step(index), step.needs, step.needs_absent)
-  })
-}
-
-fn links_needs_of(links: [Link], consumer: Consumer, present: [Text], absent: [Text]) -> Bool {
-  claim if result {
-    linked(links, consumer, present, true) and linked(links, consumer, absent, false)
-  }
-
-  own = links.filter(link => link.consumer == consumer)
-  present.all(fact => own.any(link => link.condition.fact == fact and link.condition.is_true))
-    and absent.all(
-      fact => own.any(link => link.condition.fact == fact and not link.condition.is_true)
-    )
-}
-
-// Whether a link's supplier establishes its condition in time, and no step can then undo it before
-// it's used.
-fn is_protected(plan: Plan, kept: [Int], chains: Chains, link: Link) -> Bool {
-  if link.supplier is :step(supplier) {
-    if not kept.has(supplier) { return false }
-    if link.consumer is :step(consumer) and not chains.lead(supplier, consumer) { return false }
-  }
-
-  is_supplied(plan, link)
-    and kept.all(
-      index => is_outside(chains, link, index) or not undoes(plan, index, link.condition)
-    )
-}
-
-// Whether a step's effects can never fall between the two ends of a link.
-fn is_outside(chains: Chains, link: Link, index: Int) -> Bool {
-  (link.supplier is :step(supplier) and chains.lead(index, supplier))
-    or (link.consumer is :step(consumer) and (index == consumer or chains.lead(consumer, index)))
 }

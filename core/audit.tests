@@ -1,4 +1,5 @@
 import ./loose_plan { Supplier }
+import ./plan { Step }
 
 const painting = Plan {
   steps: [
@@ -29,7 +30,9 @@ const good = LoosePlan {
 }
 
 fn passes_as_safe(loose: LoosePlan) -> Bool {
-  Chains.of(loose, 4) is some(chains) and is_safe(painting, loose, chains)
+  Chains.of(loose, 4) is some(chains)
+    and has_one_link_each(painting, loose)
+    and loose.links.all(given => is_protected(painting, loose, chains, given))
 }
 
 expect passes_as_safe(good) and has_true_reasons(painting, good)
@@ -57,6 +60,15 @@ test "a requirement needs a link, from a step that really supplies it" {
   _ = missing.links.remove(at)
   mistaken.links[at].supplier = :step(3)
   expect not passes_as_safe(missing) and not passes_as_safe(mistaken)
+}
+
+test "a second link for a requirement is rejected, and so is a link for no requirement" {
+  extra = each(ladder, link(:start, :step(1), "rain", false), link(:step(3), :goal, "tea"))
+  expect not has_one_link_each(painting, LoosePlan { ..good, links: good.links + [extra] })
+}
+
+test "a link to a removed step is rejected" {
+  expect not has_one_link_each(painting, LoosePlan { ..good, kept: [3, 1, 2], removed: [0] })
 }
 
 test "a supplier has to be kept" {

@@ -1,8 +1,10 @@
 // What `partial_order` promises of its result. None of this runs: audit.stet has the checks, and
 // proves that each is true exactly when its promise is kept.
 
-import ./loose_plan { LoosePlan, place }
-import ./plan { Plan }
+part proofs/promises
+
+import ./loose_plan { Consumer, Link, LoosePlan, Reason, Supplier, place }
+import ./plan { Condition, Plan }
 
 // Each recorded step is either kept or removed, and is listed just once.
 pub spec fn lists_each_step_once(plan: Plan, loose: LoosePlan) -> Bool {
@@ -59,3 +61,110 @@ pub spec fn has_no_spare_ordering(loose: LoosePlan) -> Bool {
 pub spec fn ordered_pairs(loose: LoosePlan) -> Int {
   loose.kept.sum(to => loose.kept.count(from => leads(loose, from, to)))
 }
+
+// Whether a step leaves a fact with this value, whatever it had before.
+pub spec fn sets(plan: Plan, index: Int, fact: Text, is_true: Bool) -> Bool {
+  step = plan.steps.get(index) else return false
+  if is_true { step.adds.has(fact) } else { step.removes.has(fact) and not step.adds.has(fact) }
+}
+
+pub spec fn undoes(plan: Plan, index: Int, condition: Condition) -> Bool {
+  sets(plan, index, condition.fact, not condition.is_true)
+}
+
+pub spec fn supplies(plan: Plan, supplier: Supplier, condition: Condition) -> Bool {
+  match supplier {
+    :start => plan.start.has(condition.fact) == condition.is_true
+    :step(index) => sets(plan, index, condition.fact, condition.is_true)
+  }
+}
+
+// Whether the goal or a kept step has this requirement.
+pub spec fn requires(
+  plan: Plan,
+  loose: LoosePlan,
+  consumer: Consumer,
+  condition: Condition,
+) -> Bool {
+  match consumer {
+    :step(index) => loose.kept.has(index)
+      and plan.steps.get(index) is some(step)
+      and condition.is_among(step.needs, step.needs_absent)
+    :goal => condition.is_among(plan.goal, plan.goal_absent)
+  }
+}
+
+// Each requirement has exactly one link, and there are no other links.
+pub spec fn has_one_link_each(plan: Plan, loose: LoosePlan) -> Bool {
+  loose.links.all_distinct(link => (link.consumer, link.condition)) and every consumer: Consumer {
+    every condition: Condition {
+      requires(plan, loose, consumer, condition)
+        == any link in loose.links { link.consumer == consumer and link.condition == condition }
+    }
+  }
+}
+
+// A link's supplier establishes its condition in time, and no kept step can then undo it before
+// it's used.
+pub spec fn is_protected(plan: Plan, loose: LoosePlan, link: Link) -> Bool {
+  if link.supplier is :step(supplier) {
+    if not loose.kept.has(supplier) { return false }
+    if link.consumer is :step(consumer) and not leads(loose, supplier, consumer) { return false }
+  }
+
+  supplies(plan, link.supplier, link.condition) and every index in loose.kept {
+    if undoes(plan, index, link.condition) { is_outside(loose, link, index) }
+  }
+}
+
+// Whether a step's effects can never fall between the two ends of a link.
+pub spec fn is_outside(loose: LoosePlan, link: Link, index: Int) -> Bool {
+  (link.supplier is :step(supplier) and leads(loose, index, supplier))
+    or (link.consumer is :step(consumer) and (index == consumer or leads(loose, consumer, index)))
+}
+
+// Whether, in one sequence, a link's condition is true from when it's supplied until it's used.
+pub spec fn lasts(plan: Plan, sequence: [Int], link: Link) -> Bool {
+  supplied_at(sequence, link) <= used_at(sequence, link)
+    and every count in supplied_at(sequence, link)..=used_at(sequence, link) {
+      plan.holds(sequence, count, link.condition.fact) == link.condition.is_true
+    }
+}
+
+// How many steps have run when a link's condition is established, and when it's used.
+spec fn supplied_at(sequence: [Int], link: Link) -> Int {
+  if link.supplier is :step(index) { place(sequence, index) + 1 } else { 0 }
+}
+
+spec fn used_at(sequence: [Int], link: Link) -> Int {
+  if link.consumer is :step(index) { place(sequence, index) } else { sequence.size }
+}
+
+// Each ordering has a reason. Each reason cites one of the result's links, and is true of the steps
+// that it orders.
+pub spec fn has_true_reasons(plan: Plan, loose: LoosePlan) -> Bool {
+  every ordering in loose.orderings {
+    not ordering.reasons.is_empty() and every reason in ordering.reasons {
+      is_true_reason(plan, loose.links, ordering.before, ordering.after, reason)
+    }
+  }
+}
+
+pub spec fn is_true_reason(
+  plan: Plan,
+  links: [Link],
+  before: Int,
+  after: Int,
+  reason: Reason,
+) -> Bool {
+  match reason {
+    :supplies(link) => links.has(link) and is_from(link, before) and is_to(link, after)
+    :protects(link) => links.has(link)
+      and ((is_from(link, after) and undoes(plan, before, link.condition))
+        or (is_to(link, before) and undoes(plan, after, link.condition)))
+  }
+}
+
+spec fn is_from(link: Link, step: Int) -> Bool { link.supplier is :step(index) and index == step }
+
+spec fn is_to(link: Link, step: Int) -> Bool { link.consumer is :step(index) and index == step }

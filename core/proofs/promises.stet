@@ -1,0 +1,83 @@
+// Why protected links are enough: in any sequence that follows the orderings, a link's condition
+// is true just after its supplier, and stays true up to its consumer.
+
+part of promises
+
+// A sequence that follows each ordering follows each chain of them.
+proof fn chain_is_followed(loose: LoosePlan, sequence: List<Int>, from: Int, to: Int) {
+  require loose.is_followed_by(sequence)
+  claim if leads(loose, from, to) { place(sequence, from) < place(sequence, to) }
+  decreases place(loose.kept, to)
+
+  prove every ordering in loose.orderings {
+    if place(loose.kept, ordering.before) < place(loose.kept, to)
+        and leads(loose, from, ordering.before) {
+      place(sequence, from) < place(sequence, ordering.before)
+    }
+  } by {
+    chain_is_followed(loose, sequence, from, ordering.before)
+  }
+}
+
+proof fn stays_true(plan: Plan, sequence: List<Int>, condition: Condition, from: Int, to: Int) {
+  require 0 <= from <= to <= sequence.size
+  require every index in sequence { 0 <= index < plan.steps.size }
+  require plan.holds(sequence, from, condition.fact) == condition.is_true
+  require every at in from..to { not undoes(plan, sequence[at], condition) }
+  claim plan.holds(sequence, to, condition.fact) == condition.is_true
+  decreases to
+
+  if from < to { stays_true(plan, sequence, condition, from, to - 1) }
+}
+
+proof fn link_lasts(plan: Plan, loose: LoosePlan, sequence: List<Int>, link: Link) {
+  require loose.is_followed_by(sequence),
+    lists_each_step_once(plan, loose),
+    is_protected(plan, loose, link)
+  claim lasts(plan, sequence, link)
+
+  prove every from: Int {
+    every to: Int {
+      if leads(loose, from, to) { place(sequence, from) < place(sequence, to) }
+    }
+  } by {
+    chain_is_followed(loose, sequence, from, to)
+  }
+
+  prove every count in supplied_at(sequence, link)..=used_at(sequence, link) {
+    plan.holds(sequence, count, link.condition.fact) == link.condition.is_true
+  } by {
+    stays_true(plan, sequence, link.condition, supplied_at(sequence, link), count)
+  }
+}
+
+pub proof fn protected_links_work(plan: Plan, loose: LoosePlan, sequence: List<Int>) {
+  require loose.is_followed_by(sequence),
+    lists_each_step_once(plan, loose),
+    has_one_link_each(plan, loose)
+  require every link in loose.links { is_protected(plan, loose, link) }
+  claim every link in loose.links { lasts(plan, sequence, link) }
+  claim plan.works(sequence)
+
+  prove every link in loose.links { lasts(plan, sequence, link) } by {
+    link_lasts(plan, loose, sequence, link)
+  }
+
+  prove every link in loose.links {
+    plan.holds(sequence, used_at(sequence, link), link.condition.fact) == link.condition.is_true
+  }
+
+  prove every fact in plan.goal { requires(plan, loose, :goal, Condition { fact }) }
+  prove every fact in plan.goal_absent {
+    requires(plan, loose, :goal, Condition { fact, is_true: false })
+  }
+
+  prove every index in loose.kept {
+    (every fact in plan.steps[index].needs {
+      requires(plan, loose, :step(index), Condition { fact })
+    })
+      and every fact in plan.steps[index].needs_absent {
+        requires(plan, loose, :step(index), Condition { fact, is_true: false })
+      }
+  }
+}
