@@ -74,6 +74,18 @@ pub fn partial_order(plan: Plan, effort: Size = default_effort) -> LoosePlan fai
   claim if succeeds { promises.has_no_spare_ordering(result) }
   claim if succeeds { result.ordered_pairs == promises.ordered_pairs(result) }
 
+  // A stage's steps don't get in each other's way, and running the stages in turn always works.
+  claim if succeeds { promises.has_earliest_stages(result) }
+  claim if succeeds {
+    every stage in result.stages { promises.can_run_together(plan, result, stage) }
+  }
+
+  claim if succeeds {
+    every sequence: List<Int> {
+      if promises.goes_by_stages(result, sequence) { plan.works(sequence) }
+    }
+  }
+
   plan.check()
   loose = propose(NumberedPlan.of(plan), effort)
   if not audit.lists_each_step_once(plan, loose) { panic("a step was lost or listed twice") }
@@ -87,6 +99,15 @@ pub fn partial_order(plan: Plan, effort: Size = default_effort) -> LoosePlan fai
   }
 
   if not audit.has_true_reasons(plan, loose) { panic("an ordering lacks a true reason") }
+  if not audit.has_earliest_stages(plan, loose) { panic("a step is in the wrong stage") }
+
+  proof promises.stages_are_parallel(plan, loose)
+  prove every sequence: List<Int> {
+    if promises.goes_by_stages(loose, sequence) { loose.is_followed_by(sequence) }
+  } by {
+    promises.stages_follow_the_order(plan, loose, sequence)
+  }
+
   prove every sequence: List<Int> {
     if loose.is_followed_by(sequence) {
       plan.works(sequence) and every link in loose.links { promises.lasts(plan, sequence, link) }

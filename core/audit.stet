@@ -228,3 +228,44 @@ fn is_supplied(plan: Plan, link: Link) -> Bool {
     :step(index) => effect(plan, index, link.condition.fact) == some(link.condition.is_true)
   }
 }
+
+pub fn has_earliest_stages(plan: Plan, loose: LoosePlan) -> Bool {
+  proved require promises.lists_each_step_once(plan, loose), promises.has_listed_orderings(loose)
+  claim result == promises.has_earliest_stages(loose)
+
+  if loose.stages.flat_map(stage => stage) != loose.kept { return false }
+  numbers = stage_numbers(loose, plan.steps.size)
+  tight = loose.orderings.filter_map(ordering => {
+    if numbers[ordering.before] == numbers[ordering.after] - 1 {
+      some(ordering.after)
+    } else {
+      none
+    }
+  })
+
+  held_back = Set.of(tight)
+  loose.stages.all(stage => not stage.is_empty())
+    and loose.orderings.all(ordering => numbers[ordering.before] < numbers[ordering.after])
+    and loose.kept.all(step => numbers[step] == 0 or held_back.has(step))
+}
+
+fn stage_numbers(loose: LoosePlan, step_count: Size) -> List<Size> {
+  proved require every stage in loose.stages {
+    every step in stage { 0 <= step < step_count }
+  }
+
+  claim result.size == step_count
+  claim every step, number in result { number == promises.stage_of(loose, step) }
+
+  var numbers = List.filled(step_count, Size(loose.stages.size))
+  for number, stage in reverse loose.stages {
+    invariant numbers.size == step_count
+    invariant every step, found in numbers {
+      promises.stage_of(loose, step) < number or found == promises.stage_of(loose, step)
+    }
+
+    for step in stage { numbers[step] = number }
+  }
+
+  numbers
+}

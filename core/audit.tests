@@ -143,3 +143,15 @@ test "a pair counts once, however many chains order it" {
   diamond = LoosePlan { ..ordered([(0, 3), (0, 1), (3, 2), (1, 2)]), ordered_pairs: each(-1..8) }
   expect counts_its_pairs(diamond, chains_of(diamond)) == (diamond.ordered_pairs == 5)
 }
+
+test "stages are rejected if a step is missing, too early or later than it has to be" {
+  expect has_earliest_stages(painting, good)
+  wrong: List<List<List<Int>>> = [
+    [[0, 3], [1]],
+    [[0, 3], [1], [2, 3]],
+    [[0, 3], [1, 2]],
+    [[0], [3, 1], [2]],
+    [[0, 3], [1], [2], []],
+  ]
+  expect not has_earliest_stages(painting, LoosePlan { ..good, stages: each(wrong) })
+}

@@ -168,3 +168,48 @@ pub spec fn is_true_reason(
 spec fn is_from(link: Link, step: Int) -> Bool { link.supplier is :step(index) and index == step }
 
 spec fn is_to(link: Link, step: Int) -> Bool { link.consumer is :step(index) and index == step }
+
+// The first stage that has a step.
+pub spec fn stage_of(loose: LoosePlan, step: Int) -> Int {
+  loose.stages.find_where(stage => stage.has(step)) else loose.stages.size
+}
+
+// The stages divide up `kept`, and each step is in the one just after the last that it waits for.
+pub spec fn has_earliest_stages(loose: LoosePlan) -> Bool {
+  loose.stages.flat_map(stage => stage) == loose.kept
+    and (every stage in loose.stages { not stage.is_empty() })
+    and (every ordering in loose.orderings {
+      stage_of(loose, ordering.before) < stage_of(loose, ordering.after)
+    })
+    and every step in loose.kept {
+      stage_of(loose, step) == 0 or any ordering in loose.orderings {
+        ordering.after == step and stage_of(loose, ordering.before) + 1 == stage_of(loose, step)
+      }
+    }
+}
+
+// No step of the stage waits for another, supplies another, or undoes what another needs.
+pub spec fn can_run_together(plan: Plan, loose: LoosePlan, stage: [Int]) -> Bool {
+  every one in stage {
+    every other in stage {
+      not leads(loose, one, other)
+        and (every link in loose.links { not (is_from(link, one) and is_to(link, other)) })
+        and (one == other or not spoils(plan, one, other))
+    }
+  }
+}
+
+// Whether one step undoes something that another needs.
+pub spec fn spoils(plan: Plan, one: Int, other: Int) -> Bool {
+  step = plan.steps.get(other) else return false
+  (any fact in step.needs { sets(plan, one, fact, false) })
+    or any fact in step.needs_absent { sets(plan, one, fact, true) }
+}
+
+// Whether a sequence runs the stages in turn, with each one's steps in any order.
+pub spec fn goes_by_stages(loose: LoosePlan, sequence: [Int]) -> Bool {
+  is_permutation(sequence, loose.stages.flat_map(stage => stage))
+    and every later, step in sequence {
+      every at in 0..later { stage_of(loose, sequence[at]) <= stage_of(loose, step) }
+    }
+}
