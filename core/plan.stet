@@ -106,14 +106,17 @@ pub spec fn Plan.works(self, sequence: [Int]) -> Bool {
     and every fact in @goal_absent { not @holds(sequence, sequence.size, fact) }
 }
 
-// Whether a refusal names a real requirement that isn't met, with no failure before it.
+// Whether a refusal names the first requirement that isn't met, with no failure before it.
 pub spec fn Plan.first_fails_with(self, refusal: Refusal) -> Bool {
   match refusal {
     :step_failed(failed) => @steps.get(failed.index) is some(step)
       and step.name == failed.name
       and failed.unmet.is_among(step.needs, step.needs_absent)
       and @gets_stuck(failed.index, failed.unmet)
-    :goal_missed(unmet) => unmet.is_among(@goal, @goal_absent) and @gets_stuck(@steps.size, unmet)
+      and @meets_those_before(failed.index, failed.unmet, step.needs, step.needs_absent)
+    :goal_missed(unmet) => unmet.is_among(@goal, @goal_absent)
+      and @gets_stuck(@steps.size, unmet)
+      and @meets_those_before(@steps.size, unmet, @goal, @goal_absent)
   }
 }
 
@@ -122,6 +125,25 @@ pub spec fn Plan.gets_stuck(self, count: Int, unmet: Condition) -> Bool {
   recorded = range_list(0, @steps.size)
   (every at in 0..count { @can_run(recorded, at) })
     and @holds(recorded, count, unmet.fact) != unmet.is_true
+}
+
+// Whether the first `count` recorded steps meet each requirement that's listed before `unmet`.
+pub spec fn Plan.meets_those_before(
+  self,
+  count: Int,
+  unmet: Condition,
+  present: [Text],
+  absent: [Text],
+) -> Bool {
+  recorded = range_list(0, @steps.size)
+  if unmet.is_true {
+    every fact in present[..present.find(unmet.fact) else 0] { @holds(recorded, count, fact) }
+  } else {
+    (every fact in present { @holds(recorded, count, fact) })
+      and every fact in absent[..absent.find(unmet.fact) else 0] {
+        not @holds(recorded, count, fact)
+      }
+  }
 }
 
 pub spec fn Condition.is_among(self, present: [Text], absent: [Text]) -> Bool {

@@ -33,3 +33,15 @@ test "a fact that a step both adds and removes ends up true" {
   renew = Step { name: "renew", adds: ["lease"], removes: ["lease"] }
   expect verdict(Plan { steps: [renew], goal: ["lease"] }) == "works"
 }
+
+test "a refusal names the first unmet need, and only then one that has to be absent" {
+  start: List<Text> = ["a", "x", "y"]
+  plan = Plan { start, steps: [], goal: ["a", "b", "c"], goal_absent: ["w", "x", "y"] }
+  expect verdict(plan).ends_with(`needs "b"`)
+  expect verdict(Plan { ..plan, goal: ["a"] }).ends_with(`needs not "x"`)
+}
+
+test "facts are compared byte for byte" {
+  goal: List<Text> = [each("Café", "café ", "cafe\u{301}", "")]
+  expect Plan { start: ["café"], steps: [], goal }.check() fails :goal_missed(_)
+}

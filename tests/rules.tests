@@ -128,3 +128,25 @@ test "every plan of up to three steps on one fact is loosened or rightly refused
 
   expect loosened > 0
 }
+
+test "listing a fact twice is the same as listing it once" (
+  seed: u64,
+  steps: FewSteps,
+  facts: FactCount,
+) {
+  plan = random_plan(seed, steps, facts)
+  doubled = loosen.Plan {
+    start: plan.start + plan.start,
+    steps: plan.steps.map(step => loosen.Step {
+      ..step,
+      needs: step.needs + step.needs,
+      needs_absent: step.needs_absent + step.needs_absent,
+      adds: step.adds + step.adds,
+      removes: step.removes + step.removes,
+    }),
+    goal: plan.goal + plan.goal,
+    goal_absent: plan.goal_absent + plan.goal_absent,
+  }
+
+  expect partial_order(doubled) == partial_order(plan)
+}
