@@ -7,7 +7,7 @@
 part proofs/needless
 
 import bitset { BitSet }
-import ./numbered { NumberedPlan, NumberedStep, negation, opposite }
+import ./numbered { NumberedPlan, NumberedStep, negation, opposite, position }
 
 type Direction = forward | backward
 
@@ -20,10 +20,6 @@ pub spec fn is_part_of(part: [Size], whole: [Size]) -> Bool {
   every later, index in part {
     whole.has(index) and every at in 0..later { position(whole, part[at]) < position(whole, index) }
   }
-}
-
-pub spec fn position(sequence: [Size], index: Size) -> Int {
-  sequence.find(index) else sequence.size
 }
 
 pub spec fn is_needed(plan: NumberedPlan, sequence: [Size], at: Int) -> Bool {

@@ -119,6 +119,11 @@ pub spec fn NumberedPlan.are_steps(self, sequence: [Size]) -> Bool {
   sequence.all_distinct(index => index) and every index in sequence { index < @steps.size }
 }
 
+// Where a step or a node first appears in a sequence.
+pub spec fn position(sequence: [Size], index: Size) -> Int {
+  sequence.find(index) else sequence.size
+}
+
 // Whether a condition holds once the first `count` steps of a sequence have run.
 pub spec fn NumberedPlan.holds(self, sequence: [Size], count: Int, condition: Size) -> Bool {
   if count <= 0 { return @start.get(condition) else false }

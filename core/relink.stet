@@ -4,7 +4,6 @@
 // fall inside a link and undo it. Each move mends one flaw by ordering two nodes. Moves only ever
 // add ordered pairs, so a branch can be dropped once it has as many as the best solution.
 
-import bitset { BitSet }
 import ./order { Mark, Order }
 import ./problem { Need, Problem, Solution }
 
@@ -36,7 +35,7 @@ pub fn improve(problem: Problem, edit best: Solution, open_needs: [Size], effort
   claim result.effort_spent >= 0
   claim result.effort_spent > 0 or problem.needs.is_empty()
 
-  order = problem.least_order(best.suppliers, best.order.sequence(), without: BitSet.of(open_needs))
+  order = problem.least_order(best.suppliers, best.order.sequence(), without: open_needs)
   setup =
     order.size * order.row_words + problem.needs.sum(need => 1 + problem.undoers_of(need).size)
   var search = Search {
