@@ -19,6 +19,7 @@ pub type Order {
   trail: List<(Size, u64)> = [],
 }
   claim @has_its_shape()
+  claim 0 <= @pairs <= max_size * max_size
 
 // Whether one node precedes another. The claims below are written in these terms.
 pub spec fn Order.has(self, first: Int, second: Int) -> Bool {

@@ -156,11 +156,26 @@ pub fn Problem.makers_of(self, need: Need) -> [Size] { @makers[need.condition] }
 
 // The nodes that undo a need's condition. The start and the consumer may be among them, and are no
 // threat.
-pub fn Problem.undoers_of(self, need: Need) -> [Size] { @makers[opposite(need.condition)] }
+pub fn Problem.undoers_of(self, need: Need) -> [Size] {
+  proved require @needs.has(need)
+  claim every node in result {
+    @undoes(node, need) and node <= @sequence.size and not @makes(node, need.condition)
+  }
+
+  claim every node: Size {
+    if @undoes(node, need) { result.has(node) }
+  }
+
+  claim is_rising(result)
+  claim never panics
+
+  prove need.condition < @makers.size and negation(need.condition) < @makers.size
+  @makers[opposite(need.condition)]
+}
 
 // Leaves out each need that has just one possible supplier and no threats.
 pub fn Problem.needs_with_a_choice(self) -> List<Size> {
-  claim result.all_distinct(id => id), every id in result { id < @needs.size }
+  claim @are_need_ids(result)
   claim never panics
 
   var ids = List<Size>()

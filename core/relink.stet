@@ -4,20 +4,20 @@
 // fall inside a link and undo it. Each move mends one flaw by ordering two nodes. Moves only ever
 // add ordered pairs, so a branch can be dropped once it has as many as the best solution.
 
+part proofs/relink
+
 import ./order { Mark, Order }
-import ./problem { Need, Problem, Solution }
+import ./problem { Need, Problem, Solution, is_ordering, is_outside, sequence_keeps_links }
 
 // `is_complete` says that every choice was tried or ruled out before the effort ran out.
-pub data Outcome { is_complete: Bool, effort_spent: Int }
+pub data Outcome { is_complete: Bool, effort_spent: i128 }
 
 // Puts `first` before `second`, which leads to at least `cost` more ordered pairs. If `links` names
 // a need, then `first` becomes its supplier.
-type Move { first: Size, second: Size, cost: Int, links: Size? }
+type Move { first: Size, second: Size, cost: Size, links: Size? }
 
 // A state to return to, and the moves that are left to try from it, with the cheapest last.
-type Branch { mark: Mark, link_count: Size, moves: List<Move> }
-
-spec fn moves_left(branches: [Branch]) -> Int { branches.sum(branch => branch.moves.size) }
+type Branch { mark: Mark, link_count: Size, moves: List<Move>, chosen: ProofOnly<List<Choice>> }
 
 type Search {
   problem: read Problem,
@@ -25,41 +25,67 @@ type Search {
   order: Order,
   // The suppliers of the open needs, in the order that they were chosen.
   suppliers: Map<Size, Size> = Map(),
-  pairs_to_beat: Int,
-  effort_left: Int,
+  pairs_to_beat: Size,
+  effort_left: Size,
+  task: ProofOnly<Task>,
 }
+  claim identical(@task.problem, @problem), @task.open == @open_needs
+  claim @problem.are_need_ids(@open_needs), @problem.is_ordered_by(@order)
 
 // Replaces `best` only with a strictly looser solution. A unit of effort is about one comparison of
 // two nodes.
-pub fn improve(problem: Problem, edit best: Solution, open_needs: [Size], effort: Int) -> Outcome {
-  claim result.effort_spent >= 0
-  claim result.effort_spent > 0 or problem.needs.is_empty()
+pub fn improve(problem: Problem, edit best: Solution, open_needs: [Size], effort: Size) -> Outcome {
+  proved require problem.is_solved_by(best), problem.are_need_ids(open_needs)
+  claim problem.is_solved_by(best)
+  claim 0 < result.effort_spent < 1 << 120
+  claim never panics
 
-  order = problem.least_order(best.suppliers, best.order.sequence(), without: open_needs)
-  setup =
-    order.size * order.row_words + problem.needs.sum(need => 1 + problem.undoers_of(need).size)
+  nodes = best.order.sequence()
+  proof sequence_keeps_links(problem, best, nodes)
+  order = problem.least_order(best.suppliers, nodes, without: open_needs)
+  setup = setup_effort(problem, order)
   var search = Search {
     problem,
     open_needs,
     order,
     pairs_to_beat: best.order.pairs,
     effort_left: effort,
+    task: proof_only(Task { problem, open: open_needs, standing: best.suppliers }),
   }
 
   is_complete = search.order.pairs == best.order.pairs or search.run(edit best)
   Outcome { is_complete, effort_spent: setup + effort - search.effort_left }
 }
 
+// What it took to build the order that a search starts from.
+fn setup_effort(problem: Problem, order: Order) -> i128 {
+  proved require order.size > 0
+  claim 0 < result < 1 << 110
+  claim never panics
+
+  var effort = i128(order.size * order.row_words)
+  for id, need in problem.needs {
+    invariant 0 < effort <= (id + 1) << 57
+
+    effort += 1 + problem.undoers_of(need).size
+  }
+
+  effort
+}
+
 // Returns false if the effort ran out.
 fn Search.run(edit self, edit best: Solution) -> Bool {
-  claim @effort_left <= old @effort_left
+  proved require @is_sound(), @task.is_done_by(best)
+  claim @effort_left <= old @effort_left, @task.is_done_by(best)
+  claim never panics
 
   var branches = List<Branch>()
   loop {
-    invariant @effort_left <= old @effort_left
+    invariant @effort_left <= old @effort_left, @task.is_done_by(best)
+    invariant @is_sound(), @is_below(branches)
 
     // Finding new moves takes effort, and each pass uses up a move.
-    decreases (max(@effort_left, 0), moves_left(branches))
+    decreases (@effort_left, moves_left(branches))
 
     choice = @next_choice() catch OutOfEffort(_) { return false }
     if choice is some(moves) {
@@ -67,6 +93,7 @@ fn Search.run(edit self, edit best: Solution) -> Bool {
         mark: @order.mark(),
         link_count: @suppliers.size,
         moves: moves.reversed(),
+        chosen: proof_only(@chosen()),
       })
     } else {
       @record(edit best)
@@ -77,7 +104,21 @@ fn Search.run(edit self, edit best: Solution) -> Bool {
 }
 
 fn Search.record(edit self, edit best: Solution) {
-  for id, supplier in @suppliers { best.suppliers[id] = supplier }
+  proved require @is_sound(), @has_weighed(@open_needs, none), @task.is_done_by(best)
+  claim @task.is_done_by(best)
+  claim never panics
+
+  for at in 0..@suppliers.size {
+    invariant best.suppliers.size == @task.standing.size
+    invariant every id, supplier in @task.standing {
+      @open_needs.has(id) or best.suppliers[id] == supplier
+    }
+
+    invariant every choice in @chosen()[..at] { best.suppliers.get(choice.key) == choice.value }
+
+    best.suppliers[@suppliers.key_at(at)] = @suppliers.value_at(at)
+  }
+
   best.order = @order
   @pairs_to_beat = @order.pairs
 }
@@ -85,11 +126,14 @@ fn Search.record(edit self, edit best: Solution) {
 // Backs up to the latest move that could still beat the best solution, and makes it. Returns false
 // if there's none.
 fn Search.take_next_branch(edit self, edit branches: List<Branch>) -> Bool {
+  proved require @is_below(branches)
   claim @effort_left == old @effort_left
+  claim if result { @is_sound() and @is_below(branches) }
   claim if result { moves_left(branches) < moves_left(old branches) }
+  claim never panics
 
   while not branches.is_empty() {
-    invariant moves_left(branches) <= moves_left(old branches)
+    invariant @is_below(branches), moves_left(branches) <= moves_left(old branches)
     decreases (branches.size, moves_left(branches))
 
     edit branch = branches[branches.size - 1]
@@ -98,11 +142,7 @@ fn Search.take_next_branch(edit self, edit branches: List<Branch>) -> Bool {
       continue
     }
 
-    @order.roll_back(branch.mark)
-    for at in reverse branch.link_count..@suppliers.size {
-      _ = @suppliers.swap_remove(@suppliers.key_at(at))
-    }
-
+    @return_to(branch)
     if @order.pairs + move.cost < @pairs_to_beat {
       @make(move)
       return true
@@ -112,7 +152,25 @@ fn Search.take_next_branch(edit self, edit branches: List<Branch>) -> Bool {
   false
 }
 
+fn Search.return_to(edit self, branch: Branch) {
+  proved require branch.led_to(@order, @chosen()), branch.link_count == branch.chosen.size
+  proved require @problem.is_ordered_by(branch.mark.order)
+  claim @order == branch.mark.order, @chosen() == branch.chosen
+  claim never panics
+
+  @order.roll_back(branch.mark)
+  for at in reverse branch.link_count..@suppliers.size {
+    invariant @suppliers.size == at, branch.chosen.is_prefix_of(@suppliers.entry_list())
+
+    _ = @suppliers.swap_remove(@suppliers.key_at(at))
+  }
+}
+
 fn Search.make(edit self, move: Move) {
+  proved require @is_sound(), @task.allows(@order, @chosen(), move)
+  claim @is_sound(), @follows(old self), @has_made(move, old self)
+  claim never panics
+
   @order.add(move.first, move.second)
   if move.links is some(id) { @suppliers[id] = move.first }
 }
@@ -120,32 +178,31 @@ fn Search.make(edit self, move: Move) {
 // Makes every move that's forced, and then returns the moves for one flaw, cheapest first. That's
 // an empty list at a dead end, and none if no flaw is left.
 fn Search.next_choice(edit self) -> List<Move>? {
+  proved require @is_sound()
   claim @effort_left <= old @effort_left
-  claim if succeeds and result is some(moves) and not moves.is_empty() {
-    0 <= @effort_left < old @effort_left
+  claim if succeeds {
+    @is_sound() and @follows(old self) and @has_weighed(@open_needs, result)
   }
 
-  loop {
-    invariant @effort_left <= old @effort_left
-    decreases max(@effort_left, 0)
+  claim if succeeds and result is some(moves) and not moves.is_empty() {
+    @effort_left < old @effort_left
+  }
 
-    spec effort_before = @effort_left
+  claim never panics
+
+  loop {
+    invariant @is_sound(), @follows(old self)
+    decreases @effort_left
+
+    spec before = self
     pairs = @order.pairs
     var choice: List<Move>? = none
-    for id in @open_needs {
-      invariant @effort_left <= effort_before
-      invariant 0 <= @effort_left < effort_before or (choice is none and @order.pairs == pairs)
+    for at, id in @open_needs {
+      invariant @is_sound(), @follows(before)
+      invariant @effort_left < before.effort_left or (choice is none and @order.pairs == pairs)
+      invariant if @order.pairs == pairs { @has_weighed(@open_needs[..at], choice) }
 
-      need = @problem.needs[id]
-      if not @suppliers.has(id) and not @weigh(@ways_to_supply(id), edit choice) { return [] }
-      supplier = @suppliers.get(id) else continue
-      @spend(1 + @problem.undoers_of(need).size)
-      for undoer in @problem.undoers_of(need) {
-        invariant 0 <= @effort_left < effort_before
-
-        if not @threatens(undoer, supplier, need) { continue }
-        if not @weigh(@ways_to_protect(undoer, supplier, need), edit choice) { return [] }
-      }
+      if not @weigh_flaws_of(id, edit choice, proof_only(at)) { return [] }
     }
 
     // A forced move may have changed the costs that were worked out before it.
@@ -153,9 +210,71 @@ fn Search.next_choice(edit self) -> List<Move>? {
   }
 }
 
+// Weighs each flaw of the open need at one place in their list. Returns false at a dead end.
+fn Search.weigh_flaws_of(
+  edit self,
+  id: Size,
+  edit choice: List<Move>?,
+  at: ProofOnly<Int>,
+) -> Bool {
+  proved require @is_sound(), 0 <= at < @open_needs.size, @open_needs[at] == id
+  claim @effort_left <= old @effort_left
+  claim if succeeds { @is_sound() and @follows(old self) }
+  claim if succeeds and result { @effort_left < old @effort_left }
+  claim if succeeds
+      and result
+      and @order == old @order
+      and (old self).has_weighed(@open_needs[..at], old choice) {
+    @has_weighed(@open_needs[..at + 1], choice)
+  }
+
+  claim never panics
+
+  spec was_weighed = @has_weighed(@open_needs[..at], choice)
+  if not @suppliers.has(id) and not @weigh(@ways_to_supply(id), edit choice) { return false }
+  supplier = @suppliers.get(id) else return true
+  need = @problem.needs[id]
+  undoers = @problem.undoers_of(need)
+  @spend(1 + undoers.size)
+  for done, undoer in undoers {
+    invariant @is_sound(), @follows(old self), @effort_left < old @effort_left
+    invariant any chosen in @chosen() { chosen.key == id and chosen.value == supplier }
+    invariant if was_weighed and @order == old @order {
+      if choice is none {
+        @has_weighed(@open_needs[..at], none)
+          and every node in undoers[..done] { is_outside(@order, node, supplier, need) }
+      } else {
+        @has_weighed(@open_needs[..at + 1], choice)
+      }
+    }
+
+    if not @threatens(undoer, supplier, need) { continue }
+    if not @weigh(@ways_to_protect(undoer, supplier, need), edit choice) { return false }
+  }
+
+  true
+}
+
 // Takes the moves for one flaw, and returns false if there are none. A lone move is made at once.
 // Otherwise the flaw that leaves the least to search becomes the choice.
 fn Search.weigh(edit self, take moves: List<Move>, edit choice: List<Move>?) -> Bool {
+  proved require @is_sound(), @allows(moves)
+  claim result == not (old moves).is_empty(), @is_sound(), @follows(old self)
+  claim if (old moves).size == 1 {
+    @has_made((old moves)[0], old self)
+  } else {
+    identical(self, old self)
+  }
+
+  claim if (old moves).size > 1 {
+    choice is some(chosen)
+      and (choice == old choice or every move in chosen { (old moves).has(move) })
+  } else {
+    choice == old choice
+  }
+
+  claim never panics
+
   if moves.is_empty() { return false }
   moves.sort_by(move => move.cost)
   if moves.size == 1 {
@@ -168,20 +287,26 @@ fn Search.weigh(edit self, take moves: List<Move>, edit choice: List<Move>?) -> 
 }
 
 // Estimates how much there is to search below some moves, by how far each is from the bound.
-fn Search.room_after(self, moves: [Move]) -> Int {
-  moves.sum(move => @pairs_to_beat - @order.pairs - move.cost)
+fn Search.room_after(self, moves: [Move]) -> i128 {
+  moves.sum(move => i128(@pairs_to_beat - @order.pairs - move.cost))
 }
 
 fn Search.ways_to_supply(edit self, id: Size) -> List<Move> {
+  proved require @open_needs.has(id), not @suppliers.has(id)
   claim @effort_left <= old @effort_left
-  claim if succeeds and not result.is_empty() { 0 <= @effort_left < old @effort_left }
+  claim if succeeds {
+    @order == old @order and @allows(result) and every move in result { move.links == id }
+  }
+
+  claim if succeeds and not result.is_empty() { @effort_left < old @effort_left }
+  claim never panics
 
   need = @problem.needs[id]
   undoers = @problem.undoers_of(need)
   var moves = List<Move>()
   for maker in @problem.makers_of(need) {
-    invariant @effort_left <= old @effort_left
-    invariant moves.is_empty() or 0 <= @effort_left < old @effort_left
+    invariant @order == old @order, @allows(moves), every found in moves { found.links == id }
+    invariant @effort_left <= old @effort_left, moves.is_empty() or @effort_left < old @effort_left
 
     @spend(1)
     if maker == need.consumer or @order.precedes(need.consumer, maker) { continue }
@@ -206,6 +331,19 @@ fn Search.ways_to_supply(edit self, id: Size) -> List<Move> {
 }
 
 fn Search.ways_to_protect(edit self, undoer: Size, supplier: Size, need: Need) -> List<Move> {
+  proved require undoer < @order.size, supplier < @order.size, need.consumer < @order.size
+  claim @effort_left <= old @effort_left
+  claim if succeeds {
+    every move in result {
+      can_add(@order, move.first, move.second)
+        and move.links is none
+        and ((move.first == need.consumer and move.second == undoer)
+          or (move.first == undoer and move.second == supplier))
+    }
+  }
+
+  claim never panics
+
   var moves = List<Move>()
   if @priced(need.consumer, undoer) is some(move) { moves.push(move) }
   if @priced(undoer, supplier) is some(move) { moves.push(move) }
@@ -213,6 +351,9 @@ fn Search.ways_to_protect(edit self, undoer: Size, supplier: Size, need: Need) -
 }
 
 fn Search.threatens(self, undoer: Size, supplier: Size, need: Need) -> Bool {
+  proved require undoer < @order.size, supplier < @order.size, need.consumer < @order.size
+  claim result == not is_outside(@order, undoer, supplier, need)
+
   undoer != need.consumer
     and not @order.precedes(undoer, supplier)
     and not @order.precedes(need.consumer, undoer)
@@ -221,13 +362,24 @@ fn Search.threatens(self, undoer: Size, supplier: Size, need: Need) -> Bool {
 // A link's price includes the protections that it forces. No undoer may be between its two ends.
 // Returns none if it couldn't lead to a looser solution.
 fn Search.priced_link(edit self, id: Size, supplier: Size) -> Move? {
-  claim @effort_left <= old @effort_left
-  claim if succeeds and old @effort_left >= 0 { @effort_left >= 0 }
+  proved require @problem.needs.get(id) is some(wanted)
+    and @problem.makes(supplier, wanted.condition)
+    and can_add(@order, supplier, wanted.consumer)
+    and is_clear(@problem, @order, supplier, wanted)
+  claim @effort_left <= old @effort_left, if succeeds { @order == old @order }
+  claim if succeeds and result is some(move) {
+    move.first == supplier and move.second == @problem.needs[id].consumer and move.links == id
+  }
+
+  claim never panics
 
   need = @problem.needs[id]
   (mark, pairs) = (@order.mark(), @order.pairs)
   @add(supplier, need.consumer)
   for undoer in @problem.undoers_of(need) {
+    invariant @order.grew_from(old @order), is_clear(@problem, @order, supplier, need)
+    invariant @order.has(supplier, need.consumer), @effort_left <= old @effort_left
+
     if @order.pairs >= @pairs_to_beat { break }
     if not @threatens(undoer, supplier, need) { continue }
     if @order.precedes(supplier, undoer) {
@@ -245,6 +397,8 @@ fn Search.priced_link(edit self, id: Size, supplier: Size) -> Move? {
 
 // Returns none if the move would make a cycle, or couldn't lead to a looser solution.
 fn Search.priced(edit self, first: Size, second: Size) -> Move? {
+  proved require first < @order.size, second < @order.size
+
   cost = try @order.cost(first, second)
   @spend_on_pairs(cost)
   if @order.pairs + cost < @pairs_to_beat {
@@ -255,13 +409,18 @@ fn Search.priced(edit self, first: Size, second: Size) -> Move? {
 }
 
 fn Search.add(edit self, first: Size, second: Size) {
+  proved require can_add(@order, first, second)
+
   pairs = @order.pairs
   @order.add(first, second)
   @spend_on_pairs(@order.pairs - pairs)
 }
 
 // Adding or counting new pairs looks at every node, and then at the row of each that's affected.
-fn Search.spend_on_pairs(edit self, pairs: Int) {
+fn Search.spend_on_pairs(edit self, pairs: Size) {
+  claim @effort_left <= old @effort_left
+  claim never panics
+
   if pairs > 0 {
     @spend(@order.size + min(pairs, @order.size) * @order.row_words)
   }
@@ -269,7 +428,11 @@ fn Search.spend_on_pairs(edit self, pairs: Int) {
 
 type OutOfEffort {}
 
-fn Search.spend(edit self, effort: Int) fails OutOfEffort {
+fn Search.spend(edit self, effort: Size) fails OutOfEffort {
+  if effort > @effort_left {
+    @effort_left = 0
+    fail OutOfEffort {}
+  }
+
   @effort_left -= effort
-  if @effort_left < 0 { fail OutOfEffort {} }
 }

@@ -16,21 +16,25 @@ const effort_parts = 200
 pub data Found { solution: Solution, is_loosest: Bool }
 
 pub fn loosest(problem: Problem, effort: Size) -> Found {
-  var solution = problem.first_solution(), effort_left: Int = effort, width = first_width
+  claim problem.is_solved_by(result.solution)
+  claim never panics
+
+  var solution = problem.first_solution(), effort_left = effort, width = first_width
   needs = problem.needs_with_a_choice()
   while width < needs.size {
-    invariant width >= first_width
-    decreases (needs.size - width, max(effort_left, 0))
+    invariant problem.is_solved_by(solution), width >= first_width
+    decreases (needs.size - width, effort_left)
 
     spec effort_before = effort_left
     pairs = solution.order.pairs
     for window in windows(problem, needs, width) {
-      invariant effort_left <= effort_before
-      invariant solution.order.pairs == pairs or (0 < effort_before and effort_left < effort_before)
+      invariant problem.is_solved_by(solution), effort_left <= effort_before
+      invariant solution.order.pairs == pairs or effort_left < effort_before
 
-      if effort_left <= 0 { return Found { solution, is_loosest: false } }
+      if effort_left == 0 { return Found { solution, is_loosest: false } }
       allowed = min(effort_left, effort / effort_parts)
-      effort_left -= relink.improve(problem, edit solution, window, allowed).effort_spent
+      spent = relink.improve(problem, edit solution, window, allowed).effort_spent
+      effort_left = if spent < effort_left { effort_left - Int(spent) } else { 0 }
     }
 
     if solution.order.pairs == pairs { width *= 2 }
@@ -43,10 +47,18 @@ pub fn loosest(problem: Problem, effort: Size) -> Found {
 // Overlapping runs of the needs: first those of neighboring steps, and then those of the same
 // facts.
 fn windows(problem: Problem, needs: [Size], width: Size) -> List<List<Size>> {
+  proved require problem.are_need_ids(needs), width >= 2
+  claim every window in result { problem.are_need_ids(window) }
+
   runs(needs, width) + runs(needs.sorted_by(id => problem.needs[id].condition), width)
 }
 
 fn runs(needs: [Size], width: Size) -> List<List<Size>> {
+  proved require needs.all_distinct(id => id), width >= 2
+  claim every run in result {
+    run.all_distinct(id => id) and every id in run { needs.has(id) }
+  }
+
   var found = List<List<Size>>()
   for from in 0..needs.size - width / 2 by width / 2 {
     found.push(needs[from..].first_items(width))

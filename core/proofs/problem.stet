@@ -91,6 +91,10 @@ pub spec fn Problem.is_of(self, plan: NumberedPlan) -> Bool {
     }
 }
 
+pub spec fn Problem.are_need_ids(self, ids: [Size]) -> Bool {
+  ids.all_distinct(id => id) and every id in ids { id < @needs.size }
+}
+
 // Whether this is an order of the nodes, with the start first and the goal last.
 pub spec fn Problem.is_ordered_by(self, order: Order) -> Bool {
   order.size == @sequence.size + 2
