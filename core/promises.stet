@@ -6,6 +6,19 @@ part proofs/promises
 import ./loose_plan { Consumer, Link, LoosePlan, Reason, Supplier, place }
 import ./plan { Condition, Plan }
 
+// The package's other claims about its result all follow from these.
+pub spec fn are_kept(plan: Plan, loose: LoosePlan) -> Bool {
+  lists_each_step_once(plan, loose)
+    and keeps_what_serves(plan, loose)
+    and has_listed_orderings(loose)
+    and has_no_spare_ordering(loose)
+    and loose.ordered_pairs == ordered_pairs(loose)
+    and has_one_link_each(plan, loose)
+    and (every link in loose.links { is_protected(plan, loose, link) })
+    and has_true_reasons(plan, loose)
+    and has_earliest_stages(loose)
+}
+
 // Each recorded step is either kept or removed, and is listed just once.
 pub spec fn lists_each_step_once(plan: Plan, loose: LoosePlan) -> Bool {
   (every index in 0..plan.steps.size { loose.kept.has(index) != loose.removed.has(index) })

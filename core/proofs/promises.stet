@@ -4,7 +4,7 @@
 part of promises
 
 // A sequence that follows each ordering follows each chain of them.
-proof fn chain_is_followed(loose: LoosePlan, sequence: List<Int>, from: Int, to: Int) {
+pub proof fn chain_is_followed(loose: LoosePlan, sequence: List<Int>, from: Int, to: Int) {
   require loose.is_followed_by(sequence)
   claim if leads(loose, from, to) { place(sequence, from) < place(sequence, to) }
   decreases place(loose.kept, to)
