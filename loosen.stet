@@ -30,6 +30,9 @@ pub type Consumer = loose_plan.Consumer
 // A second or two of searching.
 pub const default_effort = 1_000_000_000
 
+// The order of this many steps would take over a petabyte, and not many more would overflow a list.
+pub const max_steps = 100_000_000
+
 // Returns a partial order of the steps that a plan needs, or refuses a plan that doesn't work as
 // it's recorded.
 //
@@ -37,7 +40,11 @@ pub const default_effort = 1_000_000_000
 // not time, so a call always gives the same answer. The count starts again if loosening shows that
 // more steps are needless.
 pub fn partial_order(plan: Plan, effort: Size = default_effort) -> LoosePlan fails Refusal {
+  require plan.steps.size <= max_steps
+
+  // Every plan that works gets a result, and every other gets a refusal.
   claim terminates
+  claim never panics
   claim succeeds == plan.works(range_list(0, plan.steps.size))
   claim if fails Refusal(refusal) { plan.first_fails_with(refusal) }
 
@@ -87,19 +94,8 @@ pub fn partial_order(plan: Plan, effort: Size = default_effort) -> LoosePlan fai
   }
 
   plan.check()
-  loose = propose(NumberedPlan.of(plan), effort)
-  if not audit.lists_each_step_once(plan, loose) { panic("a step was lost or listed twice") }
-  if not audit.keeps_what_serves(plan, loose) { panic("the wrong steps were kept") }
-  chains = Chains.of(loose, plan.steps.size) else panic("an ordering is out of place")
-  if not audit.has_no_spare_ordering(loose, chains) { panic("an ordering follows from the others") }
-  if not audit.counts_its_pairs(loose, chains) { panic("the ordered pairs were miscounted") }
-  if not audit.has_one_link_each(plan, loose) { panic("the links don't match the requirements") }
-  if not loose.links.all(link => audit.is_protected(plan, loose, chains, link)) {
-    panic("a link isn't safe")
-  }
-
-  if not audit.has_true_reasons(plan, loose) { panic("an ordering lacks a true reason") }
-  if not audit.has_earliest_stages(plan, loose) { panic("a step is in the wrong stage") }
+  loose = propose(plan, effort)
+  if audit.first_fault(plan, loose) is some(fault) { panic("the search went wrong: {fault}") }
 
   proof promises.stages_are_parallel(plan, loose)
   prove every sequence: List<Int> {
@@ -125,22 +121,33 @@ pub fn explain(plan: Plan, loose: LoosePlan) -> Text { explanation.of(plan, loos
 
 // Loosening moves steps, which can leave more of them needless, so the two jobs take turns. A turn
 // with no search comes first, so that no effort goes on steps that are about to be removed.
-fn propose(plan: NumberedPlan, effort: Size) -> LoosePlan {
+fn propose(source: Plan, effort: Size) -> LoosePlan {
+  proved require source.works(range_list(0, source.steps.size)), source.steps.size <= max_steps
+  claim promises.are_kept(source, result)
+  claim never panics
+
+  plan = NumberedPlan.of(source)
   recorded = List.filled_by(plan.steps.size, index => Size(index))
+  proof numbered.is_then_well_formed(plan, source)
+  proof numbered.works_alike(plan, source, recorded)
   var problem = Problem.new(plan, needless.remove(plan, recorded))
   var turn_effort: Size = 0
   loop {
+    invariant problem.is_of(plan)
     decreases (problem.sequence.size, effort - turn_effort)
 
     found = search.loosest(problem, turn_effort)
     loose = answer.of(plan, problem, found.solution, found.is_loosest)
-    shorter = needless.remove(plan, loose.kept.map(index => Size(index)))
+    kept = loose.kept.map(index => Size(index))
+    proof answer.kept_carries_it_out(loose, plan, problem, found.solution, kept)
+    shorter = needless.remove(plan, kept)
     if shorter.size < problem.sequence.size {
       problem = problem.narrowed(plan, found.solution, shorter)
       turn_effort = 0
     } else if turn_effort < effort and not loose.is_loosest {
       turn_effort = effort
     } else {
+      proof answer.keeps_every_promise(loose, source, plan, problem, found.solution, kept)
       return loose
     }
   }

@@ -7,7 +7,27 @@ import ./loose_plan { Consumer, Link, LoosePlan, Ordering, Reason, place }
 import ./plan { Condition, Plan }
 import ./promises
 
-pub fn lists_each_step_once(plan: Plan, loose: LoosePlan) -> Bool {
+// Says which promise an answer breaks, if any.
+pub fn first_fault(plan: Plan, loose: LoosePlan) -> Text? {
+  claim (result is none) == promises.are_kept(plan, loose)
+  claim never panics
+
+  if not lists_each_step_once(plan, loose) { return "a step was lost or listed twice" }
+  if not keeps_what_serves(plan, loose) { return "the wrong steps were kept" }
+  chains = Chains.of(loose, plan.steps.size) else return "an ordering is out of place"
+  if not has_no_spare_ordering(loose, chains) { return "an ordering follows from the others" }
+  if not counts_its_pairs(loose, chains) { return "the ordered pairs were miscounted" }
+  if not has_one_link_each(plan, loose) { return "the links don't match the requirements" }
+  if not loose.links.all(link => is_protected(plan, loose, chains, link)) {
+    return "a link isn't safe"
+  }
+
+  if not has_true_reasons(plan, loose) { return "an ordering lacks a true reason" }
+  if not has_earliest_stages(plan, loose) { return "a step is in the wrong stage" }
+  none
+}
+
+fn lists_each_step_once(plan: Plan, loose: LoosePlan) -> Bool {
   claim result == promises.lists_each_step_once(plan, loose)
 
   kept = step_set(plan, loose.kept) else return false
@@ -36,7 +56,7 @@ fn step_set(plan: Plan, steps: [Int]) -> BitSet? {
   seen
 }
 
-pub fn keeps_what_serves(plan: Plan, loose: LoosePlan) -> Bool {
+fn keeps_what_serves(plan: Plan, loose: LoosePlan) -> Bool {
   claim result == promises.keeps_what_serves(plan, loose)
 
   (kept, suppliers) = (Set.of(loose.kept), Set.of(loose.links.map(link => link.supplier)))
@@ -45,7 +65,7 @@ pub fn keeps_what_serves(plan: Plan, loose: LoosePlan) -> Bool {
   }
 }
 
-pub fn has_no_spare_ordering(loose: LoosePlan, chains: Chains) -> Bool {
+fn has_no_spare_ordering(loose: LoosePlan, chains: Chains) -> Bool {
   proved require chains.are_of(loose), promises.has_listed_orderings(loose)
   claim result == promises.has_no_spare_ordering(loose)
 
@@ -85,14 +105,23 @@ fn are_apart(chains: Chains, one: Int, other: Int) -> Bool {
   one != other and not chains.lead(one, other) and not chains.lead(other, one)
 }
 
-pub fn counts_its_pairs(loose: LoosePlan, chains: Chains) -> Bool {
+fn counts_its_pairs(loose: LoosePlan, chains: Chains) -> Bool {
   proved require chains.are_of(loose)
   claim result == (loose.ordered_pairs == promises.ordered_pairs(loose))
 
-  loose.ordered_pairs == loose.kept.sum(to => loose.kept.count(from => chains.lead(from, to)))
+  var pairs = i128(0)
+  for at, step in loose.kept {
+    invariant 0 <= pairs <= at << 56
+    invariant pairs
+      == loose.kept[..at].sum(to => loose.kept.count(from => promises.leads(loose, from, to)))
+
+    pairs += loose.kept.count(from => chains.lead(from, step))
+  }
+
+  pairs == loose.ordered_pairs
 }
 
-pub fn has_one_link_each(plan: Plan, loose: LoosePlan) -> Bool {
+fn has_one_link_each(plan: Plan, loose: LoosePlan) -> Bool {
   proved require promises.lists_each_step_once(plan, loose)
   claim result == promises.has_one_link_each(plan, loose)
 
@@ -170,7 +199,7 @@ fn add_requirements(
   for fact in absent { found.add((consumer, Condition { fact, is_true: false })) }
 }
 
-pub fn is_protected(plan: Plan, loose: LoosePlan, chains: Chains, link: Link) -> Bool {
+fn is_protected(plan: Plan, loose: LoosePlan, chains: Chains, link: Link) -> Bool {
   proved require chains.are_of(loose)
   claim result == promises.is_protected(plan, loose, link)
 
@@ -190,7 +219,7 @@ fn is_outside(chains: Chains, link: Link, index: Int) -> Bool {
     or (link.consumer is :step(consumer) and (index == consumer or chains.lead(consumer, index)))
 }
 
-pub fn has_true_reasons(plan: Plan, loose: LoosePlan) -> Bool {
+fn has_true_reasons(plan: Plan, loose: LoosePlan) -> Bool {
   claim result == promises.has_true_reasons(plan, loose)
 
   links = Set.of(loose.links)
@@ -229,7 +258,7 @@ fn is_supplied(plan: Plan, link: Link) -> Bool {
   }
 }
 
-pub fn has_earliest_stages(plan: Plan, loose: LoosePlan) -> Bool {
+fn has_earliest_stages(plan: Plan, loose: LoosePlan) -> Bool {
   proved require promises.lists_each_step_once(plan, loose), promises.has_listed_orderings(loose)
   claim result == promises.has_earliest_stages(loose)
 
