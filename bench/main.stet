@@ -17,6 +17,15 @@ fn chain(size: Size) -> Plan {
   Plan { start: ["at 0"], steps, goal: ["at {size}"] }
 }
 
+// Each step of the second half needs all of the first, which takes the most orderings that there
+// can be.
+fn all_to_all(size: Size) -> Plan {
+  parts = List.filled_by(size / 2, n => "part {n}")
+  makers = parts.map(part => Step { name: "make {part}", adds: [part] })
+  jobs = List.filled_by(size / 2, n => Step { name: "job {n}", needs: parts, adds: ["done {n}"] })
+  Plan { steps: makers + jobs, goal: all_done(size / 2) }
+}
+
 // Jobs take turns with a few tools, so there are very many orders that are equally loose.
 fn shared_tools(size: Size) -> Plan {
   tools: List<Text> = ["saw", "drill", "lathe"]
@@ -79,5 +88,8 @@ fn main() -> u8 {
   measure("shared tools", shared_tools(size), effort)
   measure("teams of 20", tangled(size, 20), effort)
   measure("one tangle", tangled(size, size), effort)
+
+  // This plan's own size is the square of its steps.
+  if size <= 1_000 { measure("all to all", all_to_all(size), effort) }
   0
 }

@@ -9,3 +9,8 @@ test "jobs that share a tool take turns, while the three tools work side by side
   loose = loosen.partial_order(shared_tools(12))
   expect loose.stages == [[0, 2, 4], [1, 3, 5], [6, 8, 10], [7, 9, 11]] and loose.is_loosest
 }
+
+test "steps that each need a whole stage get an ordering from every step in it" {
+  loose = loosen.partial_order(all_to_all(140))
+  expect loose.stages.size == 2 and loose.orderings.size == 70 * 70 and loose.is_loosest
+}
