@@ -34,6 +34,23 @@ fn a_few(edit rng: Rng, facts: [Text]) -> List<Text> {
   List.filled_by(rng.below(3), _ => facts[rng.below(facts.size)])
 }
 
+pub fn keeping_all(plan: Plan) -> Plan {
+  Plan { ..plan, steps: plan.steps.map(step => Step { ..step, must_keep: true }) }
+}
+
+// The same steps, recorded in another sequence that works.
+pub fn recorded_again(plan: Plan, seed: u64) -> Plan {
+  var rng = random.new(seed), sequence = List.filled_by(plan.steps.size, index => Int(index))
+  for _ in 0..200 {
+    var moved = copy sequence
+    step = moved.remove(rng.below(sequence.size))
+    moved.insert(rng.below(sequence.size), step)
+    if model.first_failure(plan, moved) is none { sequence = moved }
+  }
+
+  Plan { ..plan, steps: sequence.map(index => plan.steps[index]) }
+}
+
 // One plan that runs several in turn, each with facts of its own.
 pub fn joined(parts: [Plan]) -> Plan {
   var whole = Plan { steps: [], goal: [] }

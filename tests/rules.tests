@@ -100,11 +100,8 @@ test "a result keeps the rules wherever its search is cut short" {
 test "a result keeps the rules when a row of its order takes several words" {
   set_time_limit(120s)
   size = each(61, 62, 63, 126, 127, 200)
-  var plan = random_plan(u64(size), size, size / 4)
-  if each(true, false) {
-    for edit step in plan.steps { step.must_keep = true }
-  }
-
+  drawn = random_plan(u64(size), size, size / 4)
+  plan = each(drawn, plans.keeping_all(drawn))
   expect_rules(plan, partial_order(plan, effort: each(0, 3_000_000)))
 }
 

@@ -1,7 +1,7 @@
 import loosen { Plan, Step, partial_order }
 import random
 import ./model
-import ./plans { joined, random_plan }
+import ./plans { joined, keeping_all, random_plan, recorded_again }
 
 // The light was first switched on at the end of a chain, but a lamp would do as well.
 const reading = Plan {
@@ -88,6 +88,28 @@ test "a search that's cut short is only called the loosest if it is" (seed: u64,
   plan = random_plan(seed, 6, 2)
   loose = partial_order(plan, effort: 4 * Int(effort))
   expect not loose.is_loosest or loose.ordered_pairs == model.fewest_pairs(plan, loose.kept)
+}
+
+// These plans are too large for the model, but each recording starts the search somewhere else.
+test "no recording of the same steps beats an order that's called the loosest" {
+  set_time_limit(120s)
+  var (finished, beaten) = (0, 0)
+  for seed in 0..150 {
+    plan = keeping_all(random_plan(u64(seed), 8 + seed % 5, 2 + seed % 4))
+    var results = List<loosen.LoosePlan>()
+    for recording in 0..4 {
+      again = recorded_again(plan, u64(recording))
+      for effort in [0, 2_000, 20_000, 2_000_000] { results.push(partial_order(again, effort)) }
+    }
+
+    fewest = results.map(loose => loose.ordered_pairs).min()
+    expect results.all(loose => not loose.is_loosest or loose.ordered_pairs == fewest)
+    finished += results.count(loose => loose.is_loosest)
+    beaten += results.count(loose => loose.ordered_pairs != fewest)
+  }
+
+  // Both kinds of result have to be common for this to show much.
+  expect finished > 500 and beaten > 500
 }
 
 test "a plan too large to search whole is still as loose as its parts can be" {
