@@ -4,7 +4,6 @@ pub module
 
 import ./core/answer
 import ./core/audit
-import ./core/chains { Chains }
 import ./core/explanation
 import ./core/loose_plan
 import ./core/needless
@@ -133,6 +132,7 @@ fn propose(source: Plan, effort: Size) -> LoosePlan {
   var problem = Problem.new(plan, needless.remove(plan, recorded))
   var turn_effort: Size = 0
   loop {
+    // The steps that are left still work, and include all that have to be kept.
     invariant problem.is_of(plan)
     decreases (problem.sequence.size, effort - turn_effort)
 

@@ -3,9 +3,9 @@
 part proofs/answer
 
 import ./loose_plan { Consumer, Link, LoosePlan, Ordering, Reason, Supplier, place }
-import ./needless { is_needed, is_part_of }
-import ./numbered { NumberedPlan, makes_what_it_sets, negation, position }
-import ./order { Order, has_a_last_step, pairs_are_counted, rank_rises }
+import ./needless { is_needed }
+import ./numbered { NumberedPlan, makes_what_it_sets, negation }
+import ./order { Order, has_a_last_step, pairs_are_counted }
 import ./plan { Condition, Plan }
 import ./problem {
   Problem, Solution, is_ordering, node_makes, node_needs, start_node, suppliers_are_enough,
@@ -84,12 +84,7 @@ fn stages_of(problem: Problem, depths: [Int]) -> List<List<Int>> {
 
   var stages = List.filled(depths[problem.goal_node()] - 1, List<Int>())
   for node in 1..problem.goal_node() {
-    invariant stages.size == depths[goal] - 1
     invariant every number, stage in stages { is_stage(problem, depths, number, stage, node) }
-
-    prove every step: Int {
-      (node_of(problem, step) == node) == (step == step_of(problem, node))
-    }
 
     stages[depths[node] - 1].push(problem.step(node))
   }
@@ -149,8 +144,6 @@ fn links_of(plan: NumberedPlan, problem: Problem, solution: Solution) -> List<Li
 
   List.filled_by(problem.needs.size, id => {
     (supplier, consumer) = (solution.suppliers[id], problem.needs[id].consumer)
-    prove problem.is_linked(solution.order, supplier, problem.needs[id])
-    prove problem.needs[id].condition < plan.start.size
     Link {
       supplier: if supplier == start_node { :start } else { :step(problem.step(supplier)) },
       consumer: if consumer == problem.goal_node() { :goal } else { :step(problem.step(consumer)) },

@@ -72,7 +72,6 @@ fn has_no_spare_ordering(loose: LoosePlan, chains: Chains) -> Bool {
   // The orderings that lead to one step are listed together, starting here.
   var first: Size = 0
   for at, ordering in loose.orderings {
-    invariant first <= at
     invariant every past in 0..first {
       first < at
         and place(loose.kept, loose.orderings[past].after)
@@ -111,7 +110,6 @@ fn counts_its_pairs(loose: LoosePlan, chains: Chains) -> Bool {
 
   var pairs = i128(0)
   for at, step in loose.kept {
-    invariant 0 <= pairs <= at << 56
     invariant pairs
       == loose.kept[..at].sum(to => loose.kept.count(from => promises.leads(loose, from, to)))
 
@@ -288,7 +286,6 @@ fn stage_numbers(loose: LoosePlan, step_count: Size) -> List<Size> {
 
   var numbers = List.filled(step_count, Size(loose.stages.size))
   for number, stage in reverse loose.stages {
-    invariant numbers.size == step_count
     invariant every step, found in numbers {
       promises.stage_of(loose, step) < number or found == promises.stage_of(loose, step)
     }

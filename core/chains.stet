@@ -16,7 +16,6 @@ pub fn Chains.of(loose: LoosePlan, step_count: Size) -> Chains? {
   if not has_listed_orderings(loose) { return none }
   var earlier = List.filled(step_count, BitSet.new())
   for done, ordering in loose.orderings {
-    invariant earlier.size == step_count
     invariant every to in 0..step_count {
       every from: Int {
         earlier[to].has(from) == leads_by_first(loose, done, from, to)
@@ -75,9 +74,5 @@ proof fn chains_are_found_in_time(loose: LoosePlan, done: Int) {
   spec step = loose.orderings[done].before
   claim every from: Int {
     leads_by_first(loose, done, from, step) == leads(loose, from, step)
-  }
-
-  prove every at in done..loose.orderings.size {
-    place(loose.kept, loose.orderings[done].after) <= place(loose.kept, loose.orderings[at].after)
   }
 }

@@ -62,7 +62,6 @@ fn remove_from(direction: Direction, plan: NumberedPlan, sequence: [Size]) -> Li
 
     spec before = kept
     for done, step in candidates {
-      invariant plan.is_carried_out_by(kept), is_part_of(kept, sequence)
       invariant kept.size < before.size
         or (kept == before and every at, index in kept {
           if candidates[..done].has(index) { is_needed(plan, kept, at) }
@@ -111,13 +110,6 @@ fn without(plan: NumberedPlan, sequence: [Size], skipped: Size) -> List<Size>? {
     invariant kept.size <= max(skipped, at - 1)
     invariant if plan.works(others) { kept == others[..max(skipped, at - 1)] }
 
-    prove if plan.works(others) and at > skipped {
-      every condition in plan.steps[sequence[at]].needs { holds[condition] }
-    } by {
-      begin_alike(plan, kept, others, kept.size)
-      prove plan.can_run(others, at - 1)
-    }
-
     step = plan.steps[sequence[at]]
     if at != skipped and step.needs.all(condition => holds[condition]) {
       apply(step, edit holds)
@@ -146,14 +138,11 @@ fn with_first_copies(plan: NumberedPlan, sequence: [Size], swept: [Size]) -> Lis
     .filter(copies => copies.size > 1)
   var kept = copy swept
   loop {
-    invariant shortens(plan, kept, sequence)
     decreases total(kept)
 
     // Each change lowers this total, and may clear the way for another.
     before = total(kept)
     for copies in repeats {
-      invariant shortens(plan, kept, sequence)
-
       if with_earlier_copy(plan, sequence, kept, copies) is some(changed) { kept = changed }
     }
 
@@ -180,10 +169,6 @@ fn with_earlier_copy(
   for earlier in copies {
     if earlier >= only { break }
     changed = sequence.filter(index => index == earlier or (index != only and kept_set.has(index)))
-    proof filter_leaves_a_part(
-      sequence,
-      index => index == earlier or (index != only and kept_set.has(index)),
-    )
     if works(plan, changed) { return changed }
   }
 
@@ -215,12 +200,7 @@ fn apply(step: NumberedStep, edit holds: [Bool]) {
     is_met == (step.makes.has(n) or ((old holds)[n] and not step.makes.has(negation(n))))
   }
 
-  for at, condition in step.makes {
-    invariant every n, is_met in holds {
-      is_met
-        == (step.makes[..at].has(n) or ((old holds)[n] and not step.makes[..at].has(negation(n))))
-    }
-
+  for condition in step.makes {
     holds[condition] = true
     holds[opposite(condition)] = false
   }

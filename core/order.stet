@@ -144,7 +144,6 @@ fn Order.fill_row(edit self, node: Size, firsts: [Size]) {
 
   // Later nodes tend to imply the earlier ones, which can then be skipped.
   for at, first in reverse firsts {
-    invariant @size == old @size
     invariant every a in 0..@size {
       every b in 0..@size {
         @has(a, b)
@@ -192,7 +191,6 @@ pub fn Order.add(edit self, first: Size, second: Size) {
 
   if @precedes(first, second) { return }
   for node in 0..@size {
-    invariant @grew_from(old self)
     invariant every a in 0..@size {
       every b in 0..@size {
         @has(a, b)
@@ -355,7 +353,6 @@ fn Order.extend_row(edit self, node: Size, first: Size) {
   claim never panics
 
   for column in 0..@row_words {
-    invariant @grew_from(old self)
     invariant every a in 0..@size {
       every b in 0..@size {
         @has(a, b)

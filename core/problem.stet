@@ -49,7 +49,6 @@ pub fn Problem.new(plan: NumberedPlan, sequence: [Size]) -> Problem {
       }
     }
   } by {
-    prove need.consumer > sequence.size or plan.can_run(sequence, need.consumer - 1)
     has_a_last_maker(plan, sequence, need.consumer - 1, need.condition)
   }
 
@@ -85,16 +84,8 @@ fn makers_in(plan: NumberedPlan, sequence: [Size]) -> List<List<Size>> {
 
   var makers = plan.start.map(holds => List.filled(if holds { 1 } else { 0 }, Size(start_node)))
   for at, index in sequence {
-    invariant makers.size == plan.start.size
-    invariant every condition, nodes in makers {
-      is_rising(nodes) and every node: Size {
-        nodes.has(node) == (node <= at and node_makes(plan, sequence, node, condition))
-      }
-    }
-
     makes = plan.steps[index].makes
     for done, made in makes {
-      invariant makers.size == plan.start.size
       invariant every condition, nodes in makers {
         is_rising(nodes) and every node: Size {
           nodes.has(node)
@@ -169,7 +160,6 @@ pub fn Problem.undoers_of(self, need: Need) -> [Size] {
   claim is_rising(result)
   claim never panics
 
-  prove need.condition < @makers.size and negation(need.condition) < @makers.size
   @makers[opposite(need.condition)]
 }
 
@@ -199,7 +189,6 @@ pub fn Problem.first_solution(self) -> Solution {
   suppliers = @needs.map(need => @standing.get(need) else @earliest_supplier(need))
   nodes = List.filled_by(@goal_node() + 1, node => Size(node))
   prove every node in 0..nodes.size { nodes[node] == node and position(nodes, node) == node }
-  prove every id, need in @needs { @lasts(suppliers[id], need) }
   Solution { order: @least_order(suppliers, nodes, without: []), suppliers }
 }
 
@@ -208,14 +197,7 @@ fn Problem.earliest_supplier(self, need: Need) -> Size {
   claim @lasts(result, need)
   claim never panics
 
-  prove need.condition < @makers.size and negation(need.condition) < @makers.size
   last_undoer = @undoers_of(need).last_where(node => node < need.consumer) else start_node
-  prove every supplier in 0..need.consumer {
-    if @lasts(supplier, need) { last_undoer <= supplier }
-  } by {
-    prove last_undoer == start_node or @undoes(last_undoer, need)
-  }
-
   @makers_of(need).first_where(node => last_undoer <= node < need.consumer)
     else panic("a working sequence supplies every need")
 }

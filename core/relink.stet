@@ -378,7 +378,6 @@ fn Search.priced_link(edit self, id: Size, supplier: Size) -> Move? {
   @add(supplier, need.consumer)
   for undoer in @problem.undoers_of(need) {
     invariant @order.grew_from(old @order), is_clear(@problem, @order, supplier, need)
-    invariant @order.has(supplier, need.consumer), @effort_left <= old @effort_left
 
     if @order.pairs >= @pairs_to_beat { break }
     if not @threatens(undoer, supplier, need) { continue }

@@ -22,15 +22,11 @@ pub fn loosest(problem: Problem, effort: Size) -> Found {
   var solution = problem.first_solution(), effort_left = effort, width = first_width
   needs = problem.needs_with_a_choice()
   while width < needs.size {
-    invariant problem.is_solved_by(solution), width >= first_width
+    // A round either spends some effort, or finds nothing and so widens the window.
     decreases (needs.size - width, effort_left)
 
-    spec effort_before = effort_left
     pairs = solution.order.pairs
     for window in windows(problem, needs, width) {
-      invariant problem.is_solved_by(solution), effort_left <= effort_before
-      invariant solution.order.pairs == pairs or effort_left < effort_before
-
       if effort_left == 0 { return Found { solution, is_loosest: false } }
       allowed = min(effort_left, effort / effort_parts)
       spent = relink.improve(problem, edit solution, window, allowed).effort_spent

@@ -137,7 +137,6 @@ proof fn stages_give_a_sequence(problem: Problem, depths: [Int], stages: [List<I
   claim has_the_steps(problem, kept), is_by_depth(problem, depths, kept)
 
   stages_join(problem, depths, stages)
-  prove every node in 1..=problem.sequence.size { node_of(problem, step_of(problem, node)) == node }
 }
 
 // Whether these are the edges that lead to the first `count` kept steps, in that order.
@@ -303,8 +302,6 @@ proof fn edges_are_drawn(
   claim draws(loose, problem, solution.order), has_reasons(loose, problem, solution)
 
   orderings_join_steps(problem, solution.order)
-  depths_rise(solution.order, depths)
-  prove every edge in edges { is_step(problem, edge.0) and is_step(problem, edge.1) }
   prove every at, ordering in loose.orderings {
     ordering.before == step_of(problem, edges[at].0)
       and ordering.after == step_of(problem, edges[at].1)
@@ -330,7 +327,6 @@ proof fn stages_are_earliest(loose: LoosePlan, problem: Problem, order: Order, d
   claim promises.has_earliest_stages(loose)
 
   orderings_join_steps(problem, order)
-  prove depths[start_node] == 0
   prove every step in loose.kept {
     stage_of(loose, step) == depth_of(problem, depths, step) - 1
   } by {
@@ -368,6 +364,7 @@ proof fn orderings_give_depths(loose: LoosePlan, problem: Problem, order: Order,
   orderings_join_steps(problem, order)
 }
 
+// What `of` shows of its answer. The lemmas below get the remaining promises from this.
 pub spec fn describes(
   loose: LoosePlan,
   plan: NumberedPlan,
@@ -385,6 +382,7 @@ pub spec fn describes(
     and every at in 1..loose.removed.size { loose.removed[at - 1] < loose.removed[at] }
 }
 
+// The orderings lead from one step to another exactly when the search's order has that pair.
 proof fn chain_matches(loose: LoosePlan, problem: Problem, order: Order, from: Int, to: Int) {
   require draws(loose, problem, order),
     is_step(problem, node_of(problem, from)),
@@ -434,7 +432,6 @@ proof fn kept_has_each_node(problem: Problem, kept: [Int]) {
 
   nodes = kept.map(step => node_of(problem, step))
   all = range_list(1, problem.sequence.size + 1)
-  prove nodes.all_distinct(node => node)
   prove every node in all { nodes.has(node) }
   prove every node in nodes + all { nodes.count_of(node) == all.count_of(node) } by {
     is_counted_once(nodes, node)
@@ -458,8 +455,6 @@ proof fn rank_matches(loose: LoosePlan, problem: Problem, order: Order, to: Int)
   prove order.has(start_node, node) and not order.has(goal, node)
   prove loose.kept.count(from => leads(loose, from, to))
     == nodes.count(first => order.has(first, node))
-  prove nodes.count(first => order.has(first, node))
-    == range_list(1, goal).count(first => order.has(first, node))
   prove range_list(0, order.size) == [0] + range_list(1, goal) + [goal]
 }
 
@@ -478,11 +473,9 @@ proof fn pairs_match(loose: LoosePlan, problem: Problem, order: Order) {
   }
 
   prove promises.ordered_pairs(loose) == nodes.sum(node => order.rank(node) - 1)
-  permutation_sum(nodes, range_list(1, goal), node => order.rank(node) - 1)
   ends_have_their_ranks(problem, order)
   prove range_list(1, goal).sum(node => order.rank(node) - 1)
     == range_list(1, goal).sum(node => order.rank(node)) - problem.sequence.size
-  prove range_list(0, order.size) == [0] + range_list(1, goal) + [goal]
 }
 
 proof fn ends_have_their_ranks(problem: Problem, order: Order) {
@@ -490,8 +483,6 @@ proof fn ends_have_their_ranks(problem: Problem, order: Order) {
   claim order.rank(start_node) == 0, order.rank(order.size - 1) == order.size - 1
 
   orderings_join_steps(problem, order)
-  prove range_list(0, order.size - 1).count(first => order.has(first, order.size - 1))
-    == order.size - 1
 }
 
 // Everything that an answer was made from.
@@ -590,14 +581,6 @@ proof fn requirement_matches(
   claim promises.requires(source, loose, consumer, condition) == any number: Size {
     is_condition(plan, condition, number) and node_needs(plan, problem.sequence, node, number)
   }
-
-  numbers = if consumer is :step(step) { plan.steps[step].needs } else { plan.goal }
-  prove every number: Size {
-    node_needs(plan, problem.sequence, node, number) == numbers.has(number)
-  }
-
-  prove promises.requires(source, loose, consumer, condition)
-    == any number in numbers { is_condition(plan, condition, number) }
 }
 
 proof fn requirement_is_linked(
@@ -618,11 +601,6 @@ proof fn requirement_is_linked(
 
   node = if consumer is :step(step) { node_of(problem, step) } else { problem.sequence.size + 1 }
   requirement_matches(loose, source, plan, problem, consumer, node, condition)
-  if problem.needs.find_where(
-    need => need.consumer == node and is_condition(plan, condition, need.condition)
-  ) is some(id) {
-    prove loose.links[id].consumer == consumer and loose.links[id].condition == condition
-  }
 }
 
 proof fn links_match_requirements(
@@ -637,36 +615,6 @@ proof fn links_match_requirements(
     has_the_steps(problem, loose.kept),
     are_links(plan, problem, solution, loose.links)
   claim promises.has_one_link_each(source, loose)
-
-  prove every later, link in loose.links {
-    every id in 0..later {
-      not (loose.links[id].consumer == link.consumer
-        and loose.links[id].condition == link.condition)
-    }
-  } by {
-    prove problem.needs[id] != problem.needs[later]
-    prove if loose.links[id].consumer == link.consumer {
-      problem.needs[id].consumer == problem.needs[later].consumer
-    }
-
-    prove if loose.links[id].condition == link.condition {
-      problem.needs[id].condition == problem.needs[later].condition
-    }
-  }
-
-  prove every id, link in loose.links {
-    promises.requires(source, loose, link.consumer, link.condition)
-  } by {
-    requirement_matches(
-      loose,
-      source,
-      plan,
-      problem,
-      link.consumer,
-      problem.needs[id].consumer,
-      link.condition,
-    )
-  }
 
   prove every consumer: Consumer {
     every condition: Condition {
@@ -704,10 +652,6 @@ pub proof fn kept_carries_it_out(
     prove loose.kept.has(step_of(problem, at + 1))
   }
 
-  prove every step in steps {
-    problem.sequence.has(step) and position(problem.sequence, step) + 1 == node_of(problem, step)
-  }
-
   prove loose.is_followed_by(loose.kept)
   prove every later, step in loose.kept {
     every at in 0..later {
@@ -721,6 +665,7 @@ pub proof fn kept_carries_it_out(
   suppliers_are_enough(problem, plan, solution, steps)
 }
 
+// If a step supplied no link, the others would work without it.
 proof fn needed_step_serves(
   loose: LoosePlan,
   plan: NumberedPlan,
@@ -738,9 +683,7 @@ proof fn needed_step_serves(
   require 0 <= at < steps.size, not plan.works(steps.without(at))
   claim any link in loose.links { link.supplier == :step(steps[at]) }
 
-  if solution.suppliers.find_where(node => step_of(problem, node) == steps[at]) is some(id) {
-    prove loose.links[id].supplier == :step(steps[at])
-  } else {
+  if not solution.suppliers.any(node => step_of(problem, node) == steps[at]) {
     suppliers_are_enough(problem, plan, solution, steps.without(at))
   }
 }

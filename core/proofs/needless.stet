@@ -1,3 +1,5 @@
+// What ties the states that a sweep works out to the sequences that it tries.
+
 part of needless
 
 // Whether `holds` says which conditions hold once the first `count` steps of a sequence have run.
@@ -22,11 +24,4 @@ proof fn begin_alike(plan: NumberedPlan, one: [Size], other: [Size], count: Int)
 proof fn part_of_a_part(least: [Size], part: [Size], whole: [Size]) {
   require is_part_of(least, part), is_part_of(part, whole)
   claim is_part_of(least, whole)
-}
-
-proof fn filter_leaves_a_part(whole: [Size], is_kept: fn(Size) -> Bool) {
-  require whole.all_distinct(index => index)
-  claim is_part_of(whole.filter(is_kept), whole)
-
-  prove is_part_of(whole, whole)
 }

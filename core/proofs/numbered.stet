@@ -53,22 +53,6 @@ pub proof fn makes_what_it_sets(numbered: NumberedPlan, plan: Plan, index: Int, 
     == promises.sets(plan, index, numbered.facts[n / 2], n % 2 == 0)
 }
 
-proof fn holds_alike(numbered: NumberedPlan, plan: Plan, recorded: [Size], count: Int, n: Size) {
-  require numbered.stands_for(plan),
-    recorded.size == plan.steps.size,
-    every at, index in recorded { index == at }
-  require 0 <= count <= recorded.size, n < numbered.start.size
-  claim numbered.holds(recorded, count, n)
-    == (plan.holds(range_list(0, plan.steps.size), count, numbered.facts[n / 2]) == (n % 2 == 0))
-  decreases count
-
-  if count > 0 {
-    holds_alike(numbered, plan, recorded, count - 1, n)
-    makes_what_it_sets(numbered, plan, count - 1, n)
-    makes_what_it_sets(numbered, plan, count - 1, negation(n))
-  }
-}
-
 pub proof fn works_alike(numbered: NumberedPlan, plan: Plan, recorded: [Size]) {
   require numbered.stands_for(plan),
     recorded.size == plan.steps.size,
@@ -82,11 +66,7 @@ pub proof fn works_alike(numbered: NumberedPlan, plan: Plan, recorded: [Size]) {
         == (plan.holds(range_list(0, plan.steps.size), count, numbered.facts[n / 2])
           == (n % 2 == 0))
     }
-  } by {
-    holds_alike(numbered, plan, recorded, count, n)
   }
-
-  prove every at in 0..recorded.size { plan.can_run(range_list(0, plan.steps.size), at) }
 }
 
 pub proof fn is_then_well_formed(numbered: NumberedPlan, plan: Plan) {

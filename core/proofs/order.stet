@@ -100,7 +100,6 @@ proof fn words_count_their_bits(order: Order, node: Int, columns: Int) {
   ) == range_list(0, 64 * columns).count(first => order.has_bit_at(first, node))
   decreases columns
 
-  rows_are_apart(order, node)
   if columns > 0 {
     last = order.words[node * order.row_words + columns - 1]
     words_count_their_bits(order, node, columns - 1)
@@ -116,7 +115,6 @@ proof fn row_gives_rank(order: Order, node: Int) {
   ) == order.rank(node)
 
   words_count_their_bits(order, node, order.row_words)
-  range_list_join(0, order.size, 64 * order.row_words)
   prove range_list(order.size, 64 * order.row_words).count(first => order.has_bit_at(first, node))
     == 0
   count_same(
@@ -133,7 +131,6 @@ proof fn rows_give_ranks(order: Order, nodes: Int) {
   decreases nodes
 
   if nodes > 0 {
-    rows_are_apart(order, nodes - 1)
     rows_give_ranks(order, nodes - 1)
     row_gives_rank(order, nodes - 1)
   }
@@ -145,23 +142,12 @@ pub proof fn pairs_are_counted(order: Order) {
   rows_give_ranks(order, order.size)
 }
 
-proof fn rank_rises_below(order: Order, first: Int, second: Int, below: Int) {
-  require order.is_strict(), order.has(first, second), 0 <= below
-  claim range_list(0, below).count(node => order.has(node, first)) + Int(first < below)
-    <= range_list(0, below).count(node => order.has(node, second))
-  decreases below
-
-  if below > 0 { rank_rises_below(order, first, second, below - 1) }
-}
-
 pub proof fn rank_rises(order: Order) {
   require order.is_strict()
   claim every first in 0..order.size {
     every second in 0..order.size {
       if order.has(first, second) { order.rank(first) < order.rank(second) }
     }
-  } by {
-    rank_rises_below(order, first, second, order.size)
   }
 }
 

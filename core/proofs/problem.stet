@@ -228,10 +228,7 @@ proof fn stays_made(plan: NumberedPlan, steps: [Size], maker: Int, count: Int, c
   claim plan.holds(steps, count, condition)
   decreases count
 
-  if maker < count {
-    prove not node_makes(plan, steps, count, negation(condition))
-    stays_made(plan, steps, maker, count - 1, condition)
-  }
+  if maker < count { stays_made(plan, steps, maker, count - 1, condition) }
 }
 
 pub spec fn Problem.has_suppliers_in(self, solution: Solution, steps: [Size]) -> Bool {

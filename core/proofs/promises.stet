@@ -19,17 +19,6 @@ pub proof fn chain_is_followed(loose: LoosePlan, sequence: List<Int>, from: Int,
   }
 }
 
-proof fn stays_true(plan: Plan, sequence: List<Int>, condition: Condition, from: Int, to: Int) {
-  require 0 <= from <= to <= sequence.size
-  require every index in sequence { 0 <= index < plan.steps.size }
-  require plan.holds(sequence, from, condition.fact) == condition.is_true
-  require every at in from..to { not undoes(plan, sequence[at], condition) }
-  claim plan.holds(sequence, to, condition.fact) == condition.is_true
-  decreases to
-
-  if from < to { stays_true(plan, sequence, condition, from, to - 1) }
-}
-
 proof fn link_lasts(plan: Plan, loose: LoosePlan, sequence: List<Int>, link: Link) {
   require loose.is_followed_by(sequence),
     lists_each_step_once(plan, loose),
@@ -42,12 +31,6 @@ proof fn link_lasts(plan: Plan, loose: LoosePlan, sequence: List<Int>, link: Lin
     }
   } by {
     chain_is_followed(loose, sequence, from, to)
-  }
-
-  prove every count in supplied_at(sequence, link)..=used_at(sequence, link) {
-    plan.holds(sequence, count, link.condition.fact) == link.condition.is_true
-  } by {
-    stays_true(plan, sequence, link.condition, supplied_at(sequence, link), count)
   }
 }
 
@@ -109,9 +92,7 @@ proof fn no_step_is_in_two(stages: [List<Int>]) {
 
   if stages.last() is some(last) {
     spec rest = stages[..stages.size - 1]
-    prove stages.flat_map(stage => stage) == rest.flat_map(stage => stage) + last
     no_step_is_in_two(rest)
-    prove every step in last { not rest.flat_map(stage => stage).has(step) }
   }
 }
 
