@@ -66,15 +66,23 @@ Finding the loosest order is NP-hard, so `partial_order(plan, effort: n)` limits
 Plans of twenty steps took from under a millisecond to 2 s. About half of the dense random ones ran out of effort, and so had `is_loosest: false`. The plans in bench/ take under 1 s at 1,000 steps, and up to 8 s and 55 MB at 10,000. Beyond about 1,000 steps, the default effort gains little over 0. The work outside the search grows at least with the square of the plan's size, and effort doesn't limit it.
 
 ## What's proved
-- A plan is refused exactly when it doesn't work. The refusal names its first failing step, or else the goal, and a requirement of it that isn't met.
-- `allows` is true of exactly the sequences that run each kept step once and follow every ordering.
+These hold at any effort, for every plan of up to `max_steps` steps. That's 100 million, far more than would fit in memory, and a longer plan panics. The claims are on `partial_order`, in terms that core/plan.stet and core/promises.stet define.
+- **An answer.** Every call ends, and none panics. A plan is refused exactly when it doesn't work. The refusal names its first failing step, or else the goal, and the first requirement of it that isn't met.
+- **Sequences.** Every sequence that follows the returned order is valid and reaches the goal, and `kept` is one such sequence. `allows` is true of exactly those that run each kept step once and follow every ordering.
+- **Stages.** They hold each kept step once, as early as the orderings let it run. No step waits for, supplies or undoes a need of another in its stage. Running the stages in turn works, with each one's steps in any order.
+- **Steps.** Each is listed once, in `kept` or in `removed`. A step is kept exactly when it has `must_keep` or supplies a link.
+- **Links.** Each requirement of a kept step or the goal has exactly one, and there are no others. In every sequence that follows the order, a link's condition is true from its supplier to its consumer.
+- **Orderings.** Each has a reason, and each reason cites one of those links, which the ordering really supplies or protects. No ordering follows from the others, and `ordered_pairs` is the number of pairs that they fix.
 
-**Checked on every call.** The search itself isn't proved. Its answer goes through a separate check, and a bug in the search would panic there.
-- Every sequence that follows the returned order is valid and reaches the goal, and `kept` is one such sequence. The check is proved to guarantee this for all of them.
-- Every ordering has a reason, which names a fact that it really supplies or protects.
+The search is proved to give such an answer. A separate check also tests it on every call, and is proved to pass exactly the answers that keep these promises.
 
-**Only tested,** on examples and on random plans against a brute-force model:
-- The search ends, and its answer passes that check.
-- A stage's steps neither wait for each other nor undo each other's needs.
-- Each kept step supplies something or has `must_keep`, and no step with `must_keep` is removed.
-- No ordering follows from the others, and `ordered_pairs`, `is_loosest` and the text of `explain` are right.
+**Where the proofs stop.** They don't limit time or memory, and they take Stet's own libraries to work as those say. They treat a step as happening at one instant, so steps that overlap can still clash over anything that the facts don't show.
+
+**Only tested,** on examples or random plans:
+- `is_loosest` is only true of the loosest order. That's compared with brute force up to 6 steps, and with searches from other recordings of the same steps up to 12.
+- No single step can be left out of `kept`, unless it has `must_keep`.
+- Detours are removed, and the first copy of a repeated step is kept.
+- The recorded suppliers stand unless the search finds a looser order, and searching brings back no removed step.
+- The text of `explain` and of a refusal. `explain` may panic if it's given one plan and another's result.
+
+The tests also check the proved rules against a separate model, in case a claim is worded wrongly. They try every plan of up to 3 steps on one fact, and random ones of up to 200 steps, with searches that are cut short.
