@@ -63,7 +63,7 @@ A `Refusal` is `:step_failed(step)`, with that step's `index`, `name` and `unmet
 ## Effort and size
 Finding the loosest order is NP-hard, so `partial_order(plan, effort: n)` limits the search, and returns the best order found. Effort counts work and not time, so results repeat. `default_effort` is a second or two, and 0 loosens the plan with no search. Steps are removed greedily, so a shorter plan may exist.
 
-Plans of twenty steps took from under a millisecond to 2 s. About half of the dense random ones ran out of effort, and so had `is_loosest: false`. The plans in bench/ take under 1 s at 1,000 steps, and up to 8 s and 55 MB at 10,000. Beyond about 1,000 steps, the default effort gains little over 0. The work outside the search grows at least with the square of the plan's size, and effort doesn't limit it.
+Plans of twenty steps took from under a millisecond to 2 s. About half of the dense random ones ran out of effort, and so had `is_loosest: false`. The slowest plan in bench/ takes 1 to 3 s at 1,000 steps, depending on the machine, and 8 to 28 s and about 60 MB at 10,000. Beyond about 1,000 steps, the default effort gains little over 0. The work outside the search grows at least with the square of the plan's size, and effort doesn't limit it.
 
 ## What's proved
 These hold at any effort, for every plan of up to `max_steps` steps. That's 100 million, far more than would fit in memory, and a longer plan panics. The claims are on `partial_order`, in terms that core/plan.stet and core/promises.stet define.
