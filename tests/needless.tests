@@ -44,6 +44,26 @@ test "a detour is removed, though neither half of it could go alone" {
   expect removed([put_down, pick_up, cut], "slices") == [0, 1]
 }
 
+test "a detour is removed when one step ends what two began" {
+  plan = Plan {
+    start: ["saw racked", "drill racked"],
+    steps: [
+      Step { name: "take saw", needs: ["saw racked"], adds: ["saw"], removes: ["saw racked"] },
+      buy,
+      Step { name: "take drill", adds: ["drill"], removes: ["drill racked"] },
+      Step {
+        name: "put both away",
+        needs: ["saw", "drill"],
+        adds: ["saw racked", "drill racked"],
+        removes: ["saw", "drill"],
+      },
+    ],
+    goal: ["bread", "saw racked", "drill racked"],
+  }
+
+  expect partial_order(plan).removed == [0, 2, 3]
+}
+
 test "a step that has to be kept also keeps its suppliers" {
   expect removed([knead, Step { ..bake, must_keep: true }, buy], "in hand") == [2]
 }
