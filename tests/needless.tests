@@ -1,4 +1,6 @@
 import loosen { Plan, Step, partial_order }
+import ./model
+import ./plans { interleaved, random_plan, round_trip }
 
 fn removed(steps: List<Step>, goal: Str) -> List<Int> {
   partial_order(Plan { start: ["in hand"], steps, goal: [goal] }).removed
@@ -71,4 +73,30 @@ test "a step that has to be kept also keeps its suppliers" {
 test "a step is removed if one that was recorded later can do its job" {
   toast = Step { name: "toast", needs: ["bread"], adds: ["toast"] }
   expect removed([knead, bake, toast, Step { ..buy, must_keep: true }], "toast") == [0, 1]
+}
+
+test "any detour is removed, whatever else goes on during it" {
+  set_time_limit(120s)
+  for seed in 0..1_000 {
+    work = random_plan(u64(seed), seed % 7, 3)
+    plan = interleaved(work, round_trip(u64(seed), 1 + seed % 11, 2 + seed % 5), u64(seed))
+    loose = partial_order(plan, effort: 0)
+    expect loose.kept.all(step => plan.steps[step].name != "wander")
+  }
+}
+
+test "no run of the kept steps can be left out, unless one of them has to be kept" {
+  set_time_limit(120s)
+  for seed in 0..1_000 {
+    // Part of the trip is needed, to reach a step in the middle.
+    var plan = round_trip(u64(seed), 4 + seed % 13, 3 + seed % 4)
+    plan.steps[plan.steps.size / 2].must_keep = true
+    kept = partial_order(plan, effort: 10_000).kept
+    for from in 0..kept.size {
+      for to in from + 1..=kept.size {
+        expect kept[from..to].any(step => plan.steps[step].must_keep)
+          or model.first_failure(plan, kept[..from] + kept[to..]) is not none
+      }
+    }
+  }
 }

@@ -70,6 +70,44 @@ pub fn joined(parts: [Plan]) -> Plan {
   whole
 }
 
+// One plan that runs two side by side, each with facts of its own.
+pub fn interleaved(one: Plan, other: Plan, seed: u64) -> Plan {
+  whole = joined([one, other])
+  var rng = random.new(seed), steps = copy whole.steps[..one.steps.size]
+  var places = List.filled_by(other.steps.size, _ => rng.below(one.steps.size + 1))
+  places.sort()
+  for at, place in places { steps.insert(place + at, whole.steps[one.steps.size + at]) }
+  Plan { ..whole, steps }
+}
+
+// A working plan whose goal is its start, so that all of it is a detour. Each step changes a few
+// facts and may need any others, and the last ones put things back.
+pub fn round_trip(seed: u64, steps_out: Size, fact_count: Size) -> Plan {
+  var rng = random.new(seed)
+  all = List.filled_by(fact_count, n => "f{n}")
+  start = all.filter(_ => rng.below(2) == 0)
+  var facts = start, steps = List<Step>()
+  loop {
+    astray = all.filter(fact => facts.has(fact) != start.has(fact))
+    choices = if steps.size < steps_out { all } else { astray }
+    if choices.is_empty() { break }
+    changed = a_few(edit rng, choices) + [choices[rng.below(choices.size)]]
+    read = all.filter(_ => rng.below(2) == 0)
+    step = Step {
+      name: "wander",
+      needs: read.filter(fact => facts.has(fact)),
+      needs_absent: read.filter(fact => not facts.has(fact)),
+      adds: changed.filter(fact => not facts.has(fact)),
+      removes: changed.filter(fact => facts.has(fact)),
+    }
+
+    facts = model.facts_after(facts, step)
+    steps.push(step)
+  }
+
+  Plan { start, steps, goal: start, goal_absent: all.filter(fact => not start.has(fact)) }
+}
+
 fn tagged(facts: [Text], number: Int) -> List<Text> { facts.map(fact => "{number}.{fact}") }
 
 const absent_or_present: List<List<Text>> = [[], ["f"]]
