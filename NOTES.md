@@ -17,6 +17,7 @@
 - A step that both adds and removes a fact leaves it true.
 - Facts are compared byte for byte. Listing one twice is the same as listing it once.
 - A refusal names one unmet requirement: the first in `needs`, or else the first in `needs_absent`. The goal is treated in the same way.
+- A detour is a run of steps that leaves the facts as it found them. It's removed unless one of its steps has `must_keep`. Steps on other facts may come in between.
 - If a step is recorded several times and one copy will do, the first that will do in its own place is kept. Once the steps have been loosened, a copy that's already gone isn't brought back.
 - The recorded suppliers and directions stand unless the search finds a strictly looser order, or a supplier is removed as needless.
 - Each requirement has one supplier for all sequences. An order that's only safe because different steps would restore a fact in different sequences is never returned, and "loosest" doesn't count it.

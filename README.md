@@ -80,8 +80,8 @@ The search is proved to give such an answer. A separate check also tests it on e
 
 **Only tested,** on examples or random plans:
 - `is_loosest` is only true of the loosest order. That's compared with brute force up to 6 steps, and with searches from other recordings of the same steps up to 12.
-- No single step can be left out of `kept`, unless it has `must_keep`.
-- Detours are removed, and the first copy of a repeated step is kept.
+- No step or run of steps can be left out of `kept`, unless one of them has `must_keep`.
+- Detours are removed, even with unrelated steps among them, and the first copy of a repeated step is kept.
 - The recorded suppliers stand unless the search finds a looser order, and searching brings back no removed step.
 - The text of `explain` and of a refusal. `explain` may panic if it's given one plan and another's result.
 

@@ -1,12 +1,12 @@
 // Removes the steps that a working sequence can do without.
 //
-// A step is left out along with each later one that then can't run, which also catches a detour
-// such as putting a tool down and picking it up again. Finding the very fewest steps is NP-hard,
-// and this doesn't promise it.
+// A step is left out along with each later one that then can't run, and so is each detour. Finding
+// the very fewest steps is NP-hard, and this doesn't promise it.
 
 part proofs/needless
 
 import bitset { BitSet }
+import ./detours
 import ./numbered { NumberedPlan, NumberedStep, negation, opposite, position }
 
 type Direction = forward | backward
@@ -74,8 +74,21 @@ fn remove_from(direction: Direction, plan: NumberedPlan, sequence: [Size]) -> Li
       }
     }
 
-    if kept.size == candidates.size { return kept }
+    if kept.size < candidates.size { continue }
+    shorter = without_detours(plan, kept) else return kept
+    proof part_of_a_part(shorter, kept, sequence)
+    kept = shorter
   }
+}
+
+// Returns none if it finds no detour.
+fn without_detours(plan: NumberedPlan, sequence: [Size]) -> List<Size>? {
+  proved require plan.is_well_formed(), plan.is_carried_out_by(sequence)
+  claim if result is some(shorter) { shortens(plan, shorter, sequence) }
+
+  found = detours.steps_in(plan, sequence)
+  shorter = sequence.filter(index => plan.steps[index].must_keep or not found.has(index))
+  if shorter.size < sequence.size and works(plan, shorter) { shorter } else { none }
 }
 
 // Leaves out the step at one place, and those that then can't run. Returns none if that would miss

@@ -1,0 +1,17 @@
+import ../tests/model
+import ../tests/plans { random_plan, round_trip }
+
+// The caller drops a wrong answer in silence, so nothing else would show one.
+test "what's left still works, and has each step that has to be kept" {
+  set_time_limit(120s)
+  for seed in 0..2_000 {
+    var trip = round_trip(u64(seed), 4 + seed % 13, 3 + seed % 4)
+    trip.steps[trip.steps.size / 2].must_keep = true
+    for plan in [trip, random_plan(u64(seed), seed % 30, 1 + seed % 7)] {
+      found = steps_in(NumberedPlan.of(plan), List.filled_by(plan.steps.size, index => Size(index)))
+      rest = List.filled_by(plan.steps.size, index => index).filter(index => not found.has(index))
+      expect model.first_failure(plan, rest) is none
+      expect found.list().all(index => not plan.steps[index].must_keep)
+    }
+  }
+}
