@@ -39,6 +39,18 @@ fn shared_tools(size: Size) -> Plan {
   Plan { start: tools, steps, goal: all_done(size / 2) }
 }
 
+// Each step stops one server and starts the one before it again, so that none of them is needed.
+fn rolling(size: Size) -> Plan {
+  running = List.filled_by(size, n => "server {n} up")
+  steps = List.filled_by(size, n => Step {
+    name: "roll {n}",
+    adds: if n > 0 { [running[n - 1]] } else { [] },
+    removes: if n < size - 1 { [running[n]] } else { [] },
+  })
+
+  Plan { start: running, steps, goal: running }
+}
+
 // Each step needs, adds and removes random facts, which it shares with the others in its team.
 fn tangled(size: Size, team_size: Size) -> Plan {
   var rng = random.new(1), facts = Set<Text>(), steps = List<Step>()
@@ -86,6 +98,7 @@ fn main() -> u8 {
   measure("independent", independent(size), effort)
   measure("chain", chain(size), effort)
   measure("shared tools", shared_tools(size), effort)
+  measure("rolling", rolling(size), effort)
   measure("teams of 20", tangled(size, 20), effort)
   measure("one tangle", tangled(size, size), effort)
 

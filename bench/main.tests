@@ -14,3 +14,9 @@ test "steps that each need a whole stage get an ordering from every step in it" 
   loose = loosen.partial_order(all_to_all(140))
   expect loose.stages.size == 2 and loose.orderings.size == 70 * 70 and loose.is_loosest
 }
+
+// The time limit is what's tested. This takes many minutes if each sweep only removes one step.
+test "a long rolling restart that changes nothing is removed quickly" {
+  set_time_limit(30s)
+  expect loosen.partial_order(rolling(3_000), effort: 0).kept.is_empty()
+}
