@@ -1,6 +1,6 @@
 import loosen { Plan, Step, partial_order }
 import ./model
-import ./plans { interleaved, random_plan, round_trip }
+import ./plans { interleaved, long_trip, random_plan, round_trip }
 
 fn removed(steps: List<Step>, goal: Str) -> List<Int> {
   partial_order(Plan { start: ["in hand"], steps, goal: [goal] }).removed
@@ -97,6 +97,19 @@ test "no run of the kept steps can be left out, unless one of them has to be kep
         expect kept[from..to].any(step => plan.steps[step].must_keep)
           or model.first_failure(plan, kept[..from] + kept[to..]) is not none
       }
+    }
+  }
+}
+
+// The time limit is what's tested.
+test "a long chain of needless steps is removed quickly, however it's joined" {
+  set_time_limit(60s)
+  for lag in 1..=2 {
+    for needy_percent in [0, 30, 100] {
+      seed = u64(lag + needy_percent)
+      plan = interleaved(random_plan(seed, 20, 5), long_trip(seed, 3_000, lag, needy_percent), seed)
+      loose = partial_order(plan, effort: 0)
+      expect loose.kept.all(step => plan.steps[step].name != "wander")
     }
   }
 }
