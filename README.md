@@ -61,9 +61,13 @@ In the result, a step is its index in `plan.steps`, from 0. Text for people coun
 A `Refusal` is `:step_failed(step)`, with that step's `index`, `name` and `unmet` condition, or `:goal_missed(condition)`. `plan.check()` gives the same verdict without loosening anything.
 
 ## Effort and size
-Finding the loosest order is NP-hard, so `partial_order(plan, effort: n)` limits the search, and returns the best order found. Effort counts work and not time, so results repeat. `default_effort` is a second or two, and 0 loosens the plan with no search. Steps are removed greedily, so a shorter plan may exist.
+Finding the loosest order is NP-hard, so `partial_order(plan, effort: n)` limits the search, and returns the best order found. Effort counts work and not time, so results repeat. `default_effort` is a second or two for each search, and 0 loosens the plan with no search. A looser order can show that more steps are needless, and then the search starts again with the full effort. That has taken up to 6 s in all at 200 steps, and 10 s at 2,000.
 
-Plans of twenty steps took from under a millisecond to 2 s. About half of the dense random ones ran out of effort, and so had `is_loosest: false`. The slowest plan in bench/ takes 1 to 3 s at 1,000 steps, depending on the machine, and 8 to 28 s and about 60 MB at 10,000. Beyond about 1,000 steps, the default effort gains little over 0. The work outside the search grows at least with the square of the plan's size, and effort doesn't limit it.
+Steps are removed greedily, so a shorter plan may exist. More effort can lead to other suppliers, and so can keep more steps than a smaller effort did.
+
+Plans of twenty steps took from under a millisecond to 2 s. About half of the dense random ones ran out of effort, and so had `is_loosest: false`. The slowest plan in bench/ takes 1 to 3 s at 1,000 steps, depending on the machine, and 8 to 28 s and about 60 MB at 10,000. At that size, the default effort gains little over 0 on those plans, but it has left five times fewer pairs on plans with needless steps.
+
+The work outside the search grows at least with the square of the plan's size, and effort doesn't limit it. It grows with the cube if each step only becomes needless once another has gone and the rest have been loosened again. A plan that was built to do that took 52 s at 3,000 steps.
 
 ## What's proved
 These hold at any effort, for every plan of up to `max_steps` steps. That's 100 million, far more than would fit in memory, and a longer plan panics. The claims are on `partial_order`, in terms that core/plan.stet and core/promises.stet define.
@@ -83,6 +87,7 @@ The search is proved to give such an answer. A separate check also tests it on e
 - No step or run of steps can be left out of `kept`, unless one of them has `must_keep`.
 - Detours are removed, even with unrelated steps among them, and the first copy of a repeated step is kept.
 - The recorded suppliers stand unless the search finds a looser order, and searching brings back no removed step.
-- The text of `explain` and of a refusal. `explain` may panic if it's given one plan and another's result.
+- Long chains of needless steps are removed quickly.
+- The text of `explain` and of a refusal. Names and facts are printed as they are, even with line breaks. Given one plan and another's result, `explain` may panic or name the wrong steps.
 
 The tests also check the proved rules against a separate model, in case a claim is worded wrongly. They try every plan of up to 3 steps on one fact, and random ones of up to 200 steps, with searches that are cut short.

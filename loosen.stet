@@ -26,7 +26,7 @@ pub type Link = loose_plan.Link
 pub type Supplier = loose_plan.Supplier
 pub type Consumer = loose_plan.Consumer
 
-// A second or two of searching.
+// A second or two for each search.
 pub const default_effort = 1_000_000_000
 
 // The order of this many steps would take over a petabyte, and not many more would overflow a list.
