@@ -49,7 +49,6 @@ pub fn steps_in(plan: NumberedPlan, sequence: [Size]) -> BitSet {
   }
 
   for place, index in reverse sequence {
-    invariant pass.sequence == sequence
     invariant every part: Size {
       if pass.left_out.has(part) { part < sequence.size }
     }

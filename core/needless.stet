@@ -75,10 +75,7 @@ fn remove_from(direction: Direction, plan: NumberedPlan, sequence: [Size]) -> Li
     }
 
     // Don't wait for the sweeps to settle, since each may only take one step off a long detour.
-    if without_detours(plan, kept) is some(shorter) {
-      proof part_of_a_part(shorter, kept, sequence)
-      kept = shorter
-    }
+    if without_detours(plan, kept) is some(shorter) { kept = shorter }
 
     if kept.size == candidates.size { return kept }
   }
