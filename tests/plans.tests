@@ -165,3 +165,36 @@ pub fn long_trip(seed: u64, size: Size, lag: Size, needy_percent: Size) -> Plan 
   goal = all.filter(fact => start.has(fact))
   Plan { start: goal, steps, goal, goal_absent: all.filter(fact => not start.has(fact)) }
 }
+
+pub data Parcel { from: Text, to: Text, truck: Size = 0 }
+
+// Each parcel is fetched and delivered before the next. `depots` has where each truck starts.
+pub fn delivery_round(depots: [Text], parcels: [Parcel]) -> Plan {
+  var plan = Plan { steps: [], goal: [] }, places = copy depots
+  for truck, depot in depots { plan.start.push(truck_at(truck, depot)) }
+  for index, parcel in parcels {
+    Parcel { from, to, truck } = parcel
+    name = "{index + 1}"
+    (waiting, aboard, delivered) = ("{name} at {from}", "{name} aboard", "{name} at {to}")
+    plan.start.push(waiting)
+    plan.goal.push(delivered)
+    if places[truck] != from { plan.steps.push(drive(truck, places[truck], from)) }
+    plan.steps.push(handling("load {name}", truck_at(truck, from), waiting, aboard))
+    plan.steps.push(drive(truck, from, to))
+    plan.steps.push(handling("unload {name}", truck_at(truck, to), aboard, delivered))
+    places[truck] = to
+  }
+
+  plan
+}
+
+fn truck_at(truck: Size, place: Str) -> Text { "truck {truck} at {place}" }
+
+fn drive(truck: Size, from: Str, to: Str) -> Step {
+  (here, there) = (truck_at(truck, from), truck_at(truck, to))
+  Step { name: "drive to {to}", needs: [here], removes: [here], adds: [there] }
+}
+
+fn handling(name: Str, truck_is_here: Str, before: Str, after: Str) -> Step {
+  Step { name, needs: [truck_is_here, before], removes: [before], adds: [after] }
+}

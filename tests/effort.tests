@@ -1,0 +1,49 @@
+// More effort never gives a worse answer.
+
+import loosen { Plan, Step, default_effort, partial_order }
+import ./plans { Parcel, delivery_round }
+
+// The efforts have to be in rising order.
+fn expect_never_worse(plan: Plan, efforts: [Size]) {
+  var previous: (Int, Int)? = none
+  for effort in efforts {
+    loose = partial_order(plan, effort)
+    steps_and_pairs = (Int(loose.kept.size), loose.ordered_pairs)
+    if previous is some(with_less) { expect steps_and_pairs <= with_less }
+    previous = steps_and_pairs
+  }
+}
+
+test "more effort adds no trips to a delivery round" {
+  set_time_limit(120s)
+  plan = delivery_round(
+    ["C"],
+    [
+      Parcel { from: "C", to: "B" },
+      Parcel { from: "B", to: "D" },
+      Parcel { from: "B", to: "A" },
+      Parcel { from: "C", to: "B" },
+      Parcel { from: "C", to: "A" },
+      Parcel { from: "A", to: "C" },
+    ],
+  )
+
+  expect plan.steps.size == 21
+  expect_never_worse(plan, [0, 10_000, 100_000, 1_000_000, 30_000_000, default_effort])
+}
+
+test "a step that a short search shows to be needless isn't kept by a longer one" {
+  plan = Plan {
+    steps: [
+      Step { name: "1", adds: ["x", "a"] },
+      Step { name: "2", removes: ["x"], must_keep: true },
+      Step { name: "3", adds: ["y"], must_keep: true },
+      Step { name: "4", needs: ["y"], needs_absent: ["x"], removes: ["y"] },
+      Step { name: "5", needs_absent: ["y"], adds: ["b"] },
+      Step { name: "6", adds: ["x", "c"] },
+    ],
+    goal: ["a", "b", "c"],
+  }
+
+  expect_never_worse(plan, List.filled_by(2_001, effort => Size(effort)) + [default_effort])
+}
