@@ -14,6 +14,7 @@
 4. Steps in one stage can run together: none waits for another, or undoes what another needs.
 5. I'm not left with a step that serves nothing, and I never lose one that I said to keep.
 6. If I'm told that the order is the loosest, no other choice of suppliers and protections for those steps is looser.
+7. If I give the same plan more effort, I never get more steps, nor as many steps with more ordered pairs.
 
 ## Other rules
 - A step that both adds and removes a fact leaves it true.

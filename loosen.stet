@@ -114,6 +114,12 @@ pub fn partial_order(plan: Plan, effort: Size = default_effort) -> LoosePlan fai
   loose
 }
 
+// For one plan, more effort never gives more steps, nor as many steps with more ordered pairs.
+pub proof fn more_effort_is_never_worse(plan: Plan, less: Size, more: Size) {
+  require plan.steps.size <= max_steps, plan.works(range_list(0, plan.steps.size)), less <= more
+  claim not partial_order(plan, more).is_worse_than(partial_order(plan, less))
+}
+
 // Describes what `partial_order` returned for this plan, for people to read. Steps are numbered
 // from 1, as they are in a refusal's message.
 pub fn explain(plan: Plan, loose: LoosePlan) -> Text { explanation.of(plan, loose) }

@@ -41,6 +41,12 @@ pub data LoosePlan {
   is_loosest: Bool,
 }
 
+// Whether this keeps more steps than another answer, or as many with more ordered pairs.
+pub spec fn LoosePlan.is_worse_than(self, other: LoosePlan) -> Bool {
+  @kept.size > other.kept.size
+    or (@kept.size == other.kept.size and @ordered_pairs > other.ordered_pairs)
+}
+
 // Whether a sequence runs each kept step once and no other, and follows every ordering.
 pub spec fn LoosePlan.is_followed_by(self, sequence: [Int]) -> Bool {
   (every at, step in sequence { @kept.has(step) and place(sequence, step) == at })

@@ -1,7 +1,8 @@
 // More effort never gives a worse answer.
 
 import loosen { Plan, Step, default_effort, partial_order }
-import ./plans { Parcel, delivery_round }
+import random
+import ./plans { Parcel, delivery_round, random_plan, random_round }
 
 // The efforts have to be in rising order.
 fn expect_never_worse(plan: Plan, efforts: [Size]) {
@@ -46,4 +47,31 @@ test "a step that a short search shows to be needless isn't kept by a longer one
   }
 
   expect_never_worse(plan, List.filled_by(2_001, effort => Size(effort)) + [default_effort])
+}
+
+// Efforts from 0 up to a limit, each a random part larger than the last.
+fn rising_efforts(seed: u64, limit: Size) -> List<Size> {
+  var rng = random.new(seed), efforts = List<Size>(), effort: Size = 0
+  while effort <= limit {
+    efforts.push(effort)
+    effort += 1 + rng.below(100 + 2 * effort)
+  }
+
+  efforts
+}
+
+test "more effort is never worse for a random plan" {
+  set_time_limit(120s)
+  for seed in 0..200 {
+    plan = random_plan(u64(seed), seed % 31, 1 + seed % 6)
+    expect_never_worse(plan, rising_efforts(u64(seed), 500_000))
+  }
+}
+
+test "more effort is never worse for a random delivery round" {
+  set_time_limit(120s)
+  for seed in 0..24 {
+    plan = random_round(u64(seed), trucks: 1 + seed % 3, places: 5, parcels: 2 + seed)
+    expect_never_worse(plan, rising_efforts(u64(seed), 4_000_000))
+  }
 }

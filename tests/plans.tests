@@ -188,6 +188,18 @@ pub fn delivery_round(depots: [Text], parcels: [Parcel]) -> Plan {
   plan
 }
 
+pub fn random_round(seed: u64, trucks: Size, places: Size, parcels: Size) -> Plan {
+  var rng = random.new(seed)
+  depots = List.filled_by(trucks, _ => "{rng.below(places)}")
+  drawn = List.filled_by(parcels, _ => {
+    from = rng.below(places)
+    to = (from + 1 + rng.below(places - 1)) % places
+    Parcel { from: "{from}", to: "{to}", truck: rng.below(trucks) }
+  })
+
+  delivery_round(depots, drawn)
+}
+
 fn truck_at(truck: Size, place: Str) -> Text { "truck {truck} at {place}" }
 
 fn drive(truck: Size, from: Str, to: Str) -> Step {
