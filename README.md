@@ -63,7 +63,7 @@ A `Refusal` is `:step_failed(step)`, with that step's `index`, `name` and `unmet
 ## Effort and size
 Finding the loosest order is NP-hard, so `partial_order(plan, effort: n)` limits the search, and returns the best order found. Effort counts work and not time, so results repeat. `default_effort` is a second or two for each search, and 0 loosens the plan with no search. A looser order can show that more steps are needless, and then the search starts again with the full effort. That has taken up to 6 s in all at 200 steps, and 10 s at 2,000.
 
-Steps are removed greedily, so a shorter plan may exist. More effort can lead to other suppliers, and so can keep more steps than a smaller effort did.
+Steps are removed greedily, so a shorter plan may exist.
 
 Plans of twenty steps took from under a millisecond to 2 s. About half of the dense random ones ran out of effort, and so had `is_loosest: false`. The slowest plan in bench/ takes 1 to 3 s at 1,000 steps, depending on the machine, and 8 to 28 s and about 60 MB at 10,000. At that size, the default effort gains little over 0 on those plans, but it has left five times fewer pairs on plans with needless steps.
 
@@ -77,8 +77,9 @@ These hold at any effort, for every plan of up to `max_steps` steps. That's 100 
 - **Steps.** Each is listed once, in `kept` or in `removed`. A step is kept exactly when it has `must_keep` or supplies a link.
 - **Links.** Each requirement of a kept step or the goal has exactly one, and there are no others. In every sequence that follows the order, a link's condition is true from its supplier to its consumer.
 - **Orderings.** Each has a reason, and each reason cites one of those links, which the ordering really supplies or protects. No ordering follows from the others, and `ordered_pairs` is the number of pairs that they fix.
+- **Effort.** For one plan, more effort never gives more steps, nor as many steps with more ordered pairs (`more_effort_is_never_worse`). That it ever gives a better answer is only tested.
 
-The search is proved to give such an answer. A separate check also tests it on every call, and is proved to pass exactly the answers that keep these promises.
+The search is proved to give such an answer. A separate check also tests each answer on every call, and is proved to pass exactly those that keep these promises. It doesn't compare efforts.
 
 **Where the proofs stop.** They don't limit time or memory, and they take Stet's own libraries to work as those say. They treat a step as happening at one instant, so steps that overlap can still clash over anything that the facts don't show.
 

@@ -2,16 +2,13 @@
 
 pub module
 
-import ./core/answer
 import ./core/audit
 import ./core/explanation
 import ./core/loose_plan
-import ./core/needless
-import ./core/numbered { NumberedPlan }
 import ./core/plan as plans
-import ./core/problem { Problem }
 import ./core/promises
 import ./core/search
+import ./core/turns
 
 pub type Plan = plans.Plan
 pub type Step = plans.Step
@@ -27,7 +24,7 @@ pub type Supplier = loose_plan.Supplier
 pub type Consumer = loose_plan.Consumer
 
 // A second or two for each search.
-pub const default_effort = 1_000_000_000
+pub const default_effort = search.default_effort
 
 // The order of this many steps would take over a petabyte, and not many more would overflow a list.
 pub const max_steps = 100_000_000
@@ -36,8 +33,8 @@ pub const max_steps = 100_000_000
 // it's recorded.
 //
 // Finding the loosest order is NP-hard, so `effort` limits the search for it. It counts work and
-// not time, so a call always gives the same answer. The count starts again if loosening shows that
-// more steps are needless.
+// not time, so a call always gives the same answer, and more of it never gives a worse one. The
+// count starts again if loosening shows that more steps are needless.
 pub fn partial_order(plan: Plan, effort: Size = default_effort) -> LoosePlan fails Refusal {
   require plan.steps.size <= max_steps
 
@@ -93,7 +90,7 @@ pub fn partial_order(plan: Plan, effort: Size = default_effort) -> LoosePlan fai
   }
 
   plan.check()
-  loose = propose(plan, effort)
+  loose = turns.propose(plan, effort)
   if audit.first_fault(plan, loose) is some(fault) { panic("the search went wrong: {fault}") }
 
   proof promises.stages_are_parallel(plan, loose)
@@ -118,43 +115,10 @@ pub fn partial_order(plan: Plan, effort: Size = default_effort) -> LoosePlan fai
 pub proof fn more_effort_is_never_worse(plan: Plan, less: Size, more: Size) {
   require plan.steps.size <= max_steps, plan.works(range_list(0, plan.steps.size)), less <= more
   claim not partial_order(plan, more).is_worse_than(partial_order(plan, less))
+
+  turns.more_effort_is_no_worse(plan, less, more)
 }
 
 // Describes what `partial_order` returned for this plan, for people to read. Steps are numbered
 // from 1, as they are in a refusal's message.
 pub fn explain(plan: Plan, loose: LoosePlan) -> Text { explanation.of(plan, loose) }
-
-// Loosening moves steps, which can leave more of them needless, so the two jobs take turns. A turn
-// with no search comes first, so that no effort goes on steps that are about to be removed.
-fn propose(source: Plan, effort: Size) -> LoosePlan {
-  proved require source.works(range_list(0, source.steps.size)), source.steps.size <= max_steps
-  claim promises.are_kept(source, result)
-  claim never panics
-
-  plan = NumberedPlan.of(source)
-  recorded = List.filled_by(plan.steps.size, index => Size(index))
-  proof numbered.is_then_well_formed(plan, source)
-  proof numbered.works_alike(plan, source, recorded)
-  var problem = Problem.new(plan, needless.remove(plan, recorded))
-  var turn_effort: Size = 0
-  loop {
-    // The steps that are left still work, and include all that have to be kept.
-    invariant problem.is_of(plan)
-    decreases (problem.sequence.size, effort - turn_effort)
-
-    found = search.loosest(problem, turn_effort)
-    loose = answer.of(plan, problem, found.solution, found.is_loosest)
-    kept = loose.kept.map(index => Size(index))
-    proof answer.kept_carries_it_out(loose, plan, problem, found.solution, kept)
-    shorter = needless.remove(plan, kept)
-    if shorter.size < problem.sequence.size {
-      problem = problem.narrowed(plan, found.solution, shorter)
-      turn_effort = 0
-    } else if turn_effort < effort and not loose.is_loosest {
-      turn_effort = effort
-    } else {
-      proof answer.keeps_every_promise(loose, source, plan, problem, found.solution, kept)
-      return loose
-    }
-  }
-}

@@ -75,3 +75,15 @@ test "more effort is never worse for a random delivery round" {
     expect_never_worse(plan, rising_efforts(u64(seed), 4_000_000))
   }
 }
+
+// Ignoring the effort would pass the tests above. These totals are what the default effort gives if
+// needless steps are only looked for when a search has ended.
+test "a little effort is enough to shorten small delivery rounds" {
+  set_time_limit(120s)
+  answers = List.filled_by(30, seed => {
+    partial_order(random_round(u64(seed), trucks: 1, places: 5, parcels: 6), effort: 1_000_000)
+  })
+
+  expect answers.sum(loose => loose.kept.size) <= 588
+  expect answers.sum(loose => loose.ordered_pairs) <= 5_183
+}

@@ -1,0 +1,110 @@
+// Loosening moves steps, which can leave more of them needless, so the two jobs take turns.
+//
+// A turn depends only on the one before, and never makes the answer worse. Effort decides nothing
+// but how many turns are taken, which is why more of it can't do harm.
+
+part proofs/turns
+
+import ./answer
+import ./loose_plan { LoosePlan }
+import ./needless { is_needed }
+import ./numbered { NumberedPlan }
+import ./order { max_size }
+import ./plan { Plan }
+import ./problem { Problem }
+import ./promises
+import ./search { Found }
+
+// The steps that are left, the search on those, and the answer if no more turns are taken.
+type Progress { problem: Problem, found: Found, loose: LoosePlan }
+
+pub spec fn can_loosen(source: Plan) -> Bool {
+  source.works(range_list(0, source.steps.size)) and source.steps.size + 2 <= max_size
+}
+
+pub fn propose(source: Plan, effort: Size) -> LoosePlan {
+  proved require can_loosen(source)
+  claim promises.are_kept(source, result)
+  claim NumberedPlan.of(source) returns _, first_turn(NumberedPlan.of(source)) returns _
+  claim result
+    == last_turn(NumberedPlan.of(source), first_turn(NumberedPlan.of(source)), effort).loose
+  claim never panics
+
+  plan = NumberedPlan.of(source)
+  proof numbering_works(source, plan)
+  var progress = first_turn(plan)
+  spec first = progress
+  while progress.found.next_checkpoint() <= effort {
+    invariant progress.is_settled(plan)
+    invariant last_turn(plan, progress, effort).loose == last_turn(plan, first, effort).loose
+    decreases (progress.problem.sequence.size, (1 << 56) - progress.found.effort_spent)
+
+    progress = progress.next_turn(plan) else break
+  }
+
+  proof settled_keeps_promises(source, plan, progress)
+  progress.loose
+}
+
+// This turn has no search, so that no effort goes on steps that are about to be removed.
+fn first_turn(plan: NumberedPlan) -> Progress {
+  proved require works_as_recorded(plan)
+  claim result.is_settled(plan)
+  claim never panics
+
+  recorded = List.filled_by(plan.steps.size, index => Size(index))
+  problem = Problem.new(plan, needless.remove(plan, recorded))
+  found = search.begin(problem, next_window: 0)
+  settle(plan, problem, found)
+}
+
+// Searches up to the next checkpoint. Returns none if there's nothing left to search for.
+fn Progress.next_turn(self, plan: NumberedPlan) -> Progress? {
+  proved require @is_settled(plan), @found.next_checkpoint() <= 1 << 56
+  claim if result is some(next) {
+    next.is_settled(plan) and next.is_further_than(self) and not next.loose.is_worse_than(@loose)
+  }
+
+  claim never panics
+
+  if @found.is_loosest { return none }
+  var found = copy @found
+  found.search_until(@problem, @found.next_checkpoint())
+  if found.solution.order.pairs >= @found.solution.order.pairs {
+    // The order stands, and has already been looked at for needless steps.
+    found.solution = copy @found.solution
+    if not found.is_loosest { return Progress { ..copy self, found } }
+  }
+
+  settle(plan, copy @problem, found)
+}
+
+// Removes the steps that an order shows to be needless, until it shows none. If any go, a new
+// search begins on the rest.
+fn settle(plan: NumberedPlan, take problem: Problem, take found: Found) -> Progress {
+  proved require plan.start.size == 2 * plan.facts.size,
+    problem.is_of(plan),
+    problem.is_solved_by(found.solution)
+  claim result.is_settled(plan)
+  claim result.problem.sequence.size < (old problem).sequence.size
+    or (result.problem.sequence.size == (old problem).sequence.size and result.found == old found)
+  claim never panics
+
+  loop {
+    // The steps that are left still work, and include all that have to be kept.
+    invariant problem.is_of(plan), problem.is_solved_by(found.solution)
+    invariant problem.sequence.size < (old problem).sequence.size
+      or (problem.sequence.size == (old problem).sequence.size and found == old found)
+    decreases problem.sequence.size
+
+    loose = answer.of(plan, problem, found.solution, found.is_loosest)
+    kept = loose.kept.map(index => Size(index))
+    proof answer.kept_carries_it_out(loose, plan, problem, found.solution, kept)
+    shorter = needless.remove(plan, kept)
+    if shorter.size == kept.size { return Progress { problem, found, loose } }
+    problem = problem.narrowed(plan, found.solution, shorter)
+
+    // Going back to the first window each time would starve the end of a large plan.
+    found = search.begin(problem, found.round.next_window)
+  }
+}
