@@ -10,7 +10,11 @@ import ./order { Mark, Order }
 import ./problem { Need, Problem, Solution, is_ordering, is_outside, sequence_keeps_links }
 
 // `is_complete` says that every choice was tried or ruled out before the effort ran out.
-pub data Outcome { is_complete: Bool, effort_spent: i128 }
+pub data Outcome { is_complete: Bool, effort_spent: i128, bookmark: Bookmark }
+
+// Where a search was when its effort ran out. For each branch on the way there, with the deepest
+// first, this has how many of its moves hadn't been ruled out.
+pub type Bookmark = List<Size>
 
 // Puts `first` before `second`, which leads to at least `cost` more ordered pairs. If `links` names
 // a need, then `first` becomes its supplier.
@@ -33,8 +37,15 @@ type Search {
   claim @problem.are_need_ids(@open_needs), @problem.is_ordered_by(@order)
 
 // Replaces `best` only with a strictly looser solution. A unit of effort is about one comparison of
-// two nodes.
-pub fn improve(problem: Problem, edit best: Solution, open_needs: [Size], effort: Size) -> Outcome {
+// two nodes. To carry on from a call with the same `best` and needs, pass its outcome's bookmark.
+// Getting back there takes some of the effort.
+pub fn improve(
+  problem: Problem,
+  edit best: Solution,
+  open_needs: [Size],
+  effort: Size,
+  take bookmark: Bookmark = [],
+) -> Outcome {
   proved require problem.is_solved_by(best), problem.are_need_ids(open_needs)
   claim problem.is_solved_by(best)
   claim 0 < result.effort_spent < 1 << 120
@@ -53,8 +64,12 @@ pub fn improve(problem: Problem, edit best: Solution, open_needs: [Size], effort
     task: proof_only(Task { problem, open: open_needs, standing: best.suppliers }),
   }
 
-  is_complete = search.order.pairs == best.order.pairs or search.run(edit best)
-  Outcome { is_complete, effort_spent: setup + effort - search.effort_left }
+  pairs = best.order.pairs
+  is_complete = search.order.pairs == pairs or search.run(edit best, edit bookmark)
+
+  // With fewer pairs to beat, the next call will branch differently.
+  if best.order.pairs != pairs { bookmark.clear() }
+  Outcome { is_complete, effort_spent: setup + effort - search.effort_left, bookmark }
 }
 
 // What it took to build the order that a search starts from.
@@ -73,8 +88,8 @@ fn setup_effort(problem: Problem, order: Order) -> i128 {
   effort
 }
 
-// Returns false if the effort ran out.
-fn Search.run(edit self, edit best: Solution) -> Bool {
+// Goes on from the bookmark. If the effort runs out, this moves the bookmark and returns false.
+fn Search.run(edit self, edit best: Solution, edit bookmark: Bookmark) -> Bool {
   proved require @is_sound(), @task.is_done_by(best)
   claim @effort_left <= old @effort_left, @task.is_done_by(best)
   claim never panics
@@ -87,12 +102,18 @@ fn Search.run(edit self, edit best: Solution) -> Bool {
     // Finding new moves takes effort, and each pass uses up a move.
     decreases (@effort_left, moves_left(branches))
 
-    choice = @next_choice() catch OutOfEffort(_) { return false }
+    choice = @next_choice() catch OutOfEffort(_) {
+      bookmark = branches.map(branch => Size(branch.moves.size + 1)).reversed()
+      return false
+    }
+
     if choice is some(moves) {
+      var left = moves.reversed()
+      if bookmark.pop() is some(count) { left.truncate(count) }
       branches.push(Branch {
         mark: @order.mark(),
         link_count: @suppliers.size,
-        moves: moves.reversed(),
+        moves: left,
         chosen: proof_only(@chosen()),
       })
     } else {

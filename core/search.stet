@@ -8,7 +8,7 @@
 // So one that goes further passes through every state of one that stops sooner.
 
 import ./problem { Problem, Solution }
-import ./relink
+import ./relink { Bookmark }
 
 // The checkpoints are this much effort, halved or doubled any number of times.
 pub const default_effort = 1_000_000_000
@@ -23,7 +23,13 @@ const effort_parts = 200
 pub data Found { solution: Solution, is_loosest: Bool, effort_spent: Size, round: Round }
 
 // A pass over the windows of one width.
-pub data Round { width: Width = first_width, next_window: Size = 0, will_repeat: Bool = false }
+pub data Round {
+  width: Width = first_width,
+  next_window: Size = 0,
+  // How far that window had got, if a checkpoint cut it short.
+  bookmark: Bookmark = [],
+  will_repeat: Bool = false,
+}
 
 type Width = Size where it >= first_width
 
@@ -81,11 +87,14 @@ pub fn Found.search_until(edit self, problem: Problem, checkpoint: Size) {
       @round.next_window = at
       if effort_left == 0 { return }
       (pairs, allowed) = (@solution.order.pairs, min(effort_left, share))
-      outcome = relink.improve(problem, edit @solution, all[at], allowed)
+      outcome =
+        relink.improve(problem, edit @solution, all[at], allowed, replace(edit @round.bookmark, []))
       if @solution.order.pairs < pairs { @round.will_repeat = true }
+      if allowed < share and not outcome.is_complete {
+        @round.bookmark = outcome.bookmark
+        return
+      }
 
-      // A window that the checkpoint cuts short is tried again after it.
-      if allowed < share and not outcome.is_complete { return }
       spent = outcome.effort_spent
       effort_left = if spent < effort_left { effort_left - Int(spent) } else { 0 }
     }
@@ -93,7 +102,9 @@ pub fn Found.search_until(edit self, problem: Problem, checkpoint: Size) {
     @round = Round { width: if @round.will_repeat { @round.width } else { 2 * @round.width } }
   }
 
-  @is_loosest = relink.improve(problem, edit @solution, needs, effort_left).is_complete
+  outcome = relink.improve(problem, edit @solution, needs, effort_left, @round.bookmark)
+  @is_loosest = outcome.is_complete
+  @round.bookmark = outcome.bookmark
 }
 
 // Overlapping runs of the needs: first those of neighboring steps, and then those of the same
