@@ -58,3 +58,20 @@ test "an empty plan has only a summary" {
   expect explain(plan, partial_order(plan))
     == "0 steps in 0 stages. Ordered pairs: 0 of 0 (the fewest possible)."
 }
+
+// Each cook only has to go before its own wipe, since whichever wipe is last leaves it clean.
+test "an order isn't called the fewest possible, since one with no fixed supplier may have fewer" {
+  plan = Plan {
+    start: ["clean"],
+    steps: [
+      Step { name: "cook A", adds: ["a"], removes: ["clean"] },
+      Step { name: "wipe A", needs: ["a"], adds: ["clean", "A done"] },
+      Step { name: "cook B", adds: ["b"], removes: ["clean"] },
+      Step { name: "wipe B", needs: ["b"], adds: ["clean", "B done"] },
+    ],
+    goal: ["clean", "A done", "B done"],
+  }
+
+  expect explain(plan, partial_order(plan)).lines()[0]
+    == "4 steps in 2 stages. Ordered pairs: 3 of 6 (the fewest for these steps, with one supplier for each requirement)."
+}
