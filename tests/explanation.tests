@@ -1,4 +1,6 @@
 import loosen { Plan, Step, explain, partial_order }
+import ./model
+import ./plans { random_plan }
 
 const floor = Plan {
   start: ["wood"],
@@ -74,4 +76,19 @@ test "an order isn't called the fewest possible, since one with no fixed supplie
 
   expect explain(plan, partial_order(plan)).lines()[0]
     == "4 steps in 2 stages. Ordered pairs: 3 of 6 (the fewest for these steps, with one supplier for each requirement)."
+}
+
+test "the summary says just what the search has ruled out" (seed: u64, effort: u16) {
+  plan = random_plan(seed, 5, 2)
+  loose = partial_order(plan, effort)
+  summary = explain(plan, loose).lines()[0]
+  if loose.is_loosest {
+    expect summary.ends_with(
+      "(the fewest for these steps, with one supplier for each requirement)."
+    )
+    fewest = model.fewest_pairs(plan, loose.kept) else panic("the kept steps work")
+    expect summary.contains("Ordered pairs: {fewest} of ")
+  } else {
+    expect summary.ends_with("(more effort may find fewer).")
+  }
 }
