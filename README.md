@@ -27,7 +27,7 @@ fn main() {
 }
 ```
 ```text
-4 steps in 3 stages. Ordered pairs: 5 of 6 (the fewest possible).
+4 steps in 3 stages. Ordered pairs: 5 of 6 (the fewest for these steps, with one supplier for each requirement).
 
 Not needed: #2 whistle
 

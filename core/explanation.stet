@@ -21,7 +21,12 @@ pub fn of(plan: Plan, loose: LoosePlan) -> Text {
 fn summary(loose: LoosePlan) -> Text {
   steps = loose.kept.size
   size = "{steps.with_noun("step", "steps")} in {loose.stages.size.with_noun("stage", "stages")}"
-  verdict = if loose.is_loosest { "the fewest possible" } else { "more effort may find fewer" }
+  verdict = if loose.is_loosest {
+    "the fewest for these steps, with one supplier for each requirement"
+  } else {
+    "more effort may find fewer"
+  }
+
   "{size}. Ordered pairs: {loose.ordered_pairs} of {steps * (steps - 1) / 2} ({verdict})."
 }
 

@@ -16,7 +16,7 @@ const floor = Plan {
 
 test "an explanation gives the removed steps, the stages and each reason" {
   expect explain(floor, partial_order(floor)) == """
-    4 steps in 3 stages. Ordered pairs: 4 of 6 (the fewest possible).
+    4 steps in 3 stages. Ordered pairs: 4 of 6 (the fewest for these steps, with one supplier for each requirement).
 
     Not needed: #4 sweep
 
@@ -58,7 +58,7 @@ test "an unfinished search says so" {
 test "an empty plan has only a summary" {
   plan = Plan { steps: [], goal: [] }
   expect explain(plan, partial_order(plan))
-    == "0 steps in 0 stages. Ordered pairs: 0 of 0 (the fewest possible)."
+    == "0 steps in 0 stages. Ordered pairs: 0 of 0 (the fewest for these steps, with one supplier for each requirement)."
 }
 
 // Each cook only has to go before its own wipe, since whichever wipe is last leaves it clean.
