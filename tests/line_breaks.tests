@@ -1,0 +1,47 @@
+// Whatever the names and facts hold, each stage, ordering, reason and refusal takes one line.
+
+import loosen { Condition, FailedStep, Plan, Refusal, Step, explain, partial_order }
+
+fn refusal_of(plan: Plan) -> Refusal {
+  _ = partial_order(plan) catch refusal { return refusal }
+  panic("the plan works")
+}
+
+test "an explanation shows line breaks, and the link keeps the real ones" {
+  fact = "built\r\nok"
+  plan = Plan {
+    steps: [
+      Step { name: "cd app\nmake", adds: [fact] },
+      Step { name: "ship", needs: [fact], adds: ["shipped"] },
+    ],
+    goal: ["shipped"],
+  }
+
+  loose = partial_order(plan)
+  expect loose.links[0].condition.fact == fact
+  expect explain(plan, loose) == """
+    2 steps in 2 stages. Ordered pairs: 1 of 1 (the fewest for these steps, with one supplier for each requirement).
+
+    Stage 1: #1 cd app\\nmake
+    Stage 2: #2 ship
+
+    #1 cd app\\nmake before #2 ship
+      #1 supplies "built\\r\\nok"
+    """
+}
+
+test "a refusal shows line breaks, and its name and fact keep the real ones" {
+  failed = refusal_of(Plan { steps: [Step { name: "a\nb", needs: ["x\ny"] }], goal: [] })
+  unmet = Condition { fact: "x\ny" }
+  expect "{failed}" == `step 1 (a\nb) can't run: it needs "x\ny"`
+  expect failed == :step_failed(FailedStep { index: 0, name: "a\nb", unmet })
+
+  missed = refusal_of(Plan { steps: [], goal: ["x\ny"] })
+  expect "{missed}" == `the plan misses its goal, which needs "x\ny"`
+  expect missed == :goal_missed(unmet)
+}
+
+test "quotes and backslashes are printed as they are" {
+  plan = Plan { steps: [Step { name: `copy "C:\new"`, adds: ["copied"] }], goal: ["copied"] }
+  expect explain(plan, partial_order(plan)).lines()[2] == `Stage 1: #1 copy "C:\new"`
+}
