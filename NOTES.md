@@ -15,6 +15,7 @@
 5. I'm not left with a step that serves nothing, and I never lose one that I said to keep.
 6. If I'm told that the order is the loosest, no other choice of suppliers and protections for those steps is looser.
 7. If I give the same plan more effort, I never get more steps, nor as many steps with more ordered pairs.
+8. Whatever my names and facts hold, each stage, ordering, reason and refusal takes one line.
 
 ## Other rules
 - A step that both adds and removes a fact leaves it true.

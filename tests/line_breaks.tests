@@ -1,6 +1,8 @@
 // Whatever the names and facts hold, each stage, ordering, reason and refusal takes one line.
 
 import loosen { Condition, FailedStep, Plan, Refusal, Step, explain, partial_order }
+import random
+import ./plans { random_plan }
 
 fn refusal_of(plan: Plan) -> Refusal {
   _ = partial_order(plan) catch refusal { return refusal }
@@ -44,4 +46,53 @@ test "a refusal shows line breaks, and its name and fact keep the real ones" {
 test "quotes and backslashes are printed as they are" {
   plan = Plan { steps: [Step { name: `copy "C:\new"`, adds: ["copied"] }], goal: ["copied"] }
   expect explain(plan, partial_order(plan)).lines()[2] == `Stage 1: #1 copy "C:\new"`
+}
+
+table Piece       | given: Str                     | shown: Str {
+  line_feed       | "\n"                           | `\n`
+  carriage_return | "\r"                           | `\r`
+  backslash       | "\\"                           | "\\"
+  letter          | "n"                            | "n"
+  quote           | "\""                           | "\""
+  others          | "\té \u{0}\u{b}\u{85}\u{2028}" | "\té \u{0}\u{b}\u{85}\u{2028}"
+}
+
+// Adds the same ending to every name and fact.
+fn with_ending(plan: Plan, ending: Str) -> Plan {
+  Plan {
+    start: ended(plan.start, ending),
+    steps: plan.steps.map(step => Step {
+      ..step,
+      name: step.name + ending,
+      needs: ended(step.needs, ending),
+      needs_absent: ended(step.needs_absent, ending),
+      adds: ended(step.adds, ending),
+      removes: ended(step.removes, ending),
+    }),
+    goal: ended(plan.goal, ending),
+    goal_absent: ended(plan.goal_absent, ending),
+  }
+}
+
+fn ended(facts: [Text], ending: Str) -> List<Text> { facts.map(fact => fact + ending) }
+
+// All the text that the package has for a plan.
+fn texts_of(plan: Plan) -> List<Text> {
+  loose = partial_order(plan) catch refusal { return ["{refusal}"] }
+  loose.links.map(link => "{link.condition}") + [explain(plan, loose)]
+}
+
+test "any name or fact stays on its line, with only its line breaks changed" (
+  seed: u64,
+  pieces: List<Piece>,
+) {
+  given = pieces.map(piece => piece.given).join("")
+  shown = pieces.map(piece => piece.shown).join("")
+  working = random_plan(seed, 8, 3)
+  var shuffled = copy working, rng = random.new(seed)
+  rng.shuffle(edit shuffled.steps)
+  for plan in [working, shuffled, Plan { ..working, steps: [] }] {
+    expect texts_of(with_ending(plan, given))
+      == texts_of(with_ending(plan, "~")).map(text => text.replace("~", shown))
+  }
 }
