@@ -46,7 +46,7 @@ demo/main.stet does the same for the twenty steps of opening a café.
 
 A fact is any text, and is false at first unless it's in `start`. A step has `needs`, `needs_absent`, `adds` and `removes`. The package knows only what those say, so give a shared tool a fact of its own, and set `must_keep: true` on a step that matters even though the goal doesn't need it.
 
-In the result, a step is its index in `plan.steps`, from 0. Text for people counts from 1.
+In the result, a step is its index in `plan.steps`, from 0. Text for people counts from 1. It shows a line feed in a name or a fact as `\n`, a carriage return as `\r`, and every other character as it is. The returned data has them exactly as given.
 
 | In a `LoosePlan` | What it is |
 |-|-|
@@ -89,6 +89,6 @@ The search is proved to give such an answer. A separate check also tests each an
 - Detours are removed, even with unrelated steps among them, and the first copy of a repeated step is kept.
 - The recorded suppliers stand unless the search finds a looser order, and searching brings back no removed step.
 - Long chains of needless steps are removed quickly.
-- The text of `explain` and of a refusal. Names and facts are printed as they are, even with line breaks. Given one plan and another's result, `explain` may panic or name the wrong steps.
+- The text of `explain`, a refusal and a condition, and that each stage, ordering, reason and refusal takes one line. Given one plan and another's result, `explain` may panic or name the wrong steps.
 
 The tests also check the proved rules against a separate model, in case a claim is worded wrongly. They try every plan of up to 3 steps on one fact, and random ones of up to 200 steps, with searches that are cut short.

@@ -1,7 +1,7 @@
 // A loosened plan in words.
 
 import ./loose_plan { Consumer, LoosePlan, Ordering, Reason }
-import ./plan { Plan }
+import ./plan { Plan, on_one_line }
 
 pub fn of(plan: Plan, loose: LoosePlan) -> Text {
   var lines: List<Text> = [summary(loose)]
@@ -51,6 +51,6 @@ fn user(consumer: Consumer) -> Text {
 fn labels(plan: Plan, steps: [Int]) -> Text { steps.map(index => label(plan, index)).join(", ") }
 
 // Steps may share a name, so each is shown with its number.
-fn label(plan: Plan, index: Int) -> Text { "{number(index)} {plan.steps[index].name}" }
+fn label(plan: Plan, index: Int) -> Text { "{number(index)} {on_one_line(plan.steps[index].name)}" }
 
 fn number(index: Int) -> Text { "#{index + 1}" }

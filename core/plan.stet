@@ -25,7 +25,8 @@ pub data Condition { fact: Text, is_true: Bool = true }
 
 Condition is Shown {
   fn text(self) -> Text {
-    if @is_true { "\"{@fact}\"" } else { "not \"{@fact}\"" }
+    fact = on_one_line(@fact)
+    if @is_true { "\"{fact}\"" } else { "not \"{fact}\"" }
   }
 }
 
@@ -38,11 +39,15 @@ pub type Refusal = step_failed(FailedStep) | goal_missed(Condition)
 Refusal is Shown {
   fn text(self) -> Text {
     match self {
-      :step_failed(step) => "step {step.index + 1} ({step.name}) can't run: it needs {step.unmet}"
+      :step_failed(step) =>
+        "step {step.index + 1} ({on_one_line(step.name)}) can't run: it needs {step.unmet}"
       :goal_missed(unmet) => "the plan misses its goal, which needs {unmet}"
     }
   }
 }
+
+// A name or a fact as it's shown to people.
+pub fn on_one_line(text: Str) -> Text { text.replace("\n", `\n`).replace("\r", `\r`) }
 
 // Runs the steps as they were recorded, and fails at the first thing that goes wrong.
 pub fn Plan.check(self) fails Refusal {
