@@ -1,11 +1,7 @@
 # Notes
 
 ## Open questions about the spec
-- **May the result turn two recorded steps round?** We say yes. A requirement can be supplied by a step that was recorded later, so the recorded sequence need not be one that the result allows.
-- **What makes one order looser than another?** We count the pairs of steps whose order is fixed, directly or through other steps. Fewer is looser, even if that takes more stages.
-- **Which wins, fewer steps or a looser order?** Fewer steps. A step that's found to be needless goes even if keeping it would free others.
-- **Should a step go if it's only needless once others are moved?** It may stay. We look for needless steps in the recorded sequence, and in one sequence of each loosened order. So "bake, toast, earn, buy bread (`must_keep`)" keeps the baking, though the bought bread could be toasted. The alternative is to search for steps to remove as well, which would take more effort.
-- **Should `effort` limit the whole call?** It limits each search, and a new search begins whenever one leads to more steps being removed. One budget for the call would make its time easier to predict, but could leave nothing for the last search.
+None.
 
 ## Rules that must always hold
 1. Whichever way I run the kept steps, if I follow the orderings, every step has what it needs and I reach the goal. There is always at least one such way.
@@ -18,6 +14,11 @@
 8. Whatever my names and facts hold, each stage, ordering, reason and refusal takes one line.
 
 ## Other rules
+- The result may turn recorded steps round. A requirement can be supplied by a step that was recorded later, so the recorded sequence need not be one that the result allows.
+- Looser means fewer pairs of steps whose order is fixed, directly or through other steps, even if that takes more stages.
+- Fewer steps wins over a looser order. A step that's found to be needless goes even if keeping it would free others.
+- A step that's only needless once others are moved may stay.
+- `effort` limits each search, and not the whole call.
 - A step that both adds and removes a fact leaves it true.
 - Facts are compared byte for byte. Listing one twice is the same as listing it once.
 - A refusal names one unmet requirement: the first in `needs`, or else the first in `needs_absent`. The goal is treated in the same way.

@@ -61,11 +61,13 @@ In the result, a step is its index in `plan.steps`, from 0. Text for people coun
 A `Refusal` is `:step_failed(step)`, with that step's `index`, `name` and `unmet` condition, or `:goal_missed(condition)`. `plan.check()` gives the same verdict without loosening anything.
 
 ## Effort and size
-Finding the loosest order is NP-hard, so `partial_order(plan, effort: n)` limits the search, and returns the best order found. Effort counts work and not time, so results repeat. `default_effort` is a second or two for each search, and 0 loosens the plan with no search. A looser order can show that more steps are needless, and then the search starts again with the full effort. That has taken up to 6 s in all at 200 steps, and 10 s at 2,000.
+Finding the loosest order is NP-hard, so `partial_order(plan, effort: n)` limits the search, and returns the best order found. Effort counts work and not time, so results repeat. `default_effort` is a second or two for each search, and 0 loosens the plan with no search. A looser order can show that more steps are needless, and then the search starts again with the full effort. That has taken about 2 s in all at 200 steps, 10 s at 2,000, and 150 s for 10,000 of which 2,000 were needless.
 
-Steps are removed greedily, so a shorter plan may exist.
+More effort never gives a worse answer, which is one with more steps, or as many and more ordered pairs. A plan's search always takes the same path, and effort only says how far to go. It stops at the last checkpoint that the effort covers, and those are `default_effort` halved or doubled any number of times. A larger plan's first checkpoint comes later: about 30,000 at 100 steps, 31 million at 1,000, and `default_effort` from about 3,200. Any less effort is the same as 0.
 
-Plans of twenty steps took from under a millisecond to 2 s. About half of the dense random ones ran out of effort, and so had `is_loosest: false`. The slowest plan in bench/ takes 1 to 3 s at 1,000 steps, depending on the machine, and 8 to 28 s and about 60 MB at 10,000. At that size, the default effort gains little over 0 on those plans, but it has left five times fewer pairs on plans with needless steps.
+Steps are removed greedily, so a shorter plan may exist. A step that's only needless once others are moved may stay: "bake, toast, earn, buy bread (`must_keep`)" keeps the baking, though the bought bread could be toasted.
+
+Plans of twenty steps took from under a millisecond to 2 s. About half of the dense random ones ran out of effort, and so had `is_loosest: false`. The slowest plan in bench/ takes 1 to 3 s at 1,000 steps, depending on the machine, and 8 to 28 s and about 75 MB at 10,000. At that size, the default effort gains little over 0 on those plans, but it left two fifths fewer pairs on the one with 2,000 needless steps.
 
 The work outside the search grows at least with the square of the plan's size, and effort doesn't limit it. It grows with the cube if each step only becomes needless once another has gone and the rest have been loosened again. A plan that was built to do that took 52 s at 3,000 steps.
 
@@ -87,6 +89,7 @@ The search is proved to give such an answer. A separate check also tests each an
 - `is_loosest` is only true of the loosest order. That's compared with brute force up to 6 steps, and with searches from other recordings of the same steps up to 12.
 - No step or run of steps can be left out of `kept`, unless one of them has `must_keep`.
 - Detours are removed, even with unrelated steps among them, and the first copy of a repeated step is kept.
+- A search that's stopped and carried on ends as loose as one that isn't.
 - The recorded suppliers stand unless the search finds a looser order, and searching brings back no removed step.
 - Long chains of needless steps are removed quickly.
 - The text of `explain`, a refusal and a condition, and that each stage, ordering, reason and refusal takes one line. Given one plan and another's result, `explain` may panic or name the wrong steps.
