@@ -77,8 +77,6 @@ pub fn Found.search_until(edit self, problem: Problem, checkpoint: Size) {
   if checkpoint > default_effort and @round.width >= needs.size { @round = Round {} }
 
   while @round.width < needs.size {
-    invariant problem.is_solved_by(@solution), @effort_spent == checkpoint
-
     // A round only repeats if it began partway, or has spent some effort.
     decreases (needs.size - @round.width, effort_left, if @round.will_repeat { 1 } else { 0 })
 

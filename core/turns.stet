@@ -25,16 +25,19 @@ pub spec fn can_loosen(source: Plan) -> Bool {
 pub fn propose(source: Plan, effort: Size) -> LoosePlan {
   proved require can_loosen(source)
   claim promises.are_kept(source, result)
+  claim never panics
+
+  // This is what lets `more_effort_is_no_worse` compare two calls.
   claim NumberedPlan.of(source) returns _, first_turn(NumberedPlan.of(source)) returns _
   claim result
     == last_turn(NumberedPlan.of(source), first_turn(NumberedPlan.of(source)), effort).loose
-  claim never panics
 
   plan = NumberedPlan.of(source)
   proof numbering_works(source, plan)
   var progress = first_turn(plan)
   spec first = progress
   while progress.found.next_checkpoint() <= effort {
+    // Any turn's answer is fit to return.
     invariant progress.is_settled(plan)
     invariant last_turn(plan, progress, effort).loose == last_turn(plan, first, effort).loose
     decreases (progress.problem.sequence.size, (1 << 56) - progress.found.effort_spent)
@@ -93,8 +96,6 @@ fn settle(plan: NumberedPlan, take problem: Problem, take found: Found) -> Progr
   loop {
     // The steps that are left still work, and include all that have to be kept.
     invariant problem.is_of(plan), problem.is_solved_by(found.solution)
-    invariant problem.sequence.size < (old problem).sequence.size
-      or (problem.sequence.size == (old problem).sequence.size and found == old found)
     decreases problem.sequence.size
 
     loose = answer.of(plan, problem, found.solution, found.is_loosest)

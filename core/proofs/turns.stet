@@ -19,7 +19,6 @@ proof fn numbering_works(source: Plan, plan: NumberedPlan) {
   require can_loosen(source), plan.stands_for(source)
   claim works_as_recorded(plan)
 
-  numbered.is_then_well_formed(plan, source)
   prove every recorded: List<Size> {
     if is_recording(plan, recorded) { plan.is_carried_out_by(recorded) }
   } by {
