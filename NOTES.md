@@ -11,7 +11,11 @@ None.
 5. I'm not left with a step that serves nothing, and I never lose one that I said to keep.
 6. If I'm told that the order is the loosest, no other choice of suppliers and protections for those steps is looser.
 7. If I give the same plan more effort, I never get more steps, nor as many steps with more ordered pairs.
-8. Whatever my names and facts hold, each stage, ordering, reason and refusal takes one line.
+8. Whatever my names and facts hold, each stage, ordering, reason, refusal and step of a timetable takes one line.
+9. If we follow a timetable, each kept step runs once and starts with what it needs, no other step undoes that while it runs, and we reach the goal. No ordering is broken, no clashing steps overlap, and nobody does two things at once or is outside the crew.
+10. If one step overruns by its slack, we still finish on time. If it overruns by more, we don't.
+11. No timetable that keeps these orderings with this crew finishes before the lower bound.
+12. Durations, and which steps are unattended, never change how my plan is loosened, refused or explained.
 
 ## Other rules
 - The result may turn recorded steps round. A requirement can be supplied by a step that was recorded later, so the recorded sequence need not be one that the result allows.
@@ -27,4 +31,6 @@ None.
 - The recorded suppliers and directions stand unless the search finds a strictly looser order, or a supplier is removed as needless.
 - Each requirement has one supplier for all sequences. An order that's only safe because different steps would restore a fact in different sequences is never returned, and "loosest" doesn't count it.
 - Searching never keeps a step that `effort: 0` removes.
-- Two steps in one stage may set a fact to opposite values, if nothing relies on which of them wins.
+- Two steps in one stage may set a fact to opposite values, if nothing relies on which of them wins. They clash, so a timetable doesn't overlap them.
+- `needs_absent` makes no clash. A step that adds such a fact is already ordered against the step that needs it absent, and one that only removes it does no harm.
+- A timetable accepts any result that keeps its promises for the plan, wherever it came from, and even if the plan doesn't work as it's recorded. `is_loosest` isn't checked, since that would take a search.
