@@ -9,6 +9,10 @@ pub data Step {
   removes: List<Text> = [],
   // Keeps a step that matters in a way that the facts don't show, even if nothing needs it.
   must_keep: Bool = false,
+  // Only a timetable reads this, and it refuses a kept step's unless it's from 1 to `max_duration`.
+  duration: Int = 1,
+  // Whether it takes no worker in a timetable, like boiling a kettle.
+  is_unattended: Bool = false,
 }
 
 // The facts in `start` are true at first, and all others are false. At the end, all of `goal` have

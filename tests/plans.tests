@@ -38,6 +38,18 @@ pub fn keeping_all(plan: Plan) -> Plan {
   Plan { ..plan, steps: plan.steps.map(step => Step { ..step, must_keep: true }) }
 }
 
+// Draws each step's duration, and leaves some unattended. Short durations make many ties.
+pub fn timed(plan: Plan, seed: u64, longest: Size) -> Plan {
+  var rng = random.new(seed)
+  steps = plan.steps.map(step => Step {
+    ..step,
+    duration: 1 + rng.below(longest),
+    is_unattended: rng.below(4) == 0,
+  })
+
+  Plan { ..plan, steps }
+}
+
 // The same steps, recorded in another sequence that works.
 pub fn recorded_again(plan: Plan, seed: u64) -> Plan {
   var rng = random.new(seed), sequence = List.filled_by(plan.steps.size, index => Int(index))
