@@ -1,0 +1,13 @@
+// Finds the steps that have to do with a fact, without reading every step.
+
+pub type FactIndex { steps: Map<Text, List<Size>> }
+
+pub fn FactIndex.new() -> FactIndex { FactIndex { steps: Map() } }
+
+pub fn FactIndex.add(edit self, step: Size, facts: [Text]) {
+  for fact in facts { @steps.get_or_insert(fact, []).push(step) }
+}
+
+pub fn FactIndex.steps_with(self, fact: Text) -> [Size] { @steps.get(fact) else [] }
+
+pub fn FactIndex.facts(self) -> List<Text> { @steps.keys() }
