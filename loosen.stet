@@ -3,6 +3,8 @@
 pub module
 
 import ./core/audit
+import ./core/crew/schedule
+import ./core/crew/timetable as timetables
 import ./core/explanation
 import ./core/loose_plan
 import ./core/plan as plans
@@ -23,11 +25,19 @@ pub type Link = loose_plan.Link
 pub type Supplier = loose_plan.Supplier
 pub type Consumer = loose_plan.Consumer
 
+pub type Timetable = timetables.Timetable
+pub type Slot = timetables.Slot
+pub type TimetableRefusal = timetables.TimetableRefusal
+pub type BadDuration = timetables.BadDuration
+
 // A second or two for each search.
 pub const default_effort = search.default_effort
 
 // The order of this many steps would take over a petabyte, and not many more would overflow a list.
 pub const max_steps = 100_000_000
+
+// The longest that a step of a timetable can take.
+pub const max_duration = timetables.max_duration
 
 // Returns a partial order of the steps that a plan needs, or refuses a plan that doesn't work as
 // it's recorded.
@@ -122,3 +132,14 @@ pub proof fn more_effort_is_never_worse(plan: Plan, less: Size, more: Size) {
 // Describes what `partial_order` returned for this plan, for people to read. Steps are numbered
 // from 1, as they are in a refusal's message.
 pub fn explain(plan: Plan, loose: LoosePlan) -> Text { explanation.of(plan, loose) }
+
+// Says who does each kept step, and when, given what `partial_order` returned for this plan.
+// There's no new search, so one result serves for any crew and any durations.
+//
+// Steps start as soon as they can, longest tail first, which may miss the earliest finish.
+pub fn timetable(plan: Plan, loose: LoosePlan, crew: Int) -> Timetable fails TimetableRefusal {
+  require plan.steps.size <= max_steps
+
+  schedule.check(plan, loose, crew)
+  schedule.of(plan, loose, crew)
+}

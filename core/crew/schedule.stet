@@ -1,0 +1,45 @@
+// Makes a timetable from a loosened plan, with no search.
+
+import ../audit
+import ../chains { Chains }
+import ../loose_plan { LoosePlan }
+import ../plan { Plan }
+import ./bound
+import ./clashes { Clashes }
+import ./starting
+import ./timetable { BadDuration, Slot, Timetable, TimetableRefusal, max_duration }
+
+// Fails with the first reason why there can be no timetable.
+pub fn check(plan: Plan, loose: LoosePlan, crew: Int) fails TimetableRefusal {
+  if crew < 1 { fail :no_crew }
+  if audit.first_fault(plan, loose) is not none { fail :wrong_result }
+
+  out_of_range = loose.kept.filter(index => not (1 <= plan.steps[index].duration <= max_duration))
+  if out_of_range.min() is some(index) {
+    step = plan.steps[index]
+    fail :bad_duration(BadDuration { index, name: step.name, duration: step.duration })
+  }
+}
+
+pub fn of(plan: Plan, loose: LoosePlan, crew: Int) -> Timetable {
+  chains = Chains.of(loose, plan.steps.size) else panic("the result has been checked")
+  clashes = Clashes.of(plan)
+  tails = bound.tails_of(plan, loose)
+  runs = starting.start_all(plan, loose, chains, clashes, tails, crew)
+  finish = runs.map(run => run.end).max() else 0
+  slots = runs.sorted_by(run => (run.start, run.step)).map(run => Slot {
+    step: run.step,
+    name: plan.steps[run.step].name,
+    start: run.start,
+    end: run.end,
+    worker: run.worker,
+  })
+
+  Timetable {
+    slots,
+    finish,
+    lower_bound: bound.lower_bound(plan, loose, tails, crew),
+    workers_used: Set.of(slots.filter_map(slot => slot.worker)).size,
+    crew,
+  }
+}

@@ -1,0 +1,39 @@
+// Who does which step when. A step is known by its index in the plan, and workers count from 0 too.
+
+import ../plan { on_one_line }
+
+pub const max_duration = 1_000_000_000
+
+// When one kept step runs. An unattended step has no worker.
+pub data Slot { step: Int, name: Text, start: Int, end: Int, worker: Int? }
+
+pub data Timetable {
+  // There's one for each kept step. They're listed by start, and then by step.
+  slots: List<Slot>,
+  finish: Int,
+  // No timetable that keeps the orderings with this crew finishes earlier.
+  lower_bound: Int,
+  // How many of the crew got a step.
+  workers_used: Int,
+  crew: Int,
+}
+
+// The kept step at this index has a duration that's out of range.
+pub data BadDuration { index: Int, name: Text, duration: Int }
+
+// Why there's no timetable. `wrong_result` means that the loosened result doesn't keep its promises
+// for the plan that came with it.
+pub type TimetableRefusal = no_crew | wrong_result | bad_duration(BadDuration)
+
+TimetableRefusal is Shown {
+  fn text(self) -> Text {
+    match self {
+      :no_crew => "a crew needs at least one worker"
+      :wrong_result => "the loosened result doesn't keep its promises for this plan"
+      :bad_duration(step) => "step {step.index + 1} ({on_one_line(step.name)}) has a duration of {step.duration}, which isn't from 1 to {max_duration}"
+    }
+  }
+}
+
+// The part of a slot that says when a step runs, and who does it.
+pub data Run { step: Int, start: Int, end: Int, worker: Int? }

@@ -1,0 +1,74 @@
+// A slow and obvious timetable, which follows the rules in README.md word for word.
+
+import loosen { LoosePlan, Plan, Slot, Step, Timetable }
+import ./model
+
+pub fn timetable(plan: Plan, loose: LoosePlan, crew: Int) -> Timetable {
+  slots = started(plan, loose, crew)
+  work = loose.kept
+    .map(step => plan.steps[step])
+    .filter(step => not step.is_unattended)
+    .sum(step => step.duration)
+  Timetable {
+    slots,
+    finish: finish_of(slots),
+    lower_bound: max(tails(plan, loose).values().max() else 0, (work + crew - 1) / crew),
+    workers_used: everyone(crew).count(worker => slots.any(slot => slot.worker == worker)),
+    crew,
+  }
+}
+
+fn everyone(crew: Int) -> List<Int> { List.filled_by(crew, worker => Int(worker)) }
+
+fn finish_of(slots: [Slot]) -> Int { slots.map(slot => slot.end).max() else 0 }
+
+fn taken_from(one: Step, other: Step) -> List<Text> {
+  (other.adds + other.needs).filter(fact => one.removes.has(fact))
+}
+
+fn clashing_facts(plan: Plan, one: Int, other: Int) -> List<Text> {
+  taken_from(plan.steps[one], plan.steps[other]) + taken_from(plan.steps[other], plan.steps[one])
+}
+
+pub fn clash(plan: Plan, one: Int, other: Int) -> Bool {
+  not clashing_facts(plan, one, other).is_empty()
+}
+
+fn tails(plan: Plan, loose: LoosePlan) -> Map<Int, Int> {
+  earlier = Map.of(loose.kept, step => (step, model.steps_before(loose, step)))
+  var found = Map<Int, Int>()
+  for step in reverse loose.kept {
+    after = loose.kept.filter(other => earlier[other].has(step)).map(other => found[other])
+    found[step] = plan.steps[step].duration + (after.max() else 0)
+  }
+
+  found
+}
+
+fn started(plan: Plan, loose: LoosePlan, crew: Int) -> List<Slot> {
+  tail = tails(plan, loose)
+  in_turn = loose.kept.sorted().sorted_by(step => -tail[step])
+  var slots = List<Slot>(), now = 0
+  loop {
+    for step in in_turn {
+      if slots.any(slot => slot.step == step) { continue }
+      running = slots.filter(slot => slot.end > now)
+      is_met = model.awaited(loose, step)
+        .all(first => slots.any(slot => slot.step == first and slot.end <= now))
+      if not is_met or running.any(slot => clash(plan, slot.step, step)) { continue }
+
+      Step { name, duration, is_unattended, .. } = plan.steps[step]
+      slot = Slot { step, name, start: now, end: now + duration, worker: none }
+      if is_unattended {
+        slots.push(slot)
+      } else if everyone(crew).first_where(worker => running.all(other => other.worker != worker))
+          is some(worker) {
+        slots.push(Slot { ..slot, worker })
+      }
+    }
+
+    now = slots.map(slot => slot.end).filter(end => end > now).min() else break
+  }
+
+  slots.sorted_by(slot => slot.step).sorted_by(slot => slot.start)
+}

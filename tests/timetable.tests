@@ -1,0 +1,141 @@
+// Timetables that were worked out by hand.
+
+import loosen {
+  BadDuration, LoosePlan, Plan, Step, Timetable, TimetableRefusal, explain, partial_order,
+  timetable,
+}
+
+const tea = Plan {
+  start: ["water"],
+  steps: [
+    Step { name: "boil", needs: ["water"], adds: ["hot water"], duration: 4, is_unattended: true },
+    Step { name: "whistle", adds: ["tune"] },
+    Step { name: "fetch cup", adds: ["cup"] },
+    Step { name: "pour", needs: ["hot water", "cup"], adds: ["tea"], duration: 2 },
+    Step { name: "empty kettle", removes: ["hot water"] },
+  ],
+  goal: ["tea"],
+  goal_absent: ["hot water"],
+}
+
+fn baking(food: Str, duration: Int) -> Step {
+  oven = "oven free"
+  Step {
+    name: "bake {food}",
+    needs: [oven],
+    removes: [oven],
+    adds: [food, oven],
+    duration,
+    is_unattended: true,
+  }
+}
+
+const dinner = Plan {
+  start: ["oven free"],
+  steps: [
+    baking("bread", 30),
+    baking("cake", 20),
+    Step { name: "ice cake", needs: ["cake"], adds: ["iced cake"], duration: 15 },
+    Step { name: "make salad", adds: ["salad"], duration: 10 },
+  ],
+  goal: ["bread", "iced cake", "salad"],
+}
+
+// Steps a, b, c and so on, which each add a goal fact of their own.
+fn jobs(durations: [Int]) -> Plan {
+  names = List.filled_by(durations.size, at => "{Char('a' + u8(at))}")
+  steps = List.filled_by(durations.size, at => Step {
+    name: names[at],
+    adds: [names[at]],
+    duration: durations[at],
+  })
+
+  Plan { steps, goal: names }
+}
+
+fn timetable_of(plan: Plan, crew: Int) -> Timetable { timetable(plan, partial_order(plan), crew) }
+
+fn totals(made: Timetable) -> (Int, Int, Int) { (made.finish, made.lower_bound, made.workers_used) }
+
+fn refusal_of(plan: Plan, loose: LoosePlan, crew: Int) -> TimetableRefusal {
+  _ = timetable(plan, loose, crew) catch refusal { return refusal }
+  panic("there's a timetable")
+}
+
+test "the tea plan loosens as it does without durations" {
+  plain = Plan {
+    ..tea,
+    steps: tea.steps.map(step => Step { ..step, duration: 1, is_unattended: false }),
+  }
+
+  expect partial_order(tea) == partial_order(plain)
+  expect explain(tea, partial_order(tea)) == explain(plain, partial_order(plain))
+}
+
+test "in the data, steps and workers count from 0" {
+  made = timetable_of(dinner, 2)
+  expect totals(made) == (50, 35, 1)
+  expect made.slots.map(slot => (slot.step, slot.start, slot.end, slot.worker))
+    == [(1, 0, 20, none), (3, 0, 10, some(0)), (0, 20, 50, none), (2, 20, 35, some(0))]
+}
+
+test "a huge crew starts everything at once" {
+  made = timetable_of(jobs([3, 3, 2, 2, 2]), each(1_000_000_000, Int.max_value()))
+  expect totals(made) == (3, 3, 5)
+  for at, slot in made.slots {
+    expect slot.step == at and slot.start == 0 and slot.worker == at
+  }
+}
+
+test "one result serves for other durations, even the longest" {
+  loose = partial_order(jobs([3, 3, 2, 2, 2]))
+  made = timetable(jobs([1_000_000_000; 5]), loose, 3)
+  expect totals(made) == (2_000_000_000, 1_666_666_667, 3)
+}
+
+test "a crew below 1 is refused" {
+  expect timetable(tea, partial_order(tea), each(0, -1, Int.min_value())) fails :no_crew
+}
+
+test "another plan's result is refused" {
+  expect timetable(each(tea, jobs([])), partial_order(dinner), 1) fails :wrong_result
+}
+
+test "a result is refused once it has lost an ordering, or its plan has a new need" {
+  loose = partial_order(tea)
+  var tampered = copy loose, changed = copy tea
+  _ = tampered.orderings.remove(each(0..3))
+  changed.steps[2].needs.push("water")
+  expect timetable(tea, tampered, 1) fails :wrong_result
+  expect timetable(changed, loose, 1) fails :wrong_result
+}
+
+test "only a kept step's duration is refused, and the lowest-numbered is named" {
+  var plan = copy tea
+  plan.steps[1].duration = 0
+  expect timetable_of(plan, 1) == timetable_of(tea, 1)
+
+  plan.steps[2].duration = 1_000_000_001
+  plan.steps[3].duration = 0
+  expect partial_order(plan) == partial_order(tea)
+  expect refusal_of(plan, partial_order(plan), 1)
+    == :bad_duration(BadDuration { index: 2, name: "fetch cup", duration: 1_000_000_001 })
+}
+
+test "the lowest-numbered bad duration is named even if another comes first in `kept`" {
+  var plan = copy dinner
+  plan.steps[2].duration = each(0, -1, Int.min_value(), Int.max_value())
+  plan.steps[3].duration = 0
+  loose = partial_order(plan)
+  expect loose.kept == [0, 1, 3, 2]
+  expect timetable(plan, loose, 1) fails :bad_duration(BadDuration { index: 2, .. })
+}
+
+test "the crew is refused first, then the result, then a duration, each on one line" {
+  plan = Plan { steps: [Step { name: "a\r\nb", must_keep: true, duration: 0 }], goal: [] }
+  expect "{refusal_of(plan, partial_order(tea), 0)}" == "a crew needs at least one worker"
+  expect "{refusal_of(plan, partial_order(tea), 1)}"
+    == "the loosened result doesn't keep its promises for this plan"
+  expect "{refusal_of(plan, partial_order(plan), 1)}"
+    == `step 1 (a\r\nb) has a duration of 0, which isn't from 1 to 1000000000`
+}
