@@ -10,7 +10,7 @@ pub fn timetable(plan: Plan, loose: LoosePlan, crew: Int) -> Timetable {
     .filter(step => not step.is_unattended)
     .sum(step => step.duration)
   Timetable {
-    slots,
+    slots: slots.map(slot => Slot { ..slot, slack: slack(plan, loose, slots, slot.step) }),
     finish: finish_of(slots),
     lower_bound: max(tails(plan, loose).values().max() else 0, (work + crew - 1) / crew),
     workers_used: everyone(crew).count(worker => slots.any(slot => slot.worker == worker)),
@@ -58,7 +58,7 @@ fn started(plan: Plan, loose: LoosePlan, crew: Int) -> List<Slot> {
       if not is_met or running.any(slot => clash(plan, slot.step, step)) { continue }
 
       Step { name, duration, is_unattended, .. } = plan.steps[step]
-      slot = Slot { step, name, start: now, end: now + duration, worker: none }
+      slot = Slot { step, name, start: now, end: now + duration, worker: none, slack: 0 }
       if is_unattended {
         slots.push(slot)
       } else if everyone(crew).first_where(worker => running.all(other => other.worker != worker))
@@ -71,4 +71,38 @@ fn started(plan: Plan, loose: LoosePlan, crew: Int) -> List<Slot> {
   }
 
   slots.sorted_by(slot => slot.step).sorted_by(slot => slot.start)
+}
+
+// When we finish if one step overruns, and the others wait as needed.
+pub fn finish_with_overrun(
+  plan: Plan,
+  loose: LoosePlan,
+  slots: [Slot],
+  step: Int,
+  extra: Int,
+) -> Int {
+  var moved = List<Slot>()
+  for slot in slots {
+    awaited = model.awaited(loose, slot.step)
+    var start = slot.start
+    for other in reverse moved {
+      shares_worker = other.worker is not none and other.worker == slot.worker
+      if other.end > start
+          and (awaited.has(other.step) or shares_worker or clash(plan, other.step, slot.step)) {
+        start = other.end
+      }
+    }
+
+    end = start + plan.steps[slot.step].duration + if slot.step == step { extra } else { 0 }
+    moved.push(Slot { ..slot, start, end })
+  }
+
+  finish_of(moved)
+}
+
+// An overrun as long as the whole timetable delays the finish by all of itself but the slack.
+fn slack(plan: Plan, loose: LoosePlan, slots: [Slot], step: Int) -> Int {
+  finish = finish_of(slots)
+  delay = finish_with_overrun(plan, loose, slots, step, finish) - finish
+  finish - delay
 }

@@ -29,3 +29,20 @@ test "a long plan's timetable is the model's" {
   crew = each(1, 3, 20)
   expect timetable(plan, loose, crew) == crew_model.timetable(plan, loose, crew)
 }
+
+test "a step can overrun by its slack, and no more" (
+  seed: u64,
+  steps: StepCount,
+  facts: FactCount,
+  crew: Crew,
+) {
+  plan = timed(random_plan(seed, steps, facts), seed, 5)
+  loose = partial_order(plan, effort: 10_000)
+  made = timetable(plan, loose, crew)
+  for slot in made.slots {
+    for more in [0, 1] {
+      finish = crew_model.finish_with_overrun(plan, loose, made.slots, slot.step, slot.slack + more)
+      expect finish == made.finish + more
+    }
+  }
+}

@@ -82,6 +82,7 @@ test "in the data, steps and workers count from 0" {
 test "a huge crew starts everything at once" {
   made = timetable_of(jobs([3, 3, 2, 2, 2]), each(1_000_000_000, Int.max_value()))
   expect totals(made) == (3, 3, 5)
+  expect made.slots.map(slot => slot.slack) == [0, 0, 1, 1, 1]
   for at, slot in made.slots {
     expect slot.step == at and slot.start == 0 and slot.worker == at
   }
@@ -91,6 +92,9 @@ test "one result serves for other durations, even the longest" {
   loose = partial_order(jobs([3, 3, 2, 2, 2]))
   made = timetable(jobs([1_000_000_000; 5]), loose, 3)
   expect totals(made) == (2_000_000_000, 1_666_666_667, 3)
+  for slot in made.slots {
+    expect slot.slack == if slot.name == "c" { 1_000_000_000 } else { 0 }
+  }
 }
 
 test "a crew below 1 is refused" {

@@ -6,6 +6,7 @@ import ../loose_plan { LoosePlan }
 import ../plan { Plan }
 import ./bound
 import ./clashes { Clashes }
+import ./slack
 import ./starting
 import ./timetable { BadDuration, Slot, Timetable, TimetableRefusal, max_duration }
 
@@ -27,12 +28,14 @@ pub fn of(plan: Plan, loose: LoosePlan, crew: Int) -> Timetable {
   tails = bound.tails_of(plan, loose)
   runs = starting.start_all(plan, loose, chains, clashes, tails, crew)
   finish = runs.map(run => run.end).max() else 0
+  slacks = slack.slacks_of(runs, finish, chains, clashes, plan.steps.size)
   slots = runs.sorted_by(run => (run.start, run.step)).map(run => Slot {
     step: run.step,
     name: plan.steps[run.step].name,
     start: run.start,
     end: run.end,
     worker: run.worker,
+    slack: slacks[run.step],
   })
 
   Timetable {

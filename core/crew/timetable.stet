@@ -5,7 +5,16 @@ import ../plan { on_one_line }
 pub const max_duration = 1_000_000_000
 
 // When one kept step runs. An unattended step has no worker.
-pub data Slot { step: Int, name: Text, start: Int, end: Int, worker: Int? }
+pub data Slot {
+  step: Int,
+  name: Text,
+  start: Int,
+  end: Int,
+  worker: Int?,
+  // The most that this step alone could overrun without delaying the finish. The others would wait
+  // as needed, to keep the orderings, each worker's sequence, and that of any two that clash.
+  slack: Int,
+}
 
 pub data Timetable {
   // There's one for each kept step. They're listed by start, and then by step.
