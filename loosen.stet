@@ -27,6 +27,8 @@ pub type Consumer = loose_plan.Consumer
 
 pub type Timetable = timetables.Timetable
 pub type Slot = timetables.Slot
+pub type Holdup = timetables.Holdup
+pub type Clash = timetables.Clash
 pub type TimetableRefusal = timetables.TimetableRefusal
 pub type BadDuration = timetables.BadDuration
 

@@ -1,6 +1,6 @@
 // A slow and obvious timetable, which follows the rules in README.md word for word.
 
-import loosen { LoosePlan, Plan, Slot, Step, Timetable }
+import loosen { Clash, Holdup, LoosePlan, Plan, Slot, Step, Timetable }
 import ./model
 
 pub fn timetable(plan: Plan, loose: LoosePlan, crew: Int) -> Timetable {
@@ -10,7 +10,11 @@ pub fn timetable(plan: Plan, loose: LoosePlan, crew: Int) -> Timetable {
     .filter(step => not step.is_unattended)
     .sum(step => step.duration)
   Timetable {
-    slots: slots.map(slot => Slot { ..slot, slack: slack(plan, loose, slots, slot.step) }),
+    slots: slots.map(slot => Slot {
+      ..slot,
+      slack: slack(plan, loose, slots, slot.step),
+      held_up_by: holdup(plan, loose, slots, slot),
+    }),
     finish: finish_of(slots),
     lower_bound: max(tails(plan, loose).values().max() else 0, (work + crew - 1) / crew),
     workers_used: everyone(crew).count(worker => slots.any(slot => slot.worker == worker)),
@@ -58,7 +62,16 @@ fn started(plan: Plan, loose: LoosePlan, crew: Int) -> List<Slot> {
       if not is_met or running.any(slot => clash(plan, slot.step, step)) { continue }
 
       Step { name, duration, is_unattended, .. } = plan.steps[step]
-      slot = Slot { step, name, start: now, end: now + duration, worker: none, slack: 0 }
+      slot = Slot {
+        step,
+        name,
+        start: now,
+        end: now + duration,
+        worker: none,
+        slack: 0,
+        held_up_by: none,
+      }
+
       if is_unattended {
         slots.push(slot)
       } else if everyone(crew).first_where(worker => running.all(other => other.worker != worker))
@@ -105,4 +118,19 @@ fn slack(plan: Plan, loose: LoosePlan, slots: [Slot], step: Int) -> Int {
   finish = finish_of(slots)
   delay = finish_with_overrun(plan, loose, slots, step, finish) - finish
   finish - delay
+}
+
+fn holdup(plan: Plan, loose: LoosePlan, slots: [Slot], slot: Slot) -> Holdup? {
+  if slot.start == 0 { return none }
+  ended = slots.filter(other => other.end == slot.start).map(other => other.step).sorted()
+  earlier = model.steps_before(loose, slot.step)
+  if ended.first_where(step => earlier.has(step)) is some(step) { return :follows(step) }
+  if ended.first_where(step => clash(plan, step, slot.step)) is some(step) {
+    return :clashes(Clash { step, fact: clashing_facts(plan, step, slot.step).sorted()[0] })
+  }
+
+  previous = slots.last_where(other => other.worker == slot.worker and other.start < slot.start)
+    else panic("nothing held it up")
+  expect slot.worker is not none and previous.end == slot.start
+  :worker_busy(previous.step)
 }

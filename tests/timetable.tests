@@ -1,7 +1,7 @@
 // Timetables that were worked out by hand.
 
 import loosen {
-  BadDuration, LoosePlan, Plan, Step, Timetable, TimetableRefusal, explain, partial_order,
+  BadDuration, Clash, LoosePlan, Plan, Step, Timetable, TimetableRefusal, explain, partial_order,
   timetable,
 }
 
@@ -77,6 +77,34 @@ test "in the data, steps and workers count from 0" {
   expect totals(made) == (50, 35, 1)
   expect made.slots.map(slot => (slot.step, slot.start, slot.end, slot.worker))
     == [(1, 0, 20, none), (3, 0, 10, some(0)), (0, 20, 50, none), (2, 20, 35, some(0))]
+}
+
+test "a holdup names its step by index, and a clash its fact too" {
+  oven = Clash { step: 1, fact: "oven free" }
+  expect timetable_of(dinner, 2).slots.map(slot => slot.held_up_by)
+    == [none, none, some(:clashes(oven)), some(:follows(1))]
+}
+
+test "an ordering is blamed before a clash, a clash before the worker, and then the lowest number" {
+  var plan = jobs([2, 2, 2, 2, 2, 1])
+  expect timetable_of(plan, 5).slots[5].held_up_by == :worker_busy(0)
+
+  for index in [1, 2] { plan.steps[index].adds.push("mess") }
+  plan.steps[5].removes = ["mess"]
+  expect timetable_of(plan, 5).slots[5].held_up_by == :clashes(Clash { step: 1, fact: "mess" })
+
+  plan.steps[5].needs = ["e", "d"]
+  expect timetable_of(plan, 5).slots[5].held_up_by == :follows(3)
+}
+
+test "a clash names its first fact in byte order, whichever step removes that" {
+  var plan = jobs([2, 1])
+  (one, other) = each((0, 1), (1, 0))
+  plan.steps[one].removes = ["A", "zoo", "Zoo"]
+  plan.steps[other].adds += ["zoo", "Zoo"]
+  plan.steps[other].removes = ["A", "Été", "ant"]
+  plan.steps[one].adds += ["Été", "ant"]
+  expect timetable_of(plan, 2).slots[1].held_up_by == :clashes(Clash { step: 0, fact: "Zoo" })
 }
 
 test "a huge crew starts everything at once" {

@@ -2,7 +2,7 @@
 
 import bitset { BitSet }
 import ../fact_index { FactIndex }
-import ../plan { Plan }
+import ../plan { Plan, Step }
 
 // For each step, those that it clashes with.
 pub type Clashes { rivals: List<BitSet> }
@@ -31,4 +31,13 @@ fn Clashes.add(edit self, steps: [Size], others: [Size]) {
 
 pub fn Clashes.has(self, one: Int, other: Int) -> Bool {
   @rivals.get(one) is some(steps) and steps.has(other)
+}
+
+// Of the facts that two steps clash over, the first in byte order.
+pub fn first_fact(one: Step, other: Step) -> Text? {
+  (taken_from(one, other) + taken_from(other, one)).min()
+}
+
+fn taken_from(user: Step, remover: Step) -> List<Text> {
+  remover.removes.filter(fact => user.adds.has(fact) or user.needs.has(fact))
 }

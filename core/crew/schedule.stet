@@ -6,6 +6,7 @@ import ../loose_plan { LoosePlan }
 import ../plan { Plan }
 import ./bound
 import ./clashes { Clashes }
+import ./holdups
 import ./slack
 import ./starting
 import ./timetable { BadDuration, Slot, Timetable, TimetableRefusal, max_duration }
@@ -36,6 +37,7 @@ pub fn of(plan: Plan, loose: LoosePlan, crew: Int) -> Timetable {
     end: run.end,
     worker: run.worker,
     slack: slacks[run.step],
+    held_up_by: holdups.of(plan, run, runs, chains, clashes),
   })
 
   Timetable {

@@ -4,6 +4,13 @@ import ../plan { on_one_line }
 
 pub const max_duration = 1_000_000_000
 
+// The other step of a clash, and the first fact in byte order that they clash over.
+pub data Clash { step: Int, fact: Text }
+
+// A step that ended just as another started. That one was ordered after it, or else clashes with
+// it, or else has the same worker. It's the lowest-numbered such step.
+pub type Holdup = follows(Int) | clashes(Clash) | worker_busy(Int)
+
 // When one kept step runs. An unattended step has no worker.
 pub data Slot {
   step: Int,
@@ -14,6 +21,8 @@ pub data Slot {
   // The most that this step alone could overrun without delaying the finish. The others would wait
   // as needed, to keep the orderings, each worker's sequence, and that of any two that clash.
   slack: Int,
+  // This is none if it starts at 0.
+  held_up_by: Holdup?,
 }
 
 pub data Timetable {

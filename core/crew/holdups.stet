@@ -1,0 +1,26 @@
+// What kept a step from starting sooner.
+
+import ../chains { Chains }
+import ../plan { Plan }
+import ./clashes { Clashes, first_fact }
+import ./timetable { Clash, Holdup, Run }
+
+// Returns none for a step that starts at 0, when nothing has ended.
+pub fn of(plan: Plan, run: Run, runs: [Run], chains: Chains, clashes: Clashes) -> Holdup? {
+  ended = runs.filter(other => other.end == run.start)
+  if lowest_step(ended, other => chains.lead(other.step, run.step)) is some(step) {
+    return :follows(step)
+  }
+
+  if lowest_step(ended, other => clashes.has(run.step, other.step)) is some(step) {
+    fact = first_fact(plan.steps[run.step], plan.steps[step]) else panic("the steps clash")
+    return :clashes(Clash { step, fact })
+  }
+
+  worker = try run.worker
+  :worker_busy(try lowest_step(ended, other => other.worker == worker))
+}
+
+fn lowest_step(runs: [Run], is_wanted: fn(Run) -> Bool) -> Int? {
+  runs.filter(is_wanted).map(run => run.step).min()
+}
