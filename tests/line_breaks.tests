@@ -1,6 +1,7 @@
-// Whatever the names and facts hold, each stage, ordering, reason and refusal takes one line.
+// Whatever the names and facts hold, each stage, ordering, reason, refusal and step of a timetable
+// takes one line.
 
-import loosen { Condition, FailedStep, Plan, Refusal, Step, explain, partial_order }
+import loosen { Condition, FailedStep, Plan, Refusal, Step, explain, partial_order, timetable }
 import random
 import ./plans { random_plan }
 
@@ -43,6 +44,20 @@ test "a refusal shows line breaks, and its name and fact keep the real ones" {
   expect missed == :goal_missed(unmet)
 }
 
+test "a timetable shows line breaks, and its name and fact keep the real ones" {
+  plan = Plan {
+    steps: [
+      Step { name: "on", adds: ["x\r\ny"], must_keep: true },
+      Step { name: "a\rb", removes: ["x\r\ny"], must_keep: true },
+    ],
+    goal: [],
+  }
+
+  slot = timetable(plan, partial_order(plan), 2).slots[1]
+  expect "{slot}" == `1-2 worker 1: #2 a\rb (slack 0, clashes with #1 over "x\r\ny")`
+  expect slot.name == "a\rb" and slot.held_up_by is some(:clashes(clash)) and clash.fact == "x\r\ny"
+}
+
 test "quotes and backslashes are printed as they are" {
   plan = Plan { steps: [Step { name: `copy "C:\new"`, adds: ["copied"] }], goal: ["copied"] }
   expect explain(plan, partial_order(plan)).lines()[2] == `Stage 1: #1 copy "C:\new"`
@@ -79,7 +94,8 @@ fn ended(facts: [Text], ending: Str) -> List<Text> { facts.map(fact => fact + en
 // All the text that the package has for a plan.
 fn texts_of(plan: Plan) -> List<Text> {
   loose = partial_order(plan) catch refusal { return ["{refusal}"] }
-  loose.links.map(link => "{link.condition}") + [explain(plan, loose)]
+  loose.links.map(link => "{link.condition}")
+    + [explain(plan, loose), "{timetable(plan, loose, 3)}"]
 }
 
 test "any name or fact stays on its line, with only its line breaks changed" (

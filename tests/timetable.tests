@@ -62,6 +62,55 @@ fn refusal_of(plan: Plan, loose: LoosePlan, crew: Int) -> TimetableRefusal {
   panic("there's a timetable")
 }
 
+test "one worker fetches the cup while the kettle boils" {
+  expect "{timetable_of(tea, 1)}" == """
+    Finish: 7. Lower bound: 7. Workers used: 1 of 1.
+    0-4 unattended: #1 boil (slack 0)
+    0-1 worker 1: #3 fetch cup (slack 3)
+    4-6 worker 1: #4 pour (slack 0, follows #1)
+    6-7 worker 1: #5 empty kettle (slack 0, follows #4)
+    """
+}
+
+test "steps take turns with the oven, longest tail first" {
+  expect "{timetable_of(dinner, 2)}" == """
+    Finish: 50. Lower bound: 35. Workers used: 1 of 2.
+    0-20 unattended: #2 bake cake (slack 0)
+    0-10 worker 1: #4 make salad (slack 25)
+    20-50 unattended: #1 bake bread (slack 0, clashes with #2 over "oven free")
+    20-35 worker 1: #3 ice cake (slack 15, follows #2)
+    """
+}
+
+test "the rule can miss the earliest finish" {
+  expect "{timetable_of(jobs([3, 3, 2, 2, 2]), 2)}" == """
+    Finish: 7. Lower bound: 6. Workers used: 2 of 2.
+    0-3 worker 1: #1 a (slack 0)
+    0-3 worker 2: #2 b (slack 2)
+    3-5 worker 1: #3 c (slack 0, worker busy with #1)
+    3-5 worker 2: #4 d (slack 2, worker busy with #2)
+    5-7 worker 1: #5 e (slack 0, worker busy with #3)
+    """
+}
+
+test "steps clash even over facts that nothing needs" {
+  var plan = jobs([3, 2, 1])
+  plan.steps[0].adds += ["light", "door"]
+  plan.steps[1].removes = ["light", "door"]
+  plan.steps[2].name = "c\nd"
+  expect partial_order(plan).orderings.is_empty()
+  expect "{timetable_of(plan, 2)}" == """
+    Finish: 5. Lower bound: 3. Workers used: 2 of 2.
+    0-3 worker 1: #1 a (slack 0)
+    0-1 worker 2: #3 c\\nd (slack 4)
+    3-5 worker 1: #2 b (slack 0, clashes with #1 over "door")
+    """
+}
+
+test "a timetable of no steps is one line" {
+  expect timetable_of(jobs([]), 3).text() == "Finish: 0. Lower bound: 0. Workers used: 0 of 3."
+}
+
 test "the tea plan loosens as it does without durations" {
   plain = Plan {
     ..tea,
@@ -108,8 +157,10 @@ test "a clash names its first fact in byte order, whichever step removes that" {
 }
 
 test "a huge crew starts everything at once" {
-  made = timetable_of(jobs([3, 3, 2, 2, 2]), each(1_000_000_000, Int.max_value()))
+  (crew, shown) = each((1_000_000_000, "1000000000"), (Int.max_value(), "9223372036854775807"))
+  made = timetable_of(jobs([3, 3, 2, 2, 2]), crew)
   expect totals(made) == (3, 3, 5)
+  expect made.text().lines()[0] == "Finish: 3. Lower bound: 3. Workers used: 5 of {shown}."
   expect made.slots.map(slot => slot.slack) == [0, 0, 1, 1, 1]
   for at, slot in made.slots {
     expect slot.step == at and slot.start == 0 and slot.worker == at
@@ -120,6 +171,8 @@ test "one result serves for other durations, even the longest" {
   loose = partial_order(jobs([3, 3, 2, 2, 2]))
   made = timetable(jobs([1_000_000_000; 5]), loose, 3)
   expect totals(made) == (2_000_000_000, 1_666_666_667, 3)
+  expect made.text().lines()[0]
+    == "Finish: 2000000000. Lower bound: 1666666667. Workers used: 3 of 3."
   for slot in made.slots {
     expect slot.slack == if slot.name == "c" { 1_000_000_000 } else { 0 }
   }

@@ -1,6 +1,6 @@
 // Who does which step when. A step is known by its index in the plan, and workers count from 0 too.
 
-import ../plan { on_one_line }
+import ../plan { Condition, on_one_line }
 
 pub const max_duration = 1_000_000_000
 
@@ -34,6 +34,34 @@ pub data Timetable {
   // How many of the crew got a step.
   workers_used: Int,
   crew: Int,
+}
+
+// In text, steps and workers count from 1.
+Timetable is Shown {
+  fn text(self) -> Text {
+    var text =
+      "Finish: {@finish}. Lower bound: {@lower_bound}. Workers used: {@workers_used} of {@crew}."
+    for slot in @slots { text.add("\n{slot}") }
+    text
+  }
+}
+
+Slot is Shown {
+  fn text(self) -> Text {
+    who = if @worker is some(worker) { "worker {worker + 1}" } else { "unattended" }
+    why = if @held_up_by is some(holdup) { ", {holdup}" } else { "" }
+    "{@start}-{@end} {who}: #{@step + 1} {on_one_line(@name)} (slack {@slack}{why})"
+  }
+}
+
+Holdup is Shown {
+  fn text(self) -> Text {
+    match self {
+      :follows(step) => "follows #{step + 1}"
+      :clashes(Clash { step, fact }) => "clashes with #{step + 1} over {Condition { fact }}"
+      :worker_busy(step) => "worker busy with #{step + 1}"
+    }
+  }
 }
 
 // The kept step at this index has a duration that's out of range.
