@@ -134,3 +134,26 @@ fn holdup(plan: Plan, loose: LoosePlan, slots: [Slot], slot: Slot) -> Holdup? {
   expect slot.worker is not none and previous.end == slot.start
   :worker_busy(previous.step)
 }
+
+// The best that this crew could do if no steps clashed. Some best timetable comes from taking the
+// steps in some sequence, and giving each to the worker who's free first.
+pub fn earliest_finish(plan: Plan, loose: LoosePlan, crew: Int) -> Int {
+  finishes = model.sequences(loose).map(sequence => {
+    var ends = List.filled(plan.steps.size, 0), free_at = List.filled(crew, 0)
+    for index in sequence {
+      step = plan.steps[index]
+      ready_at = model.awaited(loose, index).map(first => ends[first]).max() else 0
+      if step.is_unattended {
+        ends[index] = ready_at + step.duration
+      } else {
+        ends[index] = max(ready_at, free_at[0]) + step.duration
+        free_at[0] = ends[index]
+        free_at.sort()
+      }
+    }
+
+    ends.max() else 0
+  })
+
+  finishes.min() else panic("some sequence follows the orderings")
+}

@@ -1,9 +1,12 @@
 // The rules for a timetable, tried on random plans against the model.
 
-import loosen { partial_order, timetable }
+import loosen { LoosePlan, Plan, Slot, partial_order, timetable }
+import random
 import ./crew_model
-import ./plans { random_plan, random_round, timed }
+import ./model
+import ./plans { all_plans_of, all_step_lists, random_plan, random_round, timed }
 
+type FewSteps = Int where 0 <= it <= 6
 type StepCount = Int where 0 <= it <= 24
 type FactCount = Int where 1 <= it <= 20
 type Crew = Int where 1 <= it <= 5
@@ -45,4 +48,68 @@ test "a step can overrun by its slack, and no more" (
       expect finish == made.finish + more
     }
   }
+}
+
+// Follows a timetable. Each step's effects come at a random time, after its start and by its end.
+fn expect_safe(plan: Plan, loose: LoosePlan, crew: Int, seed: u64) {
+  slots = timetable(plan, loose, crew).slots
+  expect loose.allows(slots.map(slot => slot.step))
+
+  var rng = random.new(seed), effects = List<(Int, Int)>()
+  for slot in slots {
+    effects.push((slot.end - rng.below(slot.end - slot.start), slot.step))
+  }
+
+  rng.shuffle(edit effects)
+  effects.sort_by(((time, _)) => time)
+
+  for slot in slots {
+    step = plan.steps[slot.step]
+    expect slot.end - slot.start == step.duration
+    expect (slot.worker is none) == step.is_unattended and 0 <= (slot.worker else 0) < crew
+    for now in slot.start..slot.end {
+      by_others = effects.filter(((time, index)) => time <= now and index != slot.step)
+      expect model.meets(facts_after(plan, by_others), model.requirements(step))
+    }
+
+    for other in slots.filter(other => other.step != slot.step and overlap(slot, other)) {
+      expect slot.worker is none or slot.worker != other.worker
+      expect not crew_model.clash(plan, slot.step, other.step)
+      expect not model.awaited(loose, slot.step).has(other.step)
+    }
+  }
+
+  expect model.meets(facts_after(plan, effects), model.conditions(plan.goal, plan.goal_absent))
+}
+
+fn overlap(one: Slot, other: Slot) -> Bool { max(one.start, other.start) < min(one.end, other.end) }
+
+fn facts_after(plan: Plan, effects: [(Int, Int)]) -> List<Text> {
+  var facts = copy plan.start
+  for (_, index) in effects { facts = model.facts_after(facts, plan.steps[index]) }
+  facts
+}
+
+test "following a timetable works" (seed: u64, steps: StepCount, facts: FactCount, crew: Crew) {
+  plan = timed(random_plan(seed, steps, facts), seed, 4)
+  expect_safe(plan, partial_order(plan, effort: 10_000), crew, seed)
+}
+
+test "following a timetable works for every plan of two steps on one fact" {
+  for seed, recorded in all_step_lists(2).flat_map(steps => all_plans_of(steps)) {
+    loose = partial_order(recorded) catch _ { continue }
+    expect_safe(timed(recorded, u64(seed), 3), loose, 2, u64(seed))
+  }
+}
+
+test "no timetable beats the lower bound, even if it ignores clashes" (
+  seed: u64,
+  steps: FewSteps,
+  facts: FactCount,
+  crew: Crew,
+) {
+  plan = timed(random_plan(seed, steps, facts), seed, 9)
+  loose = partial_order(plan)
+  made = timetable(plan, loose, crew)
+  expect made.lower_bound <= crew_model.earliest_finish(plan, loose, crew) <= made.finish
 }
