@@ -1,7 +1,7 @@
 // Times the package on plans of several shapes. The arguments are a number of steps and,
 // optionally, an effort.
 
-import loosen { Plan, Step }
+import loosen { LoosePlan, Plan, Step }
 import random
 
 // Nothing needs ordering.
@@ -71,7 +71,46 @@ fn tangled(size: Size, team_size: Size) -> Plan {
   Plan { steps, goal: all_done(size) }
 }
 
+// No job is ordered, but each has the whole workshop to itself, so every two clash.
+fn one_workshop(size: Size) -> Plan {
+  tools = List.filled_by(5, n => "tool {n} free")
+  steps = List.filled_by(size, n => Step {
+    name: "job {n}",
+    needs: tools,
+    adds: tools + ["done {n}"],
+    removes: tools,
+  })
+
+  Plan { start: tools, steps, goal: all_done(size) }
+}
+
+// Each step needs the twenty of the layer before, and uses up ten parts of its own.
+fn layered(size: Size) -> Plan {
+  done = all_done(size)
+  parts = List.filled_by(10 * size, n => "part {n}")
+  steps = List.filled_by(size, n => {
+    (layer, own) = (n / 20 * 20, parts[10 * n..10 * (n + 1)])
+    Step {
+      name: "job {n}",
+      needs: done[max(layer - 20, 0)..layer] + own,
+      adds: [done[n]],
+      removes: own,
+    }
+  })
+
+  Plan { start: parts, steps, goal: done }
+}
+
 fn all_done(jobs: Size) -> List<Text> { List.filled_by(jobs, n => "done {n}") }
+
+// The durations vary, so that few steps end together.
+fn time_timetable(plan: Plan, loose: LoosePlan) -> Duration {
+  var rng = random.new(1), timed = copy plan
+  for edit step in timed.steps { step.duration = 1 + rng.below(loosen.max_duration) }
+  began = Clock.monotonic()
+  _ = loosen.timetable(timed, loose, 8).text()
+  Clock.monotonic() - began
+}
 
 fn measure(shape: Str, plan: Plan, effort: Size) {
   unsearched = loosen.partial_order(plan, effort: 0).ordered_pairs
@@ -80,9 +119,11 @@ fn measure(shape: Str, plan: Plan, effort: Size) {
   took = Clock.monotonic() - began
   verdict = if loose.is_loosest { ", the loosest" } else { "" }
   Console.print(
-    "{shape.pad_end(13)}{"{took.ms()}".pad_start(6)} ms  {unsearched} -> {loose.ordered_pairs} pairs{verdict}"
+    "{shape.pad_end(13)}{in_ms(took)}, timetable{in_ms(time_timetable(plan, loose))}  {unsearched} -> {loose.ordered_pairs} pairs{verdict}"
   )
 }
+
+fn in_ms(took: Duration) -> Text { "{took.ms()} ms".pad_start(9) }
 
 fn main() -> u8 {
   numbers = Env.args().map(arg => Size.of(try arg.to_int()))
@@ -101,6 +142,8 @@ fn main() -> u8 {
   measure("rolling", rolling(size), effort)
   measure("teams of 20", tangled(size, 20), effort)
   measure("one tangle", tangled(size, size), effort)
+  measure("one workshop", one_workshop(size), effort)
+  measure("layered", layered(size), effort)
 
   // This plan's own size is the square of its steps.
   if size <= 1_000 { measure("all to all", all_to_all(size), effort) }
