@@ -20,3 +20,16 @@ test "a long rolling restart that changes nothing is removed quickly" {
   set_time_limit(30s)
   expect loosen.partial_order(rolling(3_000), effort: 0).kept.is_empty()
 }
+
+// The time limit is what's tested. This takes minutes if each link is checked against every step.
+test "a long plan with many links is timetabled quickly" {
+  set_time_limit(30s)
+  plan = layered(5_000)
+  expect loosen.timetable(plan, loosen.partial_order(plan, effort: 0), 8).finish == 750
+}
+
+test "jobs that all clash go one at a time, whatever the crew" {
+  plan = one_workshop(500)
+  made = loosen.timetable(plan, loosen.partial_order(plan, effort: 0), 500)
+  expect made.finish == 500 and made.lower_bound == 1 and made.workers_used == 1
+}

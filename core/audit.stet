@@ -1,8 +1,10 @@
 // The last check of a loosened plan. It works from the user's own plan and shares no code with the
-// search, so that a mistake in the search can't become a wrong answer.
+// search, so that a mistake in the search can't become a wrong answer. It's also how a timetable
+// checks the result that it's given.
 
 import bitset { BitSet }
 import ./chains { Chains }
+import ./fact_index { FactIndex }
 import ./loose_plan { Consumer, Link, LoosePlan, Ordering, Reason, place }
 import ./plan { Condition, Plan }
 import ./promises
@@ -18,10 +20,7 @@ pub fn first_fault(plan: Plan, loose: LoosePlan) -> Text? {
   if not has_no_spare_ordering(loose, chains) { return "an ordering follows from the others" }
   if not counts_its_pairs(loose, chains) { return "the ordered pairs were miscounted" }
   if not has_one_link_each(plan, loose) { return "the links don't match the requirements" }
-  if not loose.links.all(link => is_protected(plan, loose, chains, link)) {
-    return "a link isn't safe"
-  }
-
+  if not has_safe_links(plan, loose, chains) { return "a link isn't safe" }
   if not has_true_reasons(plan, loose) { return "an ordering lacks a true reason" }
   if not has_earliest_stages(plan, loose) { return "a step is in the wrong stage" }
   none
@@ -197,19 +196,52 @@ fn add_requirements(
   for fact in absent { found.add((consumer, Condition { fact, is_true: false })) }
 }
 
-fn is_protected(plan: Plan, loose: LoosePlan, chains: Chains, link: Link) -> Bool {
-  proved require chains.are_of(loose)
-  claim result == promises.is_protected(plan, loose, link)
+fn has_safe_links(plan: Plan, loose: LoosePlan, chains: Chains) -> Bool {
+  proved require chains.are_of(loose), every index in loose.kept { 0 <= index < plan.steps.size }
+  claim result == every link in loose.links { promises.is_protected(plan, loose, link) }
 
-  if link.supplier is :step(supplier) {
-    if not loose.kept.has(supplier) { return false }
-    if link.consumer is :step(consumer) and not chains.lead(supplier, consumer) { return false }
+  (start, kept) = (Set.of(plan.start), Set.of(loose.kept))
+  (adders, removers) = (setters(plan, loose.kept, true), setters(plan, loose.kept, false))
+  for link in loose.links {
+    Condition { fact, is_true } = link.condition
+    is_supplied = match link.supplier {
+      :start => start.has(fact) == is_true
+      :step(index) => kept.has(index) and supplies_in_time(plan, chains, index, link)
+    }
+
+    undoers = if is_true { removers.steps_with(fact) } else { adders.steps_with(fact) }
+    if not (is_supplied and undoers.all(index => is_outside(chains, link, index))) { return false }
   }
 
-  is_supplied(plan, link)
-    and loose.kept.all(
-      index => is_outside(chains, link, index) or not undoes(plan, index, link.condition)
-    )
+  true
+}
+
+// For each fact, the steps that leave it with this value.
+fn setters(plan: Plan, steps: [Int], is_true: Bool) -> FactIndex {
+  proved require every index in steps { 0 <= index < plan.steps.size }
+  claim every fact: Text {
+    every index: Size {
+      result.steps_with(fact).has(index)
+        == (steps.has(index) and promises.sets(plan, index, fact, is_true))
+    }
+  }
+
+  var found = FactIndex.new()
+  for index in steps {
+    step = plan.steps[index]
+    if is_true {
+      found.add(index, step.adds)
+    } else {
+      found.add(index, step.removes.filter(fact => not step.adds.has(fact)))
+    }
+  }
+
+  found
+}
+
+fn supplies_in_time(plan: Plan, chains: Chains, index: Int, link: Link) -> Bool {
+  if link.consumer is :step(consumer) and not chains.lead(index, consumer) { return false }
+  effect(plan, index, link.condition.fact) == some(link.condition.is_true)
 }
 
 fn is_outside(chains: Chains, link: Link, index: Int) -> Bool {
@@ -247,13 +279,6 @@ fn effect(plan: Plan, index: Int, fact: Text) -> Bool? {
 
 fn undoes(plan: Plan, index: Int, condition: Condition) -> Bool {
   effect(plan, index, condition.fact) == some(not condition.is_true)
-}
-
-fn is_supplied(plan: Plan, link: Link) -> Bool {
-  match link.supplier {
-    :start => plan.start.has(link.condition.fact) == link.condition.is_true
-    :step(index) => effect(plan, index, link.condition.fact) == some(link.condition.is_true)
-  }
 }
 
 fn has_earliest_stages(plan: Plan, loose: LoosePlan) -> Bool {

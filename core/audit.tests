@@ -32,7 +32,7 @@ const good = LoosePlan {
 fn passes_as_safe(loose: LoosePlan) -> Bool {
   Chains.of(loose, 4) is some(chains)
     and has_one_link_each(painting, loose)
-    and loose.links.all(given => is_protected(painting, loose, chains, given))
+    and has_safe_links(painting, loose, chains)
 }
 
 expect passes_as_safe(good) and has_true_reasons(painting, good)
