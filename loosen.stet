@@ -3,6 +3,7 @@
 pub module
 
 import ./core/audit
+import ./core/crew/rules { runs_of }
 import ./core/crew/schedule
 import ./core/crew/timetable as timetables
 import ./core/explanation
@@ -142,6 +143,18 @@ pub fn explain(plan: Plan, loose: LoosePlan) -> Text { explanation.of(plan, loos
 pub fn timetable(plan: Plan, loose: LoosePlan, crew: Int) -> Timetable fails TimetableRefusal {
   require plan.steps.size <= max_steps
 
+  // It's refused for the first reason that applies, and only if one does.
+  claim succeeds == rules.can_be_timetabled(plan, loose, crew)
+  claim if fails TimetableRefusal(refusal) { rules.is_first_refusal(plan, loose, crew, refusal) }
+
+  // Each kept step runs once, in order, with a worker of its own and clear of any that it clashes
+  // with.
+  claim if succeeds { rules.is_feasible(plan, loose, crew, runs_of(result)) }
+  claim if succeeds { rules.keeps_clashes_apart(plan, runs_of(result)) }
+  claim if succeeds { rules.is_listed_by_start(runs_of(result)) }
+  claim if succeeds { result.finish == rules.finish_of(runs_of(result)) }
+
   schedule.check(plan, loose, crew)
+  proof pigeonhole_in_range(loose.kept, index => index, 0, plan.steps.size)
   schedule.of(plan, loose, crew)
 }

@@ -17,4 +17,8 @@ pub fn FactIndex.add(edit self, step: Size, facts: [Text]) {
 
 pub fn FactIndex.steps_with(self, fact: Text) -> [Size] { @steps.get(fact) else [] }
 
-pub fn FactIndex.facts(self) -> List<Text> { @steps.keys() }
+pub fn FactIndex.facts(self) -> List<Text> {
+  claim every fact: Text { result.has(fact) or @steps_with(fact).is_empty() }
+
+  @steps.keys()
+}

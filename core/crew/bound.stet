@@ -1,15 +1,23 @@
 // How long the work has to take, however it's timetabled.
 
-import ../loose_plan { LoosePlan }
+import ../loose_plan { LoosePlan, place }
 import ../plan { Plan }
+import ./rules { duration_of }
+import ./timetable { max_duration }
 
 // A kept step's tail is its duration plus the longest tail of any step that's ordered after it.
 // The list is by index, and says nothing useful of a removed step.
 pub fn tails_of(plan: Plan, loose: LoosePlan) -> List<Int> {
+  proved require rules.is_workable(plan, loose)
+  claim are_lengths_of_chains(plan, loose, result)
+  claim never panics
+
   var tails = plan.steps.map(step => step.duration)
 
   // The orderings from a step are listed after those to it, so its tail is known when it's needed.
   for ordering in reverse loose.orderings {
+    invariant are_lengths_of_chains(plan, loose, tails)
+
     through = plan.steps[ordering.before].duration + tails[ordering.after]
     tails[ordering.before] = max(tails[ordering.before], through)
   }
@@ -26,4 +34,16 @@ pub fn lower_bound(plan: Plan, loose: LoosePlan, tails: [Int], crew: Int) -> Int
   })
 
   max(longest, work.ceil_div(crew))
+}
+
+// Whether a chain of orderings from each kept step takes at least as long as its tail says.
+pub spec fn are_lengths_of_chains(plan: Plan, loose: LoosePlan, tails: [Int]) -> Bool {
+  tails.size == plan.steps.size and every step in loose.kept {
+    0 <= step < tails.size
+      and 0 <= tails[step] <= (loose.kept.size - place(loose.kept, step)) * max_duration
+      and (tails[step] == duration_of(plan, step) or any ordering in loose.orderings {
+        ordering.before == step
+          and tails[step] <= duration_of(plan, step) + (tails.get(ordering.after) else 0)
+      })
+  }
 }

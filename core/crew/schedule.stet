@@ -7,12 +7,17 @@ import ../plan { Plan }
 import ./bound
 import ./clashes { Clashes }
 import ./holdups
+import ./rules { runs_of }
 import ./slack
 import ./starting
 import ./timetable { BadDuration, Slot, Timetable, TimetableRefusal, max_duration }
 
 // Fails with the first reason why there can be no timetable.
 pub fn check(plan: Plan, loose: LoosePlan, crew: Int) fails TimetableRefusal {
+  claim succeeds == rules.can_be_timetabled(plan, loose, crew)
+  claim if fails TimetableRefusal(refusal) { rules.is_first_refusal(plan, loose, crew, refusal) }
+  claim never panics
+
   if crew < 1 { fail :no_crew }
   if audit.first_fault(plan, loose) is not none { fail :wrong_result }
 
@@ -24,13 +29,19 @@ pub fn check(plan: Plan, loose: LoosePlan, crew: Int) fails TimetableRefusal {
 }
 
 pub fn of(plan: Plan, loose: LoosePlan, crew: Int) -> Timetable {
+  proved require rules.is_workable(plan, loose), crew >= 1
+  claim rules.is_feasible(plan, loose, crew, runs_of(result))
+  claim rules.keeps_clashes_apart(plan, runs_of(result))
+  claim rules.is_listed_by_start(runs_of(result))
+  claim result.finish == rules.finish_of(runs_of(result))
+
   chains = Chains.of(loose, plan.steps.size) else panic("the result has been checked")
   clashes = Clashes.of(plan)
   tails = bound.tails_of(plan, loose)
   runs = starting.start_all(plan, loose, chains, clashes, tails, crew)
   finish = runs.map(run => run.end).max() else 0
   slacks = slack.slacks_of(runs, finish, chains, clashes, plan.steps.size)
-  slots = runs.sorted_by(run => (run.start, run.step)).map(run => Slot {
+  slots = runs.map(run => Slot {
     step: run.step,
     name: plan.steps[run.step].name,
     start: run.start,
@@ -40,11 +51,14 @@ pub fn of(plan: Plan, loose: LoosePlan, crew: Int) -> Timetable {
     held_up_by: holdups.of(plan, run, runs, chains, clashes),
   })
 
-  Timetable {
+  made = Timetable {
     slots,
     finish,
     lower_bound: bound.lower_bound(plan, loose, tails, crew),
     workers_used: Set.of(slots.filter_map(slot => slot.worker)).size,
     crew,
   }
+
+  prove runs_of(made) == runs
+  made
 }

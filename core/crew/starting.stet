@@ -1,12 +1,16 @@
 // The rule for when each step starts, and who takes it.
 
-import ../chains { Chains }
-import ../loose_plan { LoosePlan }
-import ../plan { Plan }
-import ./clashes { Clashes }
-import ./timetable { Run }
+part proofs/starting
 
-// Returns the kept steps in the sequence that they're started.
+import ../chains { Chains }
+import ../loose_plan { LoosePlan, place }
+import ../plan { Plan }
+import ../promises { leads }
+import ./clashes { Clashes }
+import ./rules
+import ./timetable { Run, max_duration }
+
+// Returns a run for each kept step, listed by start and then by step.
 //
 // The rule goes through the waiting steps whenever any end, and starts each that it can. Starting
 // one never lets another start at the same time, so that's the same as always taking the step that
@@ -19,6 +23,16 @@ pub fn start_all(
   tails: [Int],
   crew: Int,
 ) -> List<Run> {
+  proved require rules.is_workable(plan, loose),
+    chains.are_of(loose),
+    clashes.are_of(plan),
+    crew >= 1
+  proved require tails.size == plan.steps.size, every step in loose.kept { tails[step] >= 0 }
+  claim rules.is_feasible(plan, loose, crew, result)
+  claim rules.keeps_clashes_apart(plan, result)
+  claim rules.is_listed_by_start(result)
+  claim never panics
+
   var waiting = loose.kept.sorted_by(step => (-tails[step], step))
 
   // For each step, how many waiting steps it's ordered after.
@@ -33,8 +47,30 @@ pub fn start_all(
 
   var runs = List<Run>()
   while not waiting.is_empty() {
+    invariant is_permutation(runs.map(run => run.step) + waiting, loose.kept)
+    invariant runs.size + waiting.size == loose.kept.size
+    invariant every step in waiting { loose.kept.has(step) }
+    invariant awaited.size == plan.steps.size, ready_at.size == plan.steps.size
+    invariant free_at.size == min(crew, loose.kept.size)
+    invariant counts_the_waits(chains, waiting, awaited)
+    invariant every time in ready_at { 0 <= time <= runs.size * max_duration }
+    invariant every time in free_at { 0 <= time <= runs.size * max_duration }
+    invariant every run in runs { rules.is_whole(plan, crew, run) }
+    invariant every run in runs { holds_back(chains, clashes, run, waiting, ready_at) }
+    invariant every run in runs {
+      if run.worker is some(worker) { run.end <= free_at[worker] }
+    }
+
+    invariant rules.keeps_the_orderings(loose, runs)
+    invariant rules.gives_one_job_at_a_time(runs)
+    invariant rules.keeps_clashes_apart(plan, runs)
+
+    proof one_waits_for_none(loose, chains, waiting)
     (at, start) = soonest(plan, waiting, awaited, ready_at, free_at)
+    prove every other in waiting { not chains.lead(other, waiting[at]) }
     step = waiting.remove(at)
+    prove every other in waiting { not chains.lead(other, step) }
+    prove every run in runs { holds_back(chains, clashes, run, waiting, ready_at) }
     end = start + plan.steps[step].duration
     worker = if plan.steps[step].is_unattended {
       none
@@ -42,16 +78,50 @@ pub fn start_all(
       some(book_worker(edit free_at, start, end))
     }
 
-    runs.push(Run { step, start, end, worker })
-    for other in waiting {
-      if chains.lead(step, other) { awaited[other] -= 1 }
-      if chains.lead(step, other) or clashes.has(step, other) {
-        ready_at[other] = max(ready_at[other], end)
-      }
-    }
+    started = Run { step, start, end, worker }
+    count_down(edit awaited, chains, step, waiting)
+    hold_back(edit ready_at, chains, clashes, started, waiting)
+    prove every run in runs { holds_back(chains, clashes, run, waiting, ready_at) }
+    prove holds_back(chains, clashes, started, waiting, ready_at)
+    runs.push(started)
   }
 
-  runs
+  runs.sorted_by(run => (run.start, run.step))
+}
+
+fn count_down(edit awaited: [Int], chains: Chains, started: Int, waiting: [Int]) {
+  proved require waiting.all_distinct(step => step)
+  proved require every step in waiting { 0 <= step < awaited.size and awaited[step] >= 0 }
+  claim every step in waiting {
+    awaited[step] == (old awaited)[step] - Int(chains.lead(started, step))
+  }
+
+  claim never panics
+
+  for at, step in waiting {
+    invariant every index, count in awaited {
+      count == (old awaited)[index] - Int(waiting[..at].has(index) and chains.lead(started, index))
+    }
+
+    if chains.lead(started, step) { awaited[step] -= 1 }
+  }
+}
+
+fn hold_back(edit ready_at: [Int], chains: Chains, clashes: Clashes, run: Run, waiting: [Int]) {
+  proved require every step in waiting { 0 <= step < ready_at.size }
+  claim every step, time in ready_at {
+    time == (old ready_at)[step] or (old ready_at)[step] < time == run.end
+  }
+
+  claim every step in waiting {
+    if chains.lead(run.step, step) or clashes.has(run.step, step) { run.end <= ready_at[step] }
+  }
+
+  for step in waiting {
+    if chains.lead(run.step, step) or clashes.has(run.step, step) {
+      ready_at[step] = max(ready_at[step], run.end)
+    }
+  }
 }
 
 // Returns the place in line of the first step that can start soonest, and when that is.
@@ -62,9 +132,21 @@ fn soonest(
   ready_at: [Int],
   free_at: [Int],
 ) -> (Size, Int) {
+  proved require awaited.size == plan.steps.size, ready_at.size == plan.steps.size, free_at.size > 0
+  proved require every step in waiting { 0 <= step < plan.steps.size }
+  proved require any step in waiting { awaited[step] <= 0 }
+  claim result.0 < waiting.size
+    and can_start(plan, awaited, ready_at, free_at, waiting[result.0], result.1)
+  claim never panics
+
   first_free = free_at.min() else panic("there's a worker")
   var best: (Size, Int)? = none
   for at, step in waiting {
+    invariant best is not none or every past in waiting[..at] { awaited[past] > 0 }
+    invariant if best is some((found, time)) {
+      found < waiting.size and can_start(plan, awaited, ready_at, free_at, waiting[found], time)
+    }
+
     if awaited[step] > 0 { continue }
     start = if plan.steps[step].is_unattended {
       ready_at[step]

@@ -1,0 +1,137 @@
+// What `timetable` promises. None of this runs.
+
+import ../loose_plan { LoosePlan, place }
+import ../plan { Plan }
+import ../promises { leads }
+import ./timetable { BadDuration, Run, Timetable, TimetableRefusal }
+
+pub spec fn duration_of(plan: Plan, index: Int) -> Int { plan.steps.get(index)?.duration else 0 }
+
+pub spec fn is_attended(plan: Plan, index: Int) -> Bool {
+  plan.steps.get(index) is some(step) and not step.is_unattended
+}
+
+pub spec fn has_good_duration(plan: Plan, index: Int) -> Bool {
+  1 <= duration_of(plan, index) <= 1_000_000_000
+}
+
+pub spec fn can_be_timetabled(plan: Plan, loose: LoosePlan, crew: Int) -> Bool {
+  crew >= 1
+    and promises.are_kept(plan, loose)
+    and every index in loose.kept { has_good_duration(plan, index) }
+}
+
+// Whether a refusal is the first that applies.
+pub spec fn is_first_refusal(
+  plan: Plan,
+  loose: LoosePlan,
+  crew: Int,
+  refusal: TimetableRefusal,
+) -> Bool {
+  match refusal {
+    :no_crew => crew < 1
+    :wrong_result => crew >= 1 and not promises.are_kept(plan, loose)
+    :bad_duration(bad) =>
+      crew >= 1 and promises.are_kept(plan, loose) and is_first_bad_duration(plan, loose, bad)
+  }
+}
+
+spec fn is_first_bad_duration(plan: Plan, loose: LoosePlan, bad: BadDuration) -> Bool {
+  step = plan.steps.get(bad.index) else return false
+  bad.name == step.name
+    and bad.duration == step.duration
+    and loose.kept.has(bad.index)
+    and not has_good_duration(plan, bad.index)
+    and every index in loose.kept { index >= bad.index or has_good_duration(plan, index) }
+}
+
+// All that the making of a timetable relies on. The limit on size keeps the times from overflowing.
+pub spec fn is_workable(plan: Plan, loose: LoosePlan) -> Bool {
+  loose.kept.size <= 100_000_000
+    and loose.kept.all_distinct(index => index)
+    and (every index in loose.kept {
+      0 <= index < plan.steps.size and has_good_duration(plan, index)
+    })
+    and promises.has_listed_orderings(loose)
+}
+
+pub spec fn clash(plan: Plan, one: Int, other: Int) -> Bool {
+  takes_from(plan, one, other) or takes_from(plan, other, one)
+}
+
+// Whether one step lists a fact to remove that the other adds or needs.
+spec fn takes_from(plan: Plan, one: Int, other: Int) -> Bool {
+  remover = plan.steps.get(one) else return false
+  user = plan.steps.get(other) else return false
+  any fact in remover.removes { user.adds.has(fact) or user.needs.has(fact) }
+}
+
+pub spec fn runs_of(made: Timetable) -> [Run] {
+  made.slots.map(slot => Run {
+    step: slot.step,
+    start: slot.start,
+    end: slot.end,
+    worker: slot.worker,
+  })
+}
+
+pub spec fn overlap(one: Run, other: Run) -> Bool {
+  one.step != other.step and one.start < other.end and other.start < one.end
+}
+
+pub spec fn share_a_worker(one: Run, other: Run) -> Bool {
+  one.worker is not none and one.worker == other.worker
+}
+
+// Whether these runs are a timetable that keeps the orderings with this crew. It may ignore
+// clashes.
+pub spec fn is_feasible(plan: Plan, loose: LoosePlan, crew: Int, runs: [Run]) -> Bool {
+  runs_each_step_once(loose, runs)
+    and (every run in runs { is_whole(plan, crew, run) })
+    and keeps_the_orderings(loose, runs)
+    and gives_one_job_at_a_time(runs)
+}
+
+pub spec fn runs_each_step_once(loose: LoosePlan, runs: [Run]) -> Bool {
+  is_permutation(runs.map(run => run.step), loose.kept)
+}
+
+// A step runs for all of its duration, and has one of the crew unless it's unattended.
+pub spec fn is_whole(plan: Plan, crew: Int, run: Run) -> Bool {
+  run.start >= 0
+    and run.end == run.start + duration_of(plan, run.step)
+    and (run.worker is not none) == is_attended(plan, run.step)
+    and if run.worker is some(worker) { 0 <= worker < crew } else { true }
+}
+
+pub spec fn keeps_the_orderings(loose: LoosePlan, runs: [Run]) -> Bool {
+  every one in runs {
+    every other in runs {
+      if leads(loose, one.step, other.step) { one.end <= other.start }
+    }
+  }
+}
+
+pub spec fn gives_one_job_at_a_time(runs: [Run]) -> Bool {
+  every one in runs {
+    every other in runs { not (share_a_worker(one, other) and overlap(one, other)) }
+  }
+}
+
+pub spec fn keeps_clashes_apart(plan: Plan, runs: [Run]) -> Bool {
+  every one in runs {
+    every other in runs {
+      not (clash(plan, one.step, other.step) and overlap(one, other))
+    }
+  }
+}
+
+pub spec fn is_listed_by_start(runs: [Run]) -> Bool {
+  every later, run in runs {
+    every at in 0..later {
+      runs[at].start < run.start or (runs[at].start == run.start and runs[at].step <= run.step)
+    }
+  }
+}
+
+pub spec fn finish_of(runs: [Run]) -> Int { runs.map(run => run.end).max() else 0 }
