@@ -154,7 +154,17 @@ pub fn timetable(plan: Plan, loose: LoosePlan, crew: Int) -> Timetable fails Tim
   claim if succeeds { rules.is_listed_by_start(runs_of(result)) }
   claim if succeeds { result.finish == rules.finish_of(runs_of(result)) }
 
+  // Following it works, whenever in its run each step takes effect.
+  claim if succeeds { rules.spoils_no_running_step(plan, runs_of(result)) }
+  claim if succeeds {
+    every sequence: List<Int> {
+      if rules.could_happen(runs_of(result), sequence) { plan.works(sequence) }
+    }
+  }
+
   schedule.check(plan, loose, crew)
   proof pigeonhole_in_range(loose.kept, index => index, 0, plan.steps.size)
-  schedule.of(plan, loose, crew)
+  made = schedule.of(plan, loose, crew)
+  proof rules.following_works(plan, loose, runs_of(made))
+  made
 }

@@ -1,7 +1,9 @@
 // What `timetable` promises. None of this runs.
 
+part proofs/following
+
 import ../loose_plan { LoosePlan, place }
-import ../plan { Plan }
+import ../plan { Condition, Plan }
 import ../promises { leads }
 import ./timetable { BadDuration, Run, Timetable, TimetableRefusal }
 
@@ -135,3 +137,21 @@ pub spec fn is_listed_by_start(runs: [Run]) -> Bool {
 }
 
 pub spec fn finish_of(runs: [Run]) -> Int { runs.map(run => run.end).max() else 0 }
+
+// Whether the steps could take effect in this sequence, each at some moment while it runs.
+pub spec fn could_happen(runs: [Run], sequence: [Int]) -> Bool {
+  is_permutation(sequence, runs.map(run => run.step)) and every one in runs {
+    every other in runs {
+      if one.end <= other.start { place(sequence, one.step) < place(sequence, other.step) }
+    }
+  }
+}
+
+// No step undoes what another needs while that one runs.
+pub spec fn spoils_no_running_step(plan: Plan, runs: [Run]) -> Bool {
+  every one in runs {
+    every other in runs {
+      not (overlap(one, other) and promises.spoils(plan, one.step, other.step))
+    }
+  }
+}
