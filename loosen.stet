@@ -162,6 +162,9 @@ pub fn timetable(plan: Plan, loose: LoosePlan, crew: Int) -> Timetable fails Tim
     }
   }
 
+  // No timetable that keeps these orderings with this crew finishes before the lower bound.
+  claim if succeeds { rules.is_lower_bound(plan, loose, crew, result.lower_bound) }
+
   schedule.check(plan, loose, crew)
   proof pigeonhole_in_range(loose.kept, index => index, 0, plan.steps.size)
   made = schedule.of(plan, loose, crew)

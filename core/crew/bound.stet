@@ -1,9 +1,12 @@
 // How long the work has to take, however it's timetabled.
 
+part proofs/bound
+
 import ../loose_plan { LoosePlan, place }
 import ../plan { Plan }
-import ./rules { duration_of }
-import ./timetable { max_duration }
+import ../promises { leads }
+import ./rules { duration_of, finish_of, is_attended }
+import ./timetable { Run, max_duration }
 
 // A kept step's tail is its duration plus the longest tail of any step that's ordered after it.
 // The list is by index, and says nothing useful of a removed step.
@@ -26,12 +29,35 @@ pub fn tails_of(plan: Plan, loose: LoosePlan) -> List<Int> {
 }
 
 pub fn lower_bound(plan: Plan, loose: LoosePlan, tails: [Int], crew: Int) -> Int {
+  proved require rules.is_workable(plan, loose),
+    are_lengths_of_chains(plan, loose, tails),
+    crew >= 1
+  claim rules.is_lower_bound(plan, loose, crew, result)
+  claim never panics
+
   longest = loose.kept.map(step => tails[step]).max() else 0
   work = loose.kept.sum(step => if plan.steps[step].is_unattended {
     0
   } else {
     plan.steps[step].duration
   })
+
+  prove work == loose.kept.sum(step => work_of(plan, step))
+  prove every runs: List<Run> {
+    if rules.is_feasible(plan, loose, crew, runs) {
+      longest <= finish_of(runs) and work <= crew * finish_of(runs)
+    }
+  } by {
+    prove every run in runs { run.start + tails[run.step] <= finish_of(runs) } by {
+      tail_fits(plan, loose, crew, tails, runs, run)
+    }
+
+    prove every step in loose.kept {
+      any run in runs { run.step == step }
+    }
+
+    work_fits(plan, loose, crew, runs)
+  }
 
   max(longest, work.ceil_div(crew))
 }

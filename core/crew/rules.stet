@@ -155,3 +155,9 @@ pub spec fn spoils_no_running_step(plan: Plan, runs: [Run]) -> Bool {
     }
   }
 }
+
+pub spec fn is_lower_bound(plan: Plan, loose: LoosePlan, crew: Int, time: Int) -> Bool {
+  every runs: List<Run> {
+    if is_feasible(plan, loose, crew, runs) { time <= finish_of(runs) }
+  }
+}

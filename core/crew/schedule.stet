@@ -34,6 +34,7 @@ pub fn of(plan: Plan, loose: LoosePlan, crew: Int) -> Timetable {
   claim rules.keeps_clashes_apart(plan, runs_of(result))
   claim rules.is_listed_by_start(runs_of(result))
   claim result.finish == rules.finish_of(runs_of(result))
+  claim rules.is_lower_bound(plan, loose, crew, result.lower_bound)
 
   chains = Chains.of(loose, plan.steps.size) else panic("the result has been checked")
   clashes = Clashes.of(plan)
