@@ -162,6 +162,11 @@ pub fn timetable(plan: Plan, loose: LoosePlan, crew: Int) -> Timetable fails Tim
     }
   }
 
+  // We finish on time if one step overruns by its slack, and not if it overruns by more.
+  claim if succeeds {
+    every at, slot in result.slots { rules.is_slack(plan, loose, runs_of(result), at, slot.slack) }
+  }
+
   // No timetable that keeps these orderings with this crew finishes before the lower bound.
   claim if succeeds { rules.is_lower_bound(plan, loose, crew, result.lower_bound) }
 

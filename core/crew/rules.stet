@@ -161,3 +161,45 @@ pub spec fn is_lower_bound(plan: Plan, loose: LoosePlan, crew: Int, time: Int) -
     if is_feasible(plan, loose, crew, runs) { time <= finish_of(runs) }
   }
 }
+
+// The run at this position can overrun by this much, and by no more.
+pub spec fn is_slack(plan: Plan, loose: LoosePlan, runs: [Run], at: Int, slack: Int) -> Bool {
+  slack >= 0 and can_overrun(plan, loose, runs, at, slack) and every overrun: Int {
+    if overrun > slack { not can_overrun(plan, loose, runs, at, overrun) }
+  }
+}
+
+pub spec fn can_overrun(
+  plan: Plan,
+  loose: LoosePlan,
+  runs: [Run],
+  late: Int,
+  overrun: Int,
+) -> Bool {
+  any delays: List<Int> { absorb(plan, loose, runs, late, overrun, delays) }
+}
+
+// The run at `late` overruns, and each starts later by its delay. Says whether they all still wait
+// for what they should, and end by the finish.
+pub spec fn absorb(
+  plan: Plan,
+  loose: LoosePlan,
+  runs: [Run],
+  late: Int,
+  overrun: Int,
+  delays: [Int],
+) -> Bool {
+  delays.size == runs.size and every at, run in runs {
+    end = run.end + delays[at] + if at == late { overrun } else { 0 }
+    delays[at] >= 0 and end <= finish_of(runs) and every next, later in runs {
+      if waits_for(plan, loose, later, run) { end <= later.start + delays[next] }
+    }
+  }
+}
+
+// Delays keep the orderings, each worker's sequence of steps, and that of every two that clash.
+pub spec fn waits_for(plan: Plan, loose: LoosePlan, later: Run, earlier: Run) -> Bool {
+  leads(loose, earlier.step, later.step)
+    or (earlier.start < later.start
+      and (share_a_worker(earlier, later) or clash(plan, earlier.step, later.step)))
+}

@@ -10,7 +10,7 @@ import ./holdups
 import ./rules { runs_of }
 import ./slack
 import ./starting
-import ./timetable { BadDuration, Slot, Timetable, TimetableRefusal, max_duration }
+import ./timetable { BadDuration, Run, Slot, Timetable, TimetableRefusal, max_duration }
 
 // Fails with the first reason why there can be no timetable.
 pub fn check(plan: Plan, loose: LoosePlan, crew: Int) fails TimetableRefusal {
@@ -35,21 +35,24 @@ pub fn of(plan: Plan, loose: LoosePlan, crew: Int) -> Timetable {
   claim rules.is_listed_by_start(runs_of(result))
   claim result.finish == rules.finish_of(runs_of(result))
   claim rules.is_lower_bound(plan, loose, crew, result.lower_bound)
+  claim every at, slot in result.slots {
+    rules.is_slack(plan, loose, runs_of(result), at, slot.slack)
+  }
 
   chains = Chains.of(loose, plan.steps.size) else panic("the result has been checked")
   clashes = Clashes.of(plan)
   tails = bound.tails_of(plan, loose)
   runs = starting.start_all(plan, loose, chains, clashes, tails, crew)
   finish = runs.map(run => run.end).max() else 0
-  slacks = slack.slacks_of(runs, finish, chains, clashes, plan.steps.size)
-  slots = runs.map(run => Slot {
-    step: run.step,
-    name: plan.steps[run.step].name,
-    start: run.start,
-    end: run.end,
-    worker: run.worker,
-    slack: slacks[run.step],
-    held_up_by: holdups.of(plan, run, runs, chains, clashes),
+
+  proof slack.tied_runs_take_turns(plan, loose, crew, runs, chains, clashes)
+  slacks = slack.slacks_of(runs, finish, chains, clashes)
+  proof slack.slacks_are_exact(plan, loose, runs, chains, clashes, slacks)
+
+  slots = List.filled_by(runs.size, at => {
+    Run { step, start, end, worker } = runs[at]
+    held_up_by = holdups.of(plan, runs[at], runs, chains, clashes)
+    Slot { step, name: plan.steps[step].name, start, end, worker, slack: slacks[at], held_up_by }
   })
 
   made = Timetable {

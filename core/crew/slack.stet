@@ -1,33 +1,42 @@
 // How far each step could overrun without delaying the finish.
 
+part proofs/slack
+
 import ../chains { Chains }
+import ../loose_plan { LoosePlan }
+import ../plan { Plan }
 import ./clashes { Clashes }
+import ./rules { finish_of }
 import ./timetable { Run }
 
-// The runs have to be in the sequence that they were started. The list is by step.
-pub fn slacks_of(
-  runs: [Run],
-  finish: Int,
-  chains: Chains,
-  clashes: Clashes,
-  step_count: Size,
-) -> List<Int> {
-  var slacks = List.filled(step_count, 0)
+// Returns the slack of each run. They have to be listed by start.
+pub fn slacks_of(runs: [Run], finish: Int, chains: Chains, clashes: Clashes) -> List<Int> {
+  proved require are_in_time(runs, finish, chains, clashes)
+  claim are_tight(runs, finish, chains, clashes, result, 0)
+  claim never panics
+
+  var slacks = List.filled(runs.size, 0)
   for at, run in reverse runs {
+    invariant are_tight(runs, finish, chains, clashes, slacks, at)
+
     var latest_end = finish
-    for next in runs[at + 1..] {
-      if waits_for(next, run, chains, clashes) {
-        latest_end = min(latest_end, next.start + slacks[next.step])
+    for next in at + 1..runs.size {
+      invariant run.end <= latest_end <= finish
+      invariant is_latest_end(runs, finish, chains, clashes, slacks, at, next, latest_end)
+
+      if is_tied(run, runs[next], chains, clashes) {
+        latest_end = min(latest_end, runs[next].start + slacks[next])
       }
     }
 
-    slacks[run.step] = latest_end - run.end
+    slacks[at] = latest_end - run.end
   }
 
   slacks
 }
 
-fn waits_for(later: Run, earlier: Run, chains: Chains, clashes: Clashes) -> Bool {
+// Whether a later run would have to wait for an earlier one.
+fn is_tied(earlier: Run, later: Run, chains: Chains, clashes: Clashes) -> Bool {
   (earlier.worker is not none and earlier.worker == later.worker)
     or clashes.has(earlier.step, later.step)
     or chains.lead(earlier.step, later.step)
