@@ -144,6 +144,8 @@ pub fn timetable(plan: Plan, loose: LoosePlan, crew: Int) -> Timetable fails Tim
   require plan.steps.size <= max_steps
 
   // It's refused for the first reason that applies, and only if one does.
+  claim terminates
+  claim never panics
   claim succeeds == rules.can_be_timetabled(plan, loose, crew)
   claim if fails TimetableRefusal(refusal) { rules.is_first_refusal(plan, loose, crew, refusal) }
 

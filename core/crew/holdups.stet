@@ -7,6 +7,9 @@ import ./timetable { Clash, Holdup, Run }
 
 // Returns none for a step that starts at 0, when nothing has ended.
 pub fn of(plan: Plan, run: Run, runs: [Run], chains: Chains, clashes: Clashes) -> Holdup? {
+  proved require clashes.are_of(plan)
+  claim never panics
+
   ended = runs.filter(other => other.end == run.start)
   if lowest_step(ended, other => chains.lead(other.step, run.step)) is some(step) {
     return :follows(step)

@@ -39,6 +39,8 @@ pub fn of(plan: Plan, loose: LoosePlan, crew: Int) -> Timetable {
     rules.is_slack(plan, loose, runs_of(result), at, slot.slack)
   }
 
+  claim never panics
+
   chains = Chains.of(loose, plan.steps.size) else panic("the result has been checked")
   clashes = Clashes.of(plan)
   tails = bound.tails_of(plan, loose)
