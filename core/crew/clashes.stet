@@ -31,7 +31,6 @@ pub fn Clashes.of(plan: Plan) -> Clashes {
   var clashes = Clashes { rivals: List.filled(plan.steps.size, BitSet.new()) }
   facts = removers.facts()
   for at, fact in facts {
-    invariant clashes.rivals.size == plan.steps.size
     invariant every one: Size {
       every other: Size {
         clashes.has(one, other) == any done in facts[..at] {

@@ -17,11 +17,11 @@ pub fn slacks_of(runs: [Run], finish: Int, chains: Chains, clashes: Clashes) -> 
 
   var slacks = List.filled(runs.size, 0)
   for at, run in reverse runs {
+    // Only later runs wait for this one, and their slacks are already known.
     invariant are_tight(runs, finish, chains, clashes, slacks, at)
 
     var latest_end = finish
     for next in at + 1..runs.size {
-      invariant run.end <= latest_end <= finish
       invariant is_latest_end(runs, finish, chains, clashes, slacks, at, next, latest_end)
 
       if is_tied(run, runs[next], chains, clashes) {

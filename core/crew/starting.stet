@@ -69,8 +69,6 @@ pub fn start_all(
     (at, start) = soonest(plan, waiting, awaited, ready_at, free_at)
     prove every other in waiting { not chains.lead(other, waiting[at]) }
     step = waiting.remove(at)
-    prove every other in waiting { not chains.lead(other, step) }
-    prove every run in runs { holds_back(chains, clashes, run, waiting, ready_at) }
     end = start + plan.steps[step].duration
     worker = if plan.steps[step].is_unattended {
       none
@@ -81,7 +79,6 @@ pub fn start_all(
     started = Run { step, start, end, worker }
     count_down(edit awaited, chains, step, waiting)
     hold_back(edit ready_at, chains, clashes, started, waiting)
-    prove every run in runs { holds_back(chains, clashes, run, waiting, ready_at) }
     prove holds_back(chains, clashes, started, waiting, ready_at)
     runs.push(started)
   }
@@ -143,9 +140,6 @@ fn soonest(
   var best: (Size, Int)? = none
   for at, step in waiting {
     invariant best is not none or every past in waiting[..at] { awaited[past] > 0 }
-    invariant if best is some((found, time)) {
-      found < waiting.size and can_start(plan, awaited, ready_at, free_at, waiting[found], time)
-    }
 
     if awaited[step] > 0 { continue }
     start = if plan.steps[step].is_unattended {

@@ -44,11 +44,7 @@ proof fn work_fits(plan: Plan, loose: LoosePlan, crew: Int, runs: [Run]) {
   claim loose.kept.sum(step => work_of(plan, step)) <= crew * finish_of(runs)
 
   spec finish = finish_of(runs)
-  prove every run in runs {
-    loose.kept.has(run.step) and 0 <= run.start < run.end <= finish
-  }
 
-  prove runs.map(run => run.step).all_distinct(step => step)
   work_so_far_fits(plan, crew, runs, finish)
   sum_same(runs, run => work_by(run, finish), run => work_of(plan, run.step))
   permutation_sum(runs.map(run => run.step), loose.kept, step => work_of(plan, step))
@@ -65,16 +61,9 @@ proof fn work_so_far_fits(plan: Plan, crew: Int, runs: [Run], time: Int) {
 
   if time > 0 {
     work_so_far_fits(plan, crew, runs, time - 1)
-    work_grows_by_the_busy(runs, time)
 
     // Those being worked on at one moment all have different workers.
     spec busy = runs.filter(run => is_worked_on(run, time - 1))
-    prove busy.all_distinct(run => run.step)
     pigeonhole_in_range(busy, run => run.worker else 0, 0, crew)
   }
-}
-
-proof fn work_grows_by_the_busy(runs: [Run], time: Int) {
-  claim runs.sum(run => work_by(run, time))
-    == runs.sum(run => work_by(run, time - 1)) + runs.count(run => is_worked_on(run, time - 1))
 }

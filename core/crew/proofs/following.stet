@@ -12,7 +12,6 @@ pub proof fn following_works(plan: Plan, loose: LoosePlan, runs: [Run]) {
   }
 
   spoilers_are_ordered(plan, loose)
-  prove every run in runs { loose.kept.has(run.step) }
   prove every sequence: List<Int> {
     if could_happen(runs, sequence) { plan.works(sequence) }
   } by {
@@ -29,7 +28,6 @@ proof fn events_follow_the_order(loose: LoosePlan, runs: [Run], sequence: List<I
   claim loose.is_followed_by(sequence)
 
   prove is_permutation(sequence, loose.kept)
-  prove sequence.all_distinct(index => index)
   prove every step in loose.kept {
     any run in runs { run.step == step }
   }

@@ -143,8 +143,6 @@ proof fn slack_is_absorbed(
   prove every at, delay in delays {
     delay == if at > late { slacks[at] } else { 0 }
   }
-
-  prove rules.absorb(plan, loose, runs, late, slacks[late], delays)
 }
 
 // A run that ended later than its slack allows would make the finish late, or do the same to

@@ -47,16 +47,10 @@ proof fn one_waits_for_none(loose: LoosePlan, chains: Chains, waiting: List<Int>
     every step in waiting { loose.kept.has(step) }
   claim any step in waiting { waiting.count(from => chains.lead(from, step)) == 0 }
 
-  prove loose.kept.has(waiting[0])
-
   if loose.kept.first_where(step => waiting.has(step)) is some(first) {
-    prove every from in waiting { place(loose.kept, first) <= place(loose.kept, from) }
     prove every from in waiting { not leads(loose, from, first) } by {
       chain_goes_forward(loose, from, first)
     }
-
-    prove every from in waiting { not chains.lead(from, first) }
-    prove waiting.count(from => chains.lead(from, first)) == 0
   }
 }
 
