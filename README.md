@@ -1,6 +1,6 @@
 # loosen
 
-A recorded procedure does its steps one after another, though many could happen in any order. This Stet package takes such a plan, removes the needless steps, and searches for the few orderings that matter. It returns a partial order, parallel stages, and the reason for each ordering.
+A recorded procedure does its steps one after another, though many could happen in any order. This Stet package takes such a plan, removes the needless steps, and searches for the few orderings that matter. It returns a partial order, parallel stages, and the reason for each ordering. It can then make a timetable for a crew.
 
 ## Using it
 Add it to your project with `stet add PATH-TO-THIS-FOLDER local/loosen`.
@@ -60,6 +60,54 @@ In the result, a step is its index in `plan.steps`, from 0. Text for people coun
 
 A `Refusal` is `:step_failed(step)`, with that step's `index`, `name` and `unmet` condition, or `:goal_missed(condition)`. `plan.check()` gives the same verdict without loosening anything.
 
+## A timetable for a crew
+A step may have a `duration`, from 1 to `max_duration` (1,000,000,000), which is 1 by default. With `is_unattended: true` it takes no worker. Neither affects loosening, and a timetable takes no new search, so you can try other crews and durations on one result.
+
+```stet
+var timed = copy plan
+timed.steps[0].duration = 4
+timed.steps[0].is_unattended = true
+timed.steps[3].duration = 2
+
+crew = 1
+timetable = loosen.timetable(timed, loose, crew)  // This may fail with a TimetableRefusal.
+Console.print(timetable.text())
+```
+```text
+Finish: 7. Lower bound: 7. Workers used: 1 of 1.
+0-4 unattended: #1 boil (slack 0)
+0-1 worker 1: #3 fetch cup (slack 3)
+4-6 worker 1: #4 pour (slack 0, follows #1)
+6-7 worker 1: #5 empty kettle (slack 0, follows #4)
+```
+
+**Clashes.** Two steps clash if a fact in one's `removes` is in the other's `adds` or `needs`. They never overlap, even if they're in one stage, but one may start just as the other ends. So a step that needs, removes and adds back "oven free" has the oven to itself.
+
+**Starting.** A step's tail is its duration plus the longest tail of any step ordered after it. At time 0, and whenever steps end, the unstarted steps whose orderings are met take their turns, longest tail first and then lowest number. Each starts if it clashes with no running step, and is unattended or finds a free worker. It takes the lowest-numbered one, and runs unbroken.
+
+**This rule can miss the earliest finish.** Two workers could do steps of 3, 3, 2, 2 and 2 by time 6, and it gives 7. If the finish equals the lower bound, nothing that keeps these orderings does better. The bound ignores clashes, and may be out of reach even without them.
+
+| In a `Timetable` | What it is |
+|-|-|
+| `slots` | One for each kept step, by start and then by step |
+| `finish` | When the last step ends, or 0 if there are none |
+| `lower_bound` | The longest tail or, if larger, the attended steps' total duration divided by the crew, rounded up |
+| `workers_used`, `crew` | How many workers got a step, and how many there were |
+
+| In a `Slot` | What it is |
+|-|-|
+| `step`, `name`, `start`, `end` | The step's index and name, and when it runs |
+| `worker` | Counted from 0, or none if it's unattended |
+| `slack` | The most that it alone could overrun without delaying the finish. Other steps would wait as needed, keeping the orderings, each worker's sequence of steps, and the sequence of every two that clash |
+| `held_up_by` | None if it starts at 0. Otherwise a step that ended just as it starts: `:follows(step)` for one that it's ordered after, or else `:clashes(Clash { step, fact })`, or else `:worker_busy(step)`. It's the lowest-numbered such step, and the first such fact in byte order |
+
+A `TimetableRefusal` is the first of these that applies:
+1. `:no_crew`: the crew is below 1.
+2. `:wrong_result`: the result doesn't keep its promises for this plan, as when it's another plan's.
+3. `:bad_duration(step)`: a kept step's duration is out of range. It has the lowest-numbered such step's `index`, `name` and `duration`.
+
+A timetable's time and memory grow with the square of the plan's size. The plans in bench/ took up to 2 s at 10,000 steps, and 20 s at 30,000.
+
 ## Effort and size
 Finding the loosest order is NP-hard, so `partial_order(plan, effort: n)` limits the search, and returns the best order found. Effort counts work and not time, so results repeat. `default_effort` is a second or two for each search, and 0 loosens the plan with no search. A looser order can show that more steps are needless, and then the search starts again with the full effort. That has taken about 2 s in all at 200 steps, 10 s at 2,000, and 150 s for 10,000 of which 2,000 were needless.
 
@@ -67,12 +115,12 @@ More effort never gives a worse answer, which is one with more steps, or as many
 
 Steps are removed greedily, so a shorter plan may exist. A step that's only needless once others are moved may stay: "bake, toast, earn, buy bread (`must_keep`)" keeps the baking, though the bought bread could be toasted.
 
-Plans of twenty steps took from under a millisecond to 2 s. About half of the dense random ones ran out of effort, and so had `is_loosest: false`. The slowest plan in bench/ takes 1 to 3 s at 1,000 steps, depending on the machine, and 8 to 28 s and about 75 MB at 10,000. At that size, the default effort gains little over 0 on those plans, but it left two fifths fewer pairs on the one with 2,000 needless steps.
+Plans of twenty steps took from under a millisecond to 2 s. About half of the dense random ones ran out of effort, and so had `is_loosest: false`. The slowest plan in bench/ takes 1 to 3 s at 1,000 steps, depending on the machine, and 6 to 9 s at 10,000. There the benchmark takes about 75 MB, or 190 MB with its plan of 300,000 links. At that size, the default effort gains little over 0 on those plans, but it left two fifths fewer pairs on the one with 2,000 needless steps.
 
 The work outside the search grows at least with the square of the plan's size, and effort doesn't limit it. It grows with the cube if each step only becomes needless once another has gone and the rest have been loosened again. A plan that was built to do that took 52 s at 3,000 steps.
 
 ## What's proved
-These hold at any effort, for every plan of up to `max_steps` steps. That's 100 million, far more than would fit in memory, and a longer plan panics. The claims are on `partial_order`, in terms that core/plan.stet and core/promises.stet define.
+These hold at any effort, for every plan of up to `max_steps` steps. That's 100 million, far more than would fit in memory, and a longer plan panics. The first claims are on `partial_order`, in terms that core/plan.stet and core/promises.stet define.
 - **An answer.** Every call ends, and none panics. A plan is refused exactly when it doesn't work. The refusal names its first failing step, or else the goal, and the first requirement of it that isn't met.
 - **Sequences.** Every sequence that follows the returned order is valid and reaches the goal, and `kept` is one such sequence. `allows` is true of exactly those that run each kept step once and follow every ordering.
 - **Stages.** They hold each kept step once, as early as the orderings let it run. No step waits for, supplies or undoes a need of another in its stage. Running the stages in turn works, with each one's steps in any order.
@@ -83,7 +131,13 @@ These hold at any effort, for every plan of up to `max_steps` steps. That's 100 
 
 The search is proved to give such an answer. A separate check also tests each answer on every call, and is proved to pass exactly those that keep these promises. It doesn't compare efforts.
 
-**Where the proofs stop.** They don't limit time or memory, and they take Stet's own libraries to work as those say. They treat a step as happening at one instant, so steps that overlap can still clash over anything that the facts don't show.
+These claims are on `timetable`, for any result and crew, in terms that core/crew/rules.stet defines. They're about its data, and not its text.
+- **A timetable or a refusal.** Every call ends, and none panics. It's refused exactly when one of the three reasons applies, and for the first that does.
+- **Following it.** Each kept step runs once, for its duration, with one of the crew unless it's unattended. No ordering is broken, no clashing steps overlap, and nobody does two things at once. No step undoes a need of another that's running. Whenever in its run each step takes effect, it has what it needs, and the goal is reached. The slots are listed in order, and `finish` is the last end.
+- **Slack.** If one step overruns by its slack, the others can wait as needed and still finish on time. If it overruns by more, they can't.
+- **The lower bound.** No timetable that keeps these orderings with this crew finishes before it.
+
+**Where the proofs stop.** They don't limit time or memory, and they take Stet's own libraries to work as those say. They treat a step's effects as happening at one instant, and steps that overlap can still get in each other's way over anything that the facts don't show.
 
 **Only tested,** on examples or random plans:
 - `is_loosest` is only true of the loosest order. That's compared with brute force up to 6 steps, and with searches from other recordings of the same steps up to 12.
@@ -92,6 +146,8 @@ The search is proved to give such an answer. A separate check also tests each an
 - A search that's stopped and carried on ends as loose as one that isn't.
 - The recorded suppliers stand unless the search finds a looser order, and searching brings back no removed step.
 - Long chains of needless steps are removed quickly.
-- The text of `explain`, a refusal and a condition, and that each stage, ordering, reason and refusal takes one line. Given one plan and another's result, `explain` may panic or name the wrong steps.
+- Durations and unattended steps don't affect loosening.
+- A timetable follows the starting rule, and has the holdups, `workers_used` and exact `lower_bound` described above. Those are compared with a slow model that follows the rules word for word.
+- The text of `explain`, a timetable, a refusal and a condition, and that each stage, ordering, reason, slot and refusal takes one line. Given one plan and another's result, `explain` may panic or name the wrong steps.
 
 The tests also check the proved rules against a separate model, in case a claim is worded wrongly. They try every plan of up to 3 steps on one fact, and random ones of up to 200 steps, with searches that are cut short.
