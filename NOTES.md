@@ -15,7 +15,8 @@ None.
 9. If we follow a timetable, each kept step runs once and starts with what it needs, no other step undoes that while it runs, and we reach the goal. No ordering is broken, no clashing steps overlap, and nobody does two things at once or is outside the crew.
 10. If one step overruns by its slack, we still finish on time. If it overruns by more, we don't.
 11. No timetable that keeps these orderings with this crew finishes before the lower bound.
-12. Durations, and which steps are unattended, never change how my plan is loosened, refused or explained.
+12. Durations, and which steps are unattended or marked as just in time, never change how my plan is loosened, refused or explained.
+13. Marks never change the finish, the lower bound, who does which step, or when an unmarked step runs. They never make a step start earlier.
 
 ## Other rules
 - The result may turn recorded steps round. A requirement can be supplied by a step that was recorded later, so the recorded sequence need not be one that the result allows.
@@ -34,3 +35,5 @@ None.
 - Two steps in one stage may set a fact to opposite values, if nothing relies on which of them wins. They clash, so a timetable doesn't overlap them.
 - `needs_absent` makes no clash. A step that adds such a fact is already ordered against the step that needs it absent, and one that only removes it does no harm.
 - A timetable accepts any result that keeps its promises for the plan, wherever it came from, and even if the plan doesn't work as it's recorded. `is_loosest` isn't checked, since that would take a search.
+- Marked steps are put off from the last to the first as the timetable without marks lists them, and not as the plan does. So if two want the same time, the one that would have started later gets it.
+- Rule 9 limits how far a marked step is put off. It takes the latest gap that holds all of it, and may pass its worker's other steps, and those that it clashes with, to get there. No step moves to make room.
