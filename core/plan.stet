@@ -13,6 +13,8 @@ pub data Step {
   duration: Int = 1,
   // Whether it takes no worker in a timetable, like boiling a kettle.
   is_unattended: Bool = false,
+  // Whether a timetable puts it off for as long as it can, like draining a host for an install.
+  is_just_in_time: Bool = false,
 }
 
 // The facts in `start` are true at first, and all others are false. At the end, all of `goal` have

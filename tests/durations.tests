@@ -1,8 +1,8 @@
-// Loosening takes no notice of durations, or of which steps are unattended.
+// Loosening takes no notice of durations, or of which steps are unattended or just in time.
 
 import loosen { LoosePlan, Plan, Refusal, explain, partial_order }
 import random
-import ./plans { random_plan, timed }
+import ./plans { marked, random_plan, timed }
 
 type Outcome = loosened((LoosePlan, Text)) | refused(Refusal)
 
@@ -22,5 +22,17 @@ test "any durations leave the result, its explanation and a refusal as they were
     var changed = timed(plan, seed, 9)
     changed.steps[rng.below(8)].duration = any_duration
     expect outcome_of(changed) == outcome_of(plan)
+  }
+}
+
+test "marks leave the result, its explanation and a refusal as they were" (seed: u64) {
+  working = random_plan(seed, 8, 3)
+  var shuffled = copy working, rng = random.new(seed)
+  rng.shuffle(edit shuffled.steps)
+
+  // This one has copies of a step that differ only in their marks.
+  repeated = Plan { ..working, steps: working.steps.flat_map(step => [step, step]) }
+  for plan in [working, shuffled, repeated] {
+    expect outcome_of(marked(plan, seed, 50)) == outcome_of(plan)
   }
 }

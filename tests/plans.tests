@@ -50,6 +50,13 @@ pub fn timed(plan: Plan, seed: u64, longest: Size) -> Plan {
   Plan { ..plan, steps }
 }
 
+// Marks about this many steps in a hundred as just in time.
+pub fn marked(plan: Plan, seed: u64, percent: Size) -> Plan {
+  var rng = random.new(~seed)
+  steps = plan.steps.map(step => Step { ..step, is_just_in_time: rng.below(100) < percent })
+  Plan { ..plan, steps }
+}
+
 // The same steps, recorded in another sequence that works.
 pub fn recorded_again(plan: Plan, seed: u64) -> Plan {
   var rng = random.new(seed), sequence = List.filled_by(plan.steps.size, index => Int(index))
