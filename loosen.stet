@@ -139,7 +139,8 @@ pub fn explain(plan: Plan, loose: LoosePlan) -> Text { explanation.of(plan, loos
 // Says who does each kept step, and when, given what `partial_order` returned for this plan.
 // There's no new search, so one result serves for any crew and any durations.
 //
-// Steps start as soon as they can, longest tail first, which may miss the earliest finish.
+// Steps start as soon as they can, longest tail first, which may miss the earliest finish. Those
+// that are marked as just in time are then put off for as long as they can be.
 pub fn timetable(plan: Plan, loose: LoosePlan, crew: Int) -> Timetable fails TimetableRefusal {
   require plan.steps.size <= max_steps
 

@@ -4,7 +4,8 @@ import loosen { Clash, Holdup, LoosePlan, Plan, Slot, Step, Timetable }
 import ./model
 
 pub fn timetable(plan: Plan, loose: LoosePlan, crew: Int) -> Timetable {
-  slots = started(plan, loose, crew)
+  early = started(plan, loose, crew)
+  slots = put_off(plan, loose, early)
   work = loose.kept
     .map(step => plan.steps[step])
     .filter(step => not step.is_unattended)
@@ -13,7 +14,7 @@ pub fn timetable(plan: Plan, loose: LoosePlan, crew: Int) -> Timetable {
     slots: slots.map(slot => Slot {
       ..slot,
       slack: slack(plan, loose, slots, slot.step),
-      held_up_by: holdup(plan, loose, slots, slot),
+      held_up_by: if early.has(slot) { holdup(plan, loose, slots, slot) } else { :just_in_time },
     }),
     finish: finish_of(slots),
     lower_bound: max(tails(plan, loose).values().max() else 0, (work + crew - 1) / crew),
@@ -83,7 +84,42 @@ fn started(plan: Plan, loose: LoosePlan, crew: Int) -> List<Slot> {
     now = slots.map(slot => slot.end).filter(end => end > now).min() else break
   }
 
+  listed(slots)
+}
+
+fn listed(slots: [Slot]) -> List<Slot> {
   slots.sorted_by(slot => slot.step).sorted_by(slot => slot.start)
+}
+
+fn put_off(plan: Plan, loose: LoosePlan, early: [Slot]) -> List<Slot> {
+  earlier = Map.of(loose.kept, step => (step, model.steps_before(loose, step)))
+  var slots = copy early
+  for at, slot in reverse early {
+    Step { duration, is_just_in_time, .. } = plan.steps[slot.step]
+    if not is_just_in_time { continue }
+    after = slots.filter(other => earlier[other.step].has(slot.step))
+    target = after.map(other => other.start).min() else finish_of(early)
+
+    // If it can't end at its target, that's because another step starts just as it does end.
+    ends = [target] + slots.map(other => other.start).filter(start => start < target)
+    slots[at] = ends
+        .map(end => Slot { ..slot, start: end - duration, end })
+        .filter(moved => has_room(plan, slots, moved))
+        .max_by(moved => moved.end)
+      else panic("it has room where it was")
+  }
+
+  listed(slots)
+}
+
+// Whether a slot is clear of its worker's other steps, and of those that it clashes with.
+pub fn has_room(plan: Plan, slots: [Slot], slot: Slot) -> Bool {
+  slots
+    .filter(other => other.step != slot.step and other.start < slot.end and slot.start < other.end)
+    .all(
+      other => (slot.worker is none or slot.worker != other.worker)
+        and not clash(plan, slot.step, other.step)
+    )
 }
 
 // When we finish if one step overruns, and the others wait as needed.
@@ -130,9 +166,13 @@ fn holdup(plan: Plan, loose: LoosePlan, slots: [Slot], slot: Slot) -> Holdup? {
   }
 
   previous = slots.last_where(other => other.worker == slot.worker and other.start < slot.start)
-    else panic("nothing held it up")
-  expect slot.worker is not none and previous.end == slot.start
-  :worker_busy(previous.step)
+  if slot.worker is not none and previous is some(other) and other.end == slot.start {
+    return :worker_busy(other.step)
+  }
+
+  // Only a mark can leave a step with nothing that held it up.
+  expect plan.steps.any(step => step.is_just_in_time)
+  none
 }
 
 // The best that this crew could do if no steps clashed. Some best timetable comes from taking the

@@ -4,7 +4,7 @@ import loosen { LoosePlan, Plan, Slot, partial_order, timetable }
 import random
 import ./crew_model
 import ./model
-import ./plans { all_plans_of, all_step_lists, random_plan, random_round, timed }
+import ./plans { all_plans_of, all_step_lists, marked, random_plan, random_round, timed }
 
 type FewSteps = Int where 0 <= it <= 6
 type StepCount = Int where 0 <= it <= 24
@@ -22,12 +22,16 @@ test "a timetable is the model's" (
   recorded = random_plan(seed, steps, facts)
   loose = partial_order(recorded, effort: 10_000)
   for plan in [recorded, timed(recorded, seed, 3), timed(recorded, seed, longest)] {
-    expect timetable(plan, loose, crew) == crew_model.timetable(plan, loose, crew)
+    for percent in [0, 50, 100] {
+      given = marked(plan, seed, percent)
+      expect timetable(given, loose, crew) == crew_model.timetable(given, loose, crew)
+    }
   }
 }
 
 test "a long plan's timetable is the model's" {
-  plan = timed(each(random_plan(1, 150, 40), random_round(1, 4, 5, 35)), 1, 6)
+  unmarked = timed(each(random_plan(1, 150, 40), random_round(1, 4, 5, 35)), 1, 6)
+  plan = marked(unmarked, 1, each(0, 70))
   loose = partial_order(plan, effort: 0)
   crew = each(1, 3, 20)
   expect timetable(plan, loose, crew) == crew_model.timetable(plan, loose, crew)

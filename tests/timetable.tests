@@ -53,6 +53,11 @@ fn jobs(durations: [Int]) -> Plan {
   Plan { steps, goal: names }
 }
 
+fn marking(plan: Plan, names: [Text]) -> Plan {
+  steps = plan.steps.map(step => Step { ..step, is_just_in_time: names.has(step.name) })
+  Plan { ..plan, steps }
+}
+
 fn timetable_of(plan: Plan, crew: Int) -> Timetable { timetable(plan, partial_order(plan), crew) }
 
 fn totals(made: Timetable) -> (Int, Int, Int) { (made.finish, made.lower_bound, made.workers_used) }
@@ -223,4 +228,106 @@ test "the crew is refused first, then the result, then a duration, each on one l
     == "the loosened result doesn't keep its promises for this plan"
   expect "{refusal_of(plan, partial_order(plan), 1)}"
     == `step 1 (a\r\nb) has a duration of 0, which isn't from 1 to 1000000000`
+}
+
+test "a marked cup is fetched just before it's needed" {
+  made = timetable_of(marking(tea, ["fetch cup"]), 1)
+  expect made.slots.map(slot => slot.held_up_by)
+    == [none, some(:just_in_time), some(:follows(0)), some(:follows(3))]
+  expect "{made}" == """
+    Finish: 7. Lower bound: 7. Workers used: 1 of 1.
+    0-4 unattended: #1 boil (slack 0)
+    3-4 worker 1: #3 fetch cup (slack 0, just in time)
+    4-6 worker 1: #4 pour (slack 0, follows #1)
+    6-7 worker 1: #5 empty kettle (slack 0, follows #4)
+    """
+}
+
+test "a mark does nothing to a step that can't move, or isn't kept" {
+  made = timetable_of(marking(tea, ["boil", "whistle", "pour"]), 1)
+  expect made == timetable_of(tea, 1) and made.text() == timetable_of(tea, 1).text()
+}
+
+test "a host is drained just before its install" {
+  rollout = Plan {
+    start: ["serving"],
+    steps: [
+      Step { name: "build", adds: ["artifact"], duration: 25, is_unattended: true },
+      Step {
+        name: "upload",
+        needs: ["artifact"],
+        adds: ["staged"],
+        duration: 5,
+        is_unattended: true,
+      },
+      Step {
+        name: "drain",
+        needs: ["serving"],
+        removes: ["serving"],
+        adds: ["drained"],
+        duration: 2,
+      },
+      Step { name: "install", needs: ["drained", "staged"], adds: ["new"], duration: 5 },
+      Step { name: "restore", needs: ["new"], adds: ["serving"] },
+    ],
+    goal: ["serving", "new"],
+  }
+
+  expect "{timetable_of(marking(rollout, ["drain"]), 1)}" == """
+    Finish: 36. Lower bound: 36. Workers used: 1 of 1.
+    0-25 unattended: #1 build (slack 0)
+    25-30 unattended: #2 upload (slack 0, follows #1)
+    28-30 worker 1: #3 drain (slack 0, just in time)
+    30-35 worker 1: #4 install (slack 0, follows #2)
+    35-36 worker 1: #5 restore (slack 0, follows #4)
+    """
+}
+
+test "a marked step goes by where the next one now stands" {
+  roast = Plan {
+    steps: [
+      Step { name: "roast", adds: ["meat"], duration: 60, is_unattended: true },
+      Step { name: "chop", adds: ["leaves"], duration: 10 },
+      Step { name: "dress", needs: ["leaves"], adds: ["salad"], duration: 2 },
+      Step { name: "serve", needs: ["meat", "salad"], adds: ["dinner"], duration: 3 },
+    ],
+    goal: ["dinner"],
+  }
+
+  expect "{timetable_of(marking(roast, ["chop", "dress"]), 1)}" == """
+    Finish: 63. Lower bound: 63. Workers used: 1 of 1.
+    0-60 unattended: #1 roast (slack 0)
+    48-58 worker 1: #2 chop (slack 0, just in time)
+    58-60 worker 1: #3 dress (slack 0, just in time)
+    60-63 worker 1: #4 serve (slack 0, follows #1)
+    """
+  expect "{timetable_of(marking(roast, ["dress"]), 1)}" == """
+    Finish: 63. Lower bound: 63. Workers used: 1 of 1.
+    0-60 unattended: #1 roast (slack 0)
+    0-10 worker 1: #2 chop (slack 48)
+    58-60 worker 1: #3 dress (slack 0, just in time)
+    60-63 worker 1: #4 serve (slack 0, follows #1)
+    """
+  expect timetable_of(marking(roast, ["chop"]), 1) == timetable_of(roast, 1)
+}
+
+test "a marked step that nothing follows ends at the finish" {
+  expect "{timetable_of(marking(dinner, ["make salad"]), 2)}" == """
+    Finish: 50. Lower bound: 35. Workers used: 1 of 2.
+    0-20 unattended: #2 bake cake (slack 0)
+    20-50 unattended: #1 bake bread (slack 0, clashes with #2 over "oven free")
+    20-35 worker 1: #3 ice cake (slack 5, follows #2)
+    40-50 worker 1: #4 make salad (slack 0, just in time)
+    """
+}
+
+test "a step stays where it was when what held it up is put off" {
+  var plan = marking(jobs([2, 1, 10]), ["a"])
+  plan.steps[2].is_unattended = true
+  expect "{timetable_of(plan, 1)}" == """
+    Finish: 10. Lower bound: 10. Workers used: 1 of 1.
+    0-10 unattended: #3 c (slack 0)
+    2-3 worker 1: #2 b (slack 5)
+    8-10 worker 1: #1 a (slack 0, just in time)
+    """
 }

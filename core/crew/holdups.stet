@@ -5,7 +5,7 @@ import ../plan { Plan }
 import ./clashes { Clashes, first_fact }
 import ./timetable { Clash, Holdup, Run }
 
-// Returns none for a step that starts at 0, when nothing has ended.
+// Returns none if no step fits, as when this one starts at 0.
 pub fn of(plan: Plan, run: Run, runs: [Run], chains: Chains, clashes: Clashes) -> Holdup? {
   proved require clashes.are_of(plan)
   claim never panics

@@ -7,10 +7,11 @@ import ../plan { Plan }
 import ./bound
 import ./clashes { Clashes }
 import ./holdups
+import ./putting_off
 import ./rules { runs_of }
 import ./slack
 import ./starting
-import ./timetable { BadDuration, Run, Slot, Timetable, TimetableRefusal, max_duration }
+import ./timetable { BadDuration, Holdup, Run, Slot, Timetable, TimetableRefusal, max_duration }
 
 // Fails with the first reason why there can be no timetable.
 pub fn check(plan: Plan, loose: LoosePlan, crew: Int) fails TimetableRefusal {
@@ -44,8 +45,10 @@ pub fn of(plan: Plan, loose: LoosePlan, crew: Int) -> Timetable {
   chains = Chains.of(loose, plan.steps.size) else panic("the result has been checked")
   clashes = Clashes.of(plan)
   tails = bound.tails_of(plan, loose)
-  runs = starting.start_all(plan, loose, chains, clashes, tails, crew)
-  finish = runs.map(run => run.end).max() else 0
+  early = starting.start_all(plan, loose, chains, clashes, tails, crew)
+  finish = early.map(run => run.end).max() else 0
+  runs = putting_off.put_off_marked(plan, early, finish, chains, clashes)
+  unmoved = Set.of(early)
 
   proof slack.tied_runs_take_turns(plan, loose, crew, runs, chains, clashes)
   slacks = slack.slacks_of(runs, finish, chains, clashes)
@@ -53,7 +56,12 @@ pub fn of(plan: Plan, loose: LoosePlan, crew: Int) -> Timetable {
 
   slots = List.filled_by(runs.size, at => {
     Run { step, start, end, worker } = runs[at]
-    held_up_by = holdups.of(plan, runs[at], runs, chains, clashes)
+    held_up_by: Holdup? = if unmoved.has(runs[at]) {
+      holdups.of(plan, runs[at], runs, chains, clashes)
+    } else {
+      :just_in_time
+    }
+
     Slot { step, name: plan.steps[step].name, start, end, worker, slack: slacks[at], held_up_by }
   })
 

@@ -7,9 +7,10 @@ pub const max_duration = 1_000_000_000
 // The other step of a clash, and the first fact in byte order that they clash over.
 pub data Clash { step: Int, fact: Text }
 
-// A step that ended just as another started. That one was ordered after it, or else clashes with
-// it, or else has the same worker. It's the lowest-numbered such step.
-pub type Holdup = follows(Int) | clashes(Clash) | worker_busy(Int)
+// Why a step doesn't start sooner. With `just_in_time`, it's marked and was put off. Otherwise
+// another step ended just as it started, which it's ordered after, or else clashes with, or else
+// shares a worker with. That's the lowest-numbered such step.
+pub type Holdup = follows(Int) | clashes(Clash) | worker_busy(Int) | just_in_time
 
 // When one kept step runs. An unattended step has no worker.
 pub data Slot {
@@ -21,7 +22,7 @@ pub data Slot {
   // The most that this step alone could overrun without delaying the finish. The others would wait
   // as needed, to keep the orderings, each worker's sequence, and that of any two that clash.
   slack: Int,
-  // This is none if it starts at 0.
+  // This is none if it starts at 0, or if what held it up has been put off and no other step fits.
   held_up_by: Holdup?,
 }
 
@@ -60,6 +61,7 @@ Holdup is Shown {
       :follows(step) => "follows #{step + 1}"
       :clashes(Clash { step, fact }) => "clashes with #{step + 1} over {Condition { fact }}"
       :worker_busy(step) => "worker busy with #{step + 1}"
+      :just_in_time => "just in time"
     }
   }
 }
