@@ -1,6 +1,6 @@
 // The rules for a timetable, tried on random plans against the model.
 
-import loosen { LoosePlan, Plan, Slot, partial_order, timetable }
+import loosen { LoosePlan, Plan, Slot, Timetable, partial_order, timetable }
 import random
 import ./crew_model
 import ./model
@@ -45,11 +45,13 @@ test "a step can overrun by its slack, and no more" (
 ) {
   plan = timed(random_plan(seed, steps, facts), seed, 5)
   loose = partial_order(plan, effort: 10_000)
-  made = timetable(plan, loose, crew)
-  for slot in made.slots {
-    for more in [0, 1] {
-      finish = crew_model.finish_with_overrun(plan, loose, made.slots, slot.step, slot.slack + more)
-      expect finish == made.finish + more
+  for made in [timetable(plan, loose, crew), timetable(marked(plan, seed, 50), loose, crew)] {
+    for slot in made.slots {
+      for more in [0, 1] {
+        extra = slot.slack + more
+        finish = crew_model.finish_with_overrun(plan, loose, made.slots, slot.step, extra)
+        expect finish == made.finish + more
+      }
     }
   }
 }
@@ -96,13 +98,15 @@ fn facts_after(plan: Plan, effects: [(Int, Int)]) -> List<Text> {
 
 test "following a timetable works" (seed: u64, steps: StepCount, facts: FactCount, crew: Crew) {
   plan = timed(random_plan(seed, steps, facts), seed, 4)
-  expect_safe(plan, partial_order(plan, effort: 10_000), crew, seed)
+  loose = partial_order(plan, effort: 10_000)
+  for percent in [0, 50, 100] { expect_safe(marked(plan, seed, percent), loose, crew, seed) }
 }
 
 test "following a timetable works for every plan of two steps on one fact" {
   for seed, recorded in all_step_lists(2).flat_map(steps => all_plans_of(steps)) {
     loose = partial_order(recorded) catch _ { continue }
-    expect_safe(timed(recorded, u64(seed), 3), loose, 2, u64(seed))
+    plan = timed(recorded, u64(seed), 3)
+    for given in [plan, marked(plan, u64(seed), 100)] { expect_safe(given, loose, 2, u64(seed)) }
   }
 }
 
@@ -116,4 +120,43 @@ test "no timetable beats the lower bound, even if it ignores clashes" (
   loose = partial_order(plan)
   made = timetable(plan, loose, crew)
   expect made.lower_bound <= crew_model.earliest_finish(plan, loose, crew) <= made.finish
+}
+
+test "marks only make marked steps later, and exactly those that moved say so" (
+  seed: u64,
+  steps: StepCount,
+  facts: FactCount,
+  crew: Crew,
+) {
+  unmarked = timed(random_plan(seed, steps, facts), seed, 5)
+  plan = marked(unmarked, seed, 60)
+  loose = partial_order(plan, effort: 10_000)
+  (before, after) = (timetable(unmarked, loose, crew), timetable(plan, loose, crew))
+  expect Timetable { ..after, slots: before.slots } == before
+  expect after.slots.size == before.slots.size
+  for slot in after.slots {
+    was = before.slots.first_where(other => other.step == slot.step) else panic("it's kept")
+    expect slot.worker == was.worker and slot.start >= was.start
+    expect plan.steps[slot.step].is_just_in_time or slot.start == was.start
+    expect (slot.held_up_by == :just_in_time) == (slot.start != was.start)
+  }
+}
+
+test "no marked step has room at any later time" (
+  seed: u64,
+  steps: StepCount,
+  facts: FactCount,
+  crew: Crew,
+) {
+  plan = marked(timed(random_plan(seed, steps, facts), seed, 5), seed, 60)
+  loose = partial_order(plan, effort: 10_000)
+  made = timetable(plan, loose, crew)
+  for slot in made.slots.filter(slot => plan.steps[slot.step].is_just_in_time) {
+    waiting = made.slots.filter(other => model.awaited(loose, other.step).has(slot.step))
+    target = waiting.map(other => other.start).min() else made.finish
+    for delay in 1..=target - slot.end {
+      later = Slot { ..slot, start: slot.start + delay, end: slot.end + delay }
+      expect not crew_model.has_room(plan, made.slots, later)
+    }
+  }
 }

@@ -331,3 +331,68 @@ test "a step stays where it was when what held it up is put off" {
     8-10 worker 1: #1 a (slack 0, just in time)
     """
 }
+
+// The same jobs, and an unattended wait that sets the finish.
+fn jobs_within(finish: Int, durations: [Int]) -> Plan {
+  var plan = jobs(durations)
+  plan.steps.push(Step { name: "wait", must_keep: true, duration: finish, is_unattended: true })
+  plan
+}
+
+test "the step that's listed last in the timetable is put off first, wherever it's recorded" {
+  expect "{timetable_of(marking(jobs_within(10, [1, 2]), ["a", "b"]), 1)}" == """
+    Finish: 10. Lower bound: 10. Workers used: 1 of 1.
+    0-10 unattended: #3 wait (slack 0)
+    7-9 worker 1: #2 b (slack 0, just in time)
+    9-10 worker 1: #1 a (slack 0, just in time)
+    """
+}
+
+// One worker does a from 0, b at 4 and c at 7. The finish is 9, which leaves gaps of 2 and then 1.
+fn with_gaps(duration: Int) -> Plan {
+  var plan = jobs_within(9, [duration, 1, 1])
+  plan.steps[1].needs = ["4 gone"]
+  plan.steps[2].needs = ["7 gone"]
+  Plan { ..plan, steps: [timer(4), timer(7)] + plan.steps }
+}
+
+fn timer(duration: Int) -> Step {
+  Step { name: "timer", adds: ["{duration} gone"], duration, is_unattended: true }
+}
+
+test "a marked step takes the latest gap that holds all of it" {
+  (duration, start) = each((1, 8), (2, 5), (3, 1), (4, 0))
+  slots = timetable_of(marking(with_gaps(duration), ["a"]), 1).slots
+  slot = slots.first_where(other => other.name == "a") else panic("it's kept")
+  expect slot.start == start and (slot.held_up_by == :just_in_time) == (start > 0)
+}
+
+test "an unattended step may be put off past one that it clashes with, but not onto it" {
+  var plan = marking(jobs_within(each(7, 8), [3, 2]), ["a"])
+  plan.steps[0].is_unattended = true
+  plan.steps[0].adds.push("mess")
+  plan.steps[1].removes = ["mess"]
+  made = timetable_of(plan, 1)
+  expect made.slots.map(slot => (slot.name, slot.start, slot.held_up_by))
+    == if made.finish == 7 {
+      [("a", 0, none), ("wait", 0, none), ("b", 3, some(:clashes(Clash { step: 0, fact: "mess" })))]
+    } else {
+      [("wait", 0, none), ("b", 3, none), ("a", 5, some(:just_in_time))]
+    }
+}
+
+test "a step that's put off can become what holds up another" {
+  var plan = jobs([1, 1])
+  plan.steps[1].needs = ["a", "3 gone"]
+  plan.steps.insert(1, timer(3))
+  expect timetable_of(plan, 1).slots[2].held_up_by == :follows(1)
+  expect timetable_of(marking(plan, ["a"]), 1).slots[2].held_up_by == :follows(0)
+}
+
+test "marks don't change a refusal" {
+  var plan = marking(tea, tea.steps.map(step => step.name))
+  expect timetable(plan, partial_order(tea), 0) fails :no_crew
+  expect timetable(plan, partial_order(dinner), 1) fails :wrong_result
+  plan.steps[2].duration = 0
+  expect timetable(plan, partial_order(tea), 1) fails :bad_duration(BadDuration { index: 2, .. })
+}
