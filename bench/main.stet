@@ -103,6 +103,10 @@ fn layered(size: Size) -> Plan {
 
 fn all_done(jobs: Size) -> List<Text> { List.filled_by(jobs, n => "done {n}") }
 
+fn all_marked(plan: Plan) -> Plan {
+  Plan { ..plan, steps: plan.steps.map(step => Step { ..step, is_just_in_time: true }) }
+}
+
 // The durations vary, so that few steps end together.
 fn time_timetable(plan: Plan, loose: LoosePlan) -> Duration {
   var rng = random.new(1), timed = copy plan
@@ -118,8 +122,9 @@ fn measure(shape: Str, plan: Plan, effort: Size) {
   loose = loosen.partial_order(plan, effort)
   took = Clock.monotonic() - began
   verdict = if loose.is_loosest { ", the loosest" } else { "" }
+  (plain, marked) = (time_timetable(plan, loose), time_timetable(all_marked(plan), loose))
   Console.print(
-    "{shape.pad_end(13)}{in_ms(took)}, timetable{in_ms(time_timetable(plan, loose))}  {unsearched} -> {loose.ordered_pairs} pairs{verdict}"
+    "{shape.pad_end(13)}{in_ms(took)}, timetable{in_ms(plain)}, all marked{in_ms(marked)}  {unsearched} -> {loose.ordered_pairs} pairs{verdict}"
   )
 }
 

@@ -33,3 +33,15 @@ test "jobs that all clash go one at a time, whatever the crew" {
   made = loosen.timetable(plan, loosen.partial_order(plan, effort: 0), 500)
   expect made.finish == 500 and made.lower_bound == 1 and made.workers_used == 1
 }
+
+// The time limit is what's tested. Each job has to go back past all that were put off before it.
+test "ten thousand marked steps are put off quickly" {
+  set_time_limit(120s)
+  var plan = all_marked(independent(10_000))
+  plan.steps[0].duration = 1_000_000
+  plan.steps[0].is_unattended = true
+  slots = loosen.timetable(plan, loosen.partial_order(plan, effort: 0), 1).slots
+  for step in 1..10_000 {
+    expect slots[step].step == step and slots[step].start == 990_000 + step
+  }
+}
