@@ -173,6 +173,11 @@ pub fn timetable(plan: Plan, loose: LoosePlan, crew: Int) -> Timetable fails Tim
   // No timetable that keeps these orderings with this crew finishes before the lower bound.
   claim if succeeds { rules.is_lower_bound(plan, loose, crew, result.lower_bound) }
 
+  // No marked step could be put off any further.
+  claim if succeeds {
+    rules.puts_off_every_marked_step(plan, loose, runs_of(result))
+  }
+
   schedule.check(plan, loose, crew)
   proof pigeonhole_in_range(loose.kept, index => index, 0, plan.steps.size)
   made = schedule.of(plan, loose, crew)

@@ -203,3 +203,43 @@ pub spec fn waits_for(plan: Plan, loose: LoosePlan, later: Run, earlier: Run) ->
     or (earlier.start < later.start
       and (share_a_worker(earlier, later) or clash(plan, earlier.step, later.step)))
 }
+
+pub spec fn is_marked(plan: Plan, index: Int) -> Bool {
+  plan.steps.get(index) is some(step) and step.is_just_in_time
+}
+
+// Whether these are the early runs, with only marked ones moved, and those only to a later time.
+pub spec fn only_puts_off_marked(plan: Plan, early: [Run], runs: [Run]) -> Bool {
+  is_permutation(runs.map(run => run.step), early.map(run => run.step)) and every run in runs {
+    any was in early { is_same_or_put_off(plan, was, run) }
+  }
+}
+
+pub spec fn is_same_or_put_off(plan: Plan, was: Run, run: Run) -> Bool {
+  run.step == was.step
+    and run.worker == was.worker
+    and run.end - run.start == was.end - was.start
+    and (run.start == was.start or (run.start > was.start and is_marked(plan, run.step)))
+}
+
+// With the other steps where they are, no marked one could end any later by the finish.
+pub spec fn puts_off_every_marked_step(plan: Plan, loose: LoosePlan, runs: [Run]) -> Bool {
+  every run in runs {
+    every end: Int {
+      if is_marked(plan, run.step) and run.end < end <= finish_of(runs) {
+        any other in runs { is_in_the_way(plan, loose, other, run, end) }
+      }
+    }
+  }
+}
+
+// Whether moving a run to end at this time would break an ordering with another, or make it overlap
+// one that has its worker or clashes with it.
+spec fn is_in_the_way(plan: Plan, loose: LoosePlan, other: Run, run: Run, end: Int) -> Bool {
+  start = end - (run.end - run.start)
+  (leads(loose, run.step, other.step) and other.start < end)
+    or (run.step != other.step
+      and other.start < end
+      and start < other.end
+      and (share_a_worker(run, other) or clash(plan, run.step, other.step)))
+}

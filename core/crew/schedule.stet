@@ -40,6 +40,7 @@ pub fn of(plan: Plan, loose: LoosePlan, crew: Int) -> Timetable {
     rules.is_slack(plan, loose, runs_of(result), at, slot.slack)
   }
 
+  claim rules.puts_off_every_marked_step(plan, loose, runs_of(result))
   claim never panics
 
   chains = Chains.of(loose, plan.steps.size) else panic("the result has been checked")
@@ -47,13 +48,17 @@ pub fn of(plan: Plan, loose: LoosePlan, crew: Int) -> Timetable {
   tails = bound.tails_of(plan, loose)
   early = starting.start_all(plan, loose, chains, clashes, tails, crew)
   finish = early.map(run => run.end).max() else 0
+
+  proof putting_off.a_timetable_can_be_put_off(plan, loose, crew, early, chains, clashes)
   runs = putting_off.put_off_marked(plan, early, finish, chains, clashes)
-  unmoved = Set.of(early)
+  proof putting_off.it_is_still_a_timetable(plan, loose, crew, early, runs, chains, clashes)
+  proof putting_off.marked_steps_are_put_off(plan, loose, runs, chains, clashes)
 
   proof slack.tied_runs_take_turns(plan, loose, crew, runs, chains, clashes)
   slacks = slack.slacks_of(runs, finish, chains, clashes)
   proof slack.slacks_are_exact(plan, loose, runs, chains, clashes, slacks)
 
+  unmoved = Set.of(early)
   slots = List.filled_by(runs.size, at => {
     Run { step, start, end, worker } = runs[at]
     held_up_by: Holdup? = if unmoved.has(runs[at]) {
