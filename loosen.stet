@@ -184,3 +184,17 @@ pub fn timetable(plan: Plan, loose: LoosePlan, crew: Int) -> Timetable fails Tim
   proof rules.following_works(plan, loose, runs_of(made))
   made
 }
+
+// Marks never change the finish, the lower bound, who does which step, or when an unmarked step
+// runs, and never make a step start earlier. A step says `just_in_time` exactly when they moved it.
+pub proof fn marks_only_put_steps_off(plan: Plan, loose: LoosePlan, crew: Int) {
+  require plan.steps.size <= max_steps, rules.can_be_timetabled(plan, loose, crew)
+  claim rules.differ_only_by_marks(
+    plan,
+    timetable(plans.without_marks(plan), loose, crew),
+    timetable(plan, loose, crew),
+  )
+
+  pigeonhole_in_range(loose.kept, index => index, 0, plan.steps.size)
+  schedule.marks_only_put_steps_off(plan, loose, crew)
+}

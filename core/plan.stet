@@ -55,6 +55,11 @@ Refusal is Shown {
 // A name or a fact as it's shown to people.
 pub fn on_one_line(text: Str) -> Text { text.replace("\n", `\n`).replace("\r", `\r`) }
 
+// The same plan, with no step marked as just in time.
+pub fn without_marks(plan: Plan) -> Plan {
+  Plan { ..plan, steps: plan.steps.map(step => Step { ..step, is_just_in_time: false }) }
+}
+
 // Runs the steps as they were recorded, and fails at the first thing that goes wrong.
 pub fn Plan.check(self) fails Refusal {
   spec recorded = range_list(0, @steps.size)

@@ -208,6 +208,20 @@ pub spec fn is_marked(plan: Plan, index: Int) -> Bool {
   plan.steps.get(index) is some(step) and step.is_just_in_time
 }
 
+// Whether a timetable only differs as it may from the one that the plan has without its marks.
+pub spec fn differ_only_by_marks(plan: Plan, unmarked: Timetable, made: Timetable) -> Bool {
+  made.finish == unmarked.finish
+    and made.lower_bound == unmarked.lower_bound
+    and only_puts_off_marked(plan, runs_of(unmarked), runs_of(made))
+    and says_which_moved(runs_of(unmarked), made)
+}
+
+pub spec fn says_which_moved(early: [Run], made: Timetable) -> Bool {
+  every at, slot in made.slots {
+    (slot.held_up_by == :just_in_time) == not early.has(runs_of(made)[at])
+  }
+}
+
 // Whether these are the early runs, with only marked ones moved, and those only to a later time.
 pub spec fn only_puts_off_marked(plan: Plan, early: [Run], runs: [Run]) -> Bool {
   is_permutation(runs.map(run => run.step), early.map(run => run.step)) and every run in runs {

@@ -1,16 +1,15 @@
 // Makes a timetable from a loosened plan, with no search.
 
+part proofs/schedule
+
 import ../audit
-import ../chains { Chains }
 import ../loose_plan { LoosePlan }
-import ../plan { Plan }
-import ./bound
-import ./clashes { Clashes }
+import ../plan { Plan, without_marks }
+import ./draft { Draft }
 import ./holdups
 import ./putting_off
 import ./rules { runs_of }
 import ./slack
-import ./starting
 import ./timetable { BadDuration, Holdup, Run, Slot, Timetable, TimetableRefusal, max_duration }
 
 // Fails with the first reason why there can be no timetable.
@@ -41,12 +40,13 @@ pub fn of(plan: Plan, loose: LoosePlan, crew: Int) -> Timetable {
   }
 
   claim rules.puts_off_every_marked_step(plan, loose, runs_of(result))
+  claim comes_from(plan, Draft.of(without_marks(plan), loose, crew), result)
   claim never panics
 
-  chains = Chains.of(loose, plan.steps.size) else panic("the result has been checked")
-  clashes = Clashes.of(plan)
-  tails = bound.tails_of(plan, loose)
-  early = starting.start_all(plan, loose, chains, clashes, tails, crew)
+  // The draft can't see the marks, so all that they can do is put steps off.
+  unmarked = without_marks(plan)
+  proof marks_change_no_rule(plan, unmarked, loose, crew)
+  Draft { runs: early, lower_bound, chains, clashes } = Draft.of(unmarked, loose, crew)
   finish = early.map(run => run.end).max() else 0
 
   proof putting_off.a_timetable_can_be_put_off(plan, loose, crew, early, chains, clashes)
@@ -73,7 +73,7 @@ pub fn of(plan: Plan, loose: LoosePlan, crew: Int) -> Timetable {
   made = Timetable {
     slots,
     finish,
-    lower_bound: bound.lower_bound(plan, loose, tails, crew),
+    lower_bound,
     workers_used: Set.of(slots.filter_map(slot => slot.worker)).size,
     crew,
   }
