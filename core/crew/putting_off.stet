@@ -86,7 +86,7 @@ fn put_off(run: Run, others: [Run], finish: Int, chains: Chains, clashes: Clashe
   duration = run.end - run.start
   var end = finish
   for at, other in others {
-    invariant run.end <= end <= finish
+    // Nothing that it has passed blocks this end, and something blocks each later one.
     invariant every past in others[..at] { not blocks(past, run, end, chains, clashes) }
     invariant is_blocked_after(others, run, end, finish, chains, clashes)
 

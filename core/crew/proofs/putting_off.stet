@@ -133,7 +133,6 @@ pub proof fn it_is_still_a_timetable(
   claim finish_of(runs) == finish_of(early)
 
   prove early.map(run => run.step).all_distinct(step => step)
-  prove every was in early { runs.map(run => run.step).has(was.step) }
   prove every was in early {
     any run in runs { run.step == was.step and run.end >= was.end }
   }

@@ -34,7 +34,6 @@ pub proof fn marks_only_put_steps_off(plan: Plan, loose: LoosePlan, crew: Int) {
   )
 
   spec unmarked = without_marks(plan)
-  marks_change_no_rule(plan, unmarked, loose, crew)
 
   // So both timetables come from the same draft.
   prove identical(without_marks(unmarked), unmarked)
@@ -51,7 +50,5 @@ proof fn drafts_agree(plan: Plan, unmarked: Plan, first: Draft, plain: Timetable
   require comes_from(unmarked, first, plain), comes_from(plan, first, made)
   claim rules.differ_only_by_marks(plan, plain, made)
 
-  prove every run in runs_of(plain) { first.runs.has(run) }
-  prove every run in first.runs { runs_of(plain).map(each => each.step).has(run.step) }
   prove every run in first.runs { runs_of(plain).has(run) }
 }
