@@ -87,6 +87,11 @@ Finish: 7. Lower bound: 7. Workers used: 1 of 1.
 
 **This rule can miss the earliest finish.** Two workers could do steps of 3, 3, 2, 2 and 2 by time 6, and it gives 7. If the finish equals the lower bound, nothing that keeps these orderings does better. The bound ignores clashes, and may be out of reach even without them.
 
+**Just in time.** Set `is_just_in_time: true` on a step that's worse for being done early. Once the timetable is made, the marked steps are put off one at a time, from the last slot to the first. Each ends as near as it can to the start of the earliest step that's ordered after it, where that now stands, or else to the finish. It keeps its duration and its worker, and takes the latest gap that's clear of that worker's other steps and of those that it clashes with. Nothing else moves, and the finish stays the same. The listing, slacks and holdups go by the new times, so other steps may lose slack. With "fetch cup" marked, its line above becomes:
+```text
+3-4 worker 1: #3 fetch cup (slack 0, just in time)
+```
+
 | In a `Timetable` | What it is |
 |-|-|
 | `slots` | One for each kept step, by start and then by step |
@@ -99,14 +104,14 @@ Finish: 7. Lower bound: 7. Workers used: 1 of 1.
 | `step`, `name`, `start`, `end` | The step's index and name, and when it runs |
 | `worker` | Counted from 0, or none if it's unattended |
 | `slack` | The most that it alone could overrun without delaying the finish. Other steps would wait as needed, keeping the orderings, each worker's sequence of steps, and the sequence of every two that clash |
-| `held_up_by` | None if it starts at 0. Otherwise a step that ended just as it starts: `:follows(step)` for one that it's ordered after, or else `:clashes(Clash { step, fact })`, or else `:worker_busy(step)`. It's the lowest-numbered such step, and the first such fact in byte order |
+| `held_up_by` | `:just_in_time` if it was put off. Otherwise a step that ended just as it starts: `:follows(step)` for one that it's ordered after, or else `:clashes(Clash { step, fact })`, or else `:worker_busy(step)`. It's the lowest-numbered such step, and the first such fact in byte order. It's none if no step fits: this one starts at 0, or what held it up was put off |
 
 A `TimetableRefusal` is the first of these that applies:
 1. `:no_crew`: the crew is below 1.
 2. `:wrong_result`: the result doesn't keep its promises for this plan, as when it's another plan's.
 3. `:bad_duration(step)`: a kept step's duration is out of range. It has the lowest-numbered such step's `index`, `name` and `duration`.
 
-A timetable's time and memory grow with the square of the plan's size. The plans in bench/ took up to 2 s at 10,000 steps, and 20 s at 30,000.
+A timetable's time and memory grow with the square of the plan's size. The plans in bench/ took up to 2 s at 10,000 steps, and up to 20 or 40 s at 30,000, depending on the machine. With every step marked, they took up to 3 s and 65 s.
 
 ## Effort and size
 Finding the loosest order is NP-hard, so `partial_order(plan, effort: n)` limits the search, and returns the best order found. Effort counts work and not time, so results repeat. `default_effort` is a second or two for each search, and 0 loosens the plan with no search. A looser order can show that more steps are needless, and then the search starts again with the full effort. That has taken about 2 s in all at 200 steps, 10 s at 2,000, and 150 s for 10,000 of which 2,000 were needless.
@@ -115,7 +120,7 @@ More effort never gives a worse answer, which is one with more steps, or as many
 
 Steps are removed greedily, so a shorter plan may exist. A step that's only needless once others are moved may stay: "bake, toast, earn, buy bread (`must_keep`)" keeps the baking, though the bought bread could be toasted.
 
-Plans of twenty steps took from under a millisecond to 2 s. About half of the dense random ones ran out of effort, and so had `is_loosest: false`. The slowest plan in bench/ takes 1 to 3 s at 1,000 steps, depending on the machine, and 6 to 9 s at 10,000. There the benchmark takes about 75 MB, or 190 MB with its plan of 300,000 links. At that size, the default effort gains little over 0 on those plans, but it left two fifths fewer pairs on the one with 2,000 needless steps.
+Plans of twenty steps took from under a millisecond to 2 s. About half of the dense random ones ran out of effort, and so had `is_loosest: false`. The slowest plan in bench/ takes 1 to 3 s at 1,000 steps, depending on the machine, and 6 to 9 s at 10,000. There the benchmark takes about 75 MB, or 210 MB with its plan of 300,000 links. At that size, the default effort gains little over 0 on those plans, but it left two fifths fewer pairs on the one with 2,000 needless steps.
 
 The work outside the search grows at least with the square of the plan's size, and effort doesn't limit it. It grows with the cube if each step only becomes needless once another has gone and the rest have been loosened again. A plan that was built to do that took 52 s at 3,000 steps.
 
@@ -136,6 +141,7 @@ These claims are on `timetable`, for any result and crew, in terms that core/cre
 - **Following it.** Each kept step runs once, for its duration, with one of the crew unless it's unattended. No ordering is broken, no clashing steps overlap, and nobody does two things at once. No step undoes a need of another that's running. Whenever in its run each step takes effect, it has what it needs, and the goal is reached. The slots are listed in order, and `finish` is the last end.
 - **Slack.** If one step overruns by its slack, the others can wait as needed and still finish on time. If it overruns by more, they can't.
 - **The lower bound.** No timetable that keeps these orderings with this crew finishes before it.
+- **Marks.** They never change the finish, the lower bound, who does which step, or when an unmarked step runs, and never make a step start earlier. A slot has `:just_in_time` exactly when they moved it (`marks_only_put_steps_off`). With the other steps where they are, no marked one could run any later. Which of two gets a time that both want is only tested.
 
 **Where the proofs stop.** They don't limit time or memory, and they take Stet's own libraries to work as those say. They treat a step's effects as happening at one instant, and steps that overlap can still get in each other's way over anything that the facts don't show.
 
@@ -146,8 +152,8 @@ These claims are on `timetable`, for any result and crew, in terms that core/cre
 - A search that's stopped and carried on ends as loose as one that isn't.
 - The recorded suppliers stand unless the search finds a looser order, and searching brings back no removed step.
 - Long chains of needless steps are removed quickly.
-- Durations and unattended steps don't affect loosening.
-- A timetable follows the starting rule, and has the holdups, `workers_used` and exact `lower_bound` described above. Those are compared with a slow model that follows the rules word for word.
+- Durations, unattended steps and marks don't affect loosening, its refusals or `explain`.
+- A timetable follows the starting rule, puts off marked steps from the last slot to the first, and has the holdups, `workers_used` and exact `lower_bound` described above. Those are compared with a slow model that follows the rules word for word.
 - The text of `explain`, a timetable, a refusal and a condition, and that each stage, ordering, reason, slot and refusal takes one line. Given one plan and another's result, `explain` may panic or name the wrong steps.
 
 The tests also check the proved rules against a separate model, in case a claim is worded wrongly. They try every plan of up to 3 steps on one fact, and random ones of up to 200 steps, with searches that are cut short.
