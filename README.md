@@ -52,7 +52,7 @@ In the result, a step is its index in `plan.steps`, from 0. Text for people coun
 |-|-|
 | `kept`, `removed` | The steps to run, in one allowed sequence, and the needless ones |
 | `orderings` | The partial order, as `before`, `after` and `reasons`. None follows from the others. A reason is `:supplies(link)` or `:protects(link)` |
-| `stages` | Groups to run in turn, whose steps can run at once |
+| `stages` | Groups to run in turn, whose steps can run at once unless they clash (see below) |
 | `links` | The `supplier`, `consumer` and `condition` for each requirement |
 | `ordered_pairs` | How many pairs of steps have a fixed order, which is what the search minimizes |
 | `is_loosest` | Whether the search ruled out every looser choice of suppliers and protections for the kept steps |
@@ -128,30 +128,30 @@ The work outside the search grows at least with the square of the plan's size, a
 These hold at any effort, for every plan of up to `max_steps` steps. That's 100 million, far more than would fit in memory, and a longer plan panics. The first claims are on `partial_order`, in terms that core/plan.stet and core/promises.stet define.
 - **An answer.** Every call ends, and none panics. A plan is refused exactly when it doesn't work. The refusal names its first failing step, or else the goal, and the first requirement of it that isn't met.
 - **Sequences.** Every sequence that follows the returned order is valid and reaches the goal, and `kept` is one such sequence. `allows` is true of exactly those that run each kept step once and follow every ordering.
-- **Stages.** They hold each kept step once, as early as the orderings let it run. No step waits for, supplies or undoes a need of another in its stage. Running the stages in turn works, with each one's steps in any order.
-- **Steps.** Each is listed once, in `kept` or in `removed`. A step is kept exactly when it has `must_keep` or supplies a link.
-- **Links.** Each requirement of a kept step or the goal has exactly one, and there are no others. In every sequence that follows the order, a link's condition is true from its supplier to its consumer.
+- **Stages.** They hold each kept step once, as early as the orderings let it run. Running the stages in turn works, with each one's steps in any order. No step waits for another in its stage, or undoes what that one needs. Removing a fact and adding it back doesn't count as undoing it, so two steps that each need the oven to themselves may share a stage.
+- **Steps.** Each is listed once, in `kept` or in `removed`. A step is kept exactly when it has `must_keep` or supplies a link. That doesn't mean that the goal can't be reached without it.
+- **Links.** Each requirement of a kept step or the goal has exactly one link, and there are no other links. In every sequence that follows the order, a link's condition is true from its supplier to its consumer.
 - **Orderings.** Each has a reason, and each reason cites one of those links, which the ordering really supplies or protects. No ordering follows from the others, and `ordered_pairs` is the number of pairs that they fix.
 - **Effort.** For one plan, more effort never gives more steps, nor as many steps with more ordered pairs (`more_effort_is_never_worse`). That it ever gives a better answer is only tested.
 
-The search is proved to give such an answer. A separate check also tests each answer on every call, and is proved to pass exactly those that keep these promises. It doesn't compare efforts.
+The search itself is proved to keep these promises. A separate check also tests each result for all but the one on effort, and is proved to pass exactly those that keep them.
 
 These claims are on `timetable`, for any result and crew, in terms that core/crew/rules.stet defines. They're about its data, and not its text.
 - **A timetable or a refusal.** Every call ends, and none panics. It's refused exactly when one of the three reasons applies, and for the first that does.
-- **Following it.** Each kept step runs once, for its duration, with one of the crew unless it's unattended. No ordering is broken, no clashing steps overlap, and nobody does two things at once. No step undoes a need of another that's running. Whenever in its run each step takes effect, it has what it needs, and the goal is reached. The slots are listed in order, and `finish` is the last end.
-- **Slack.** If one step overruns by its slack, the others can wait as needed and still finish on time. If it overruns by more, they can't.
+- **Following it.** Each kept step runs once, for its duration, with one of the crew unless it's unattended. No ordering is broken, no clashing steps overlap, and nobody does two things at once. No step undoes a need of another that's running. Each step has what it needs and the goal is reached, whether a step takes effect at its start, at its end or in between. The slots are listed in order, and `finish` is the last end.
+- **Slack.** If one step overruns by its slack, the others can wait as needed and still finish on time. If it overruns by more, they can't, as long as each worker's steps, and any two that clash, keep their sequence.
 - **The lower bound.** No timetable that keeps these orderings with this crew finishes before it.
-- **Marks.** They never change the finish, the lower bound, who does which step, or when an unmarked step runs, and never make a step start earlier. A slot has `:just_in_time` exactly when they moved it (`marks_only_put_steps_off`). With the other steps where they are, no marked one could run any later. Which of two gets a time that both want is only tested.
+- **Marks.** Marking steps as just in time never changes the finish, the lower bound, who does which step, or when an unmarked step runs, and never makes a step start earlier. A slot has `:just_in_time` exactly when its step was put off (`marks_only_put_steps_off`). No marked step could run later without changing its worker, moving another step or delaying the finish. So it may stay early if its own worker is busy, even though another is free.
 
 **Where the proofs stop.** They don't limit time or memory, and they take Stet's own libraries to work as those say. They treat a step's effects as happening at one instant, and steps that overlap can still get in each other's way over anything that the facts don't show.
 
 **Only tested,** on examples or random plans:
 - `is_loosest` is only true of the loosest order. That's compared with brute force up to 6 steps, and with searches from other recordings of the same steps up to 12.
 - No step or run of steps can be left out of `kept`, unless one of them has `must_keep`.
-- Detours are removed, even with unrelated steps among them, and the first copy of a repeated step is kept.
+- Detours, which are runs of steps that leave the facts as they found them, are removed, even with unrelated steps among them. The first copy of a repeated step is kept. Both fail on some plans (REVIEWS.md, bugs 1 and 4).
 - A search that's stopped and carried on ends as loose as one that isn't.
 - The recorded suppliers stand unless the search finds a looser order, and searching brings back no removed step.
-- Long chains of needless steps are removed quickly.
+- Long chains of needless steps are removed quickly. This fails on some plans (REVIEWS.md, bug 2).
 - Durations, unattended steps and marks don't affect loosening, its refusals or `explain`.
 - A timetable follows the starting rule, puts off marked steps from the last slot to the first, and has the holdups, `workers_used` and exact `lower_bound` described above. Those are compared with a slow model that follows the rules word for word.
 - The text of `explain`, a timetable, a refusal and a condition, and that each stage, ordering, reason, slot and refusal takes one line. Given one plan and another's result, `explain` may panic or name the wrong steps.
