@@ -134,7 +134,7 @@ These hold at any effort, for every plan of up to `max_steps` steps. That's 100 
 - **Orderings.** Each has a reason, and each reason cites one of those links, which the ordering really supplies or protects. No ordering follows from the others, and `ordered_pairs` is the number of pairs that they fix.
 - **Effort.** For one plan, more effort never gives more steps, nor as many steps with more ordered pairs (`more_effort_is_never_worse`). That it ever gives a better answer is only tested.
 
-The search itself is proved to keep these promises. A separate check also tests each result for all but the one on effort, and is proved to pass exactly those that keep them.
+The search itself is proved to keep these promises. On every call, a separate check also tests the result's steps, stages, links and orderings. It's proved to pass exactly the results that keep the promises about those.
 
 These claims are on `timetable`, for any result and crew, in terms that core/crew/rules.stet defines. They're about its data, and not its text.
 - **A timetable or a refusal.** Every call ends, and none panics. It's refused exactly when one of the three reasons applies, and for the first that does.
