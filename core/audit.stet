@@ -5,6 +5,7 @@
 import bitset { BitSet }
 import ./chains { Chains }
 import ./fact_index { FactIndex }
+import ./fact_sets { FactSets }
 import ./loose_plan { Consumer, Link, LoosePlan, Ordering, Reason, place }
 import ./plan { Condition, Plan }
 import ./promises
@@ -20,8 +21,9 @@ pub fn first_fault(plan: Plan, loose: LoosePlan) -> Text? {
   if not has_no_spare_ordering(loose, chains) { return "an ordering follows from the others" }
   if not counts_its_pairs(loose, chains) { return "the ordered pairs were miscounted" }
   if not has_one_link_each(plan, loose) { return "the links don't match the requirements" }
-  if not has_safe_links(plan, loose, chains) { return "a link isn't safe" }
-  if not has_true_reasons(plan, loose) { return "an ordering lacks a true reason" }
+  sets = fact_sets.of(plan)
+  if not has_safe_links(plan, sets, loose, chains) { return "a link isn't safe" }
+  if not has_true_reasons(plan, sets, loose) { return "an ordering lacks a true reason" }
   if not has_earliest_stages(plan, loose) { return "a step is in the wrong stage" }
   none
 }
@@ -196,7 +198,8 @@ fn add_requirements(
   for fact in absent { found.add((consumer, Condition { fact, is_true: false })) }
 }
 
-fn has_safe_links(plan: Plan, loose: LoosePlan, chains: Chains) -> Bool {
+fn has_safe_links(plan: Plan, sets: [FactSets], loose: LoosePlan, chains: Chains) -> Bool {
+  proved require fact_sets.are_of(plan, sets)
   proved require chains.are_of(loose), every index in loose.kept { 0 <= index < plan.steps.size }
   claim result == every link in loose.links { promises.is_protected(plan, loose, link) }
 
@@ -206,7 +209,7 @@ fn has_safe_links(plan: Plan, loose: LoosePlan, chains: Chains) -> Bool {
     Condition { fact, is_true } = link.condition
     is_supplied = match link.supplier {
       :start => start.has(fact) == is_true
-      :step(index) => kept.has(index) and supplies_in_time(plan, chains, index, link)
+      :step(index) => kept.has(index) and supplies_in_time(sets, chains, index, link)
     }
 
     undoers = if is_true { removers.steps_with(fact) } else { adders.steps_with(fact) }
@@ -232,16 +235,17 @@ fn setters(plan: Plan, steps: [Int], is_true: Bool) -> FactIndex {
     if is_true {
       found.add(index, step.adds)
     } else {
-      found.add(index, step.removes.filter(fact => not step.adds.has(fact)))
+      added = Set.of(step.adds)
+      found.add(index, step.removes.filter(fact => not added.has(fact)))
     }
   }
 
   found
 }
 
-fn supplies_in_time(plan: Plan, chains: Chains, index: Int, link: Link) -> Bool {
+fn supplies_in_time(sets: [FactSets], chains: Chains, index: Int, link: Link) -> Bool {
   if link.consumer is :step(consumer) and not chains.lead(index, consumer) { return false }
-  effect(plan, index, link.condition.fact) == some(link.condition.is_true)
+  effect(sets, index, link.condition.fact) == some(link.condition.is_true)
 }
 
 fn is_outside(chains: Chains, link: Link, index: Int) -> Bool {
@@ -249,36 +253,37 @@ fn is_outside(chains: Chains, link: Link, index: Int) -> Bool {
     or (link.consumer is :step(consumer) and (index == consumer or chains.lead(consumer, index)))
 }
 
-fn has_true_reasons(plan: Plan, loose: LoosePlan) -> Bool {
+fn has_true_reasons(plan: Plan, sets: [FactSets], loose: LoosePlan) -> Bool {
+  proved require fact_sets.are_of(plan, sets)
   claim result == promises.has_true_reasons(plan, loose)
 
   links = Set.of(loose.links)
   loose.orderings.all(ordering => {
     not ordering.reasons.is_empty()
       and ordering.reasons.all(
-        reason => links.has(reason.link()) and is_true_reason(plan, ordering, reason)
+        reason => links.has(reason.link()) and is_true_reason(sets, ordering, reason)
       )
   })
 }
 
-fn is_true_reason(plan: Plan, ordering: Ordering, reason: Reason) -> Bool {
+fn is_true_reason(sets: [FactSets], ordering: Ordering, reason: Reason) -> Bool {
   match reason {
     :supplies(link) =>
       link.supplier == :step(ordering.before) and link.consumer == :step(ordering.after)
     :protects(link) => (link.supplier == :step(ordering.after)
-        and undoes(plan, ordering.before, link.condition))
-      or (link.consumer == :step(ordering.before) and undoes(plan, ordering.after, link.condition))
+        and undoes(sets, ordering.before, link.condition))
+      or (link.consumer == :step(ordering.before) and undoes(sets, ordering.after, link.condition))
   }
 }
 
 // The value that a step gives a fact, or none if it leaves the fact alone.
-fn effect(plan: Plan, index: Int, fact: Text) -> Bool? {
-  step = try plan.steps.get(index)
+fn effect(sets: [FactSets], index: Int, fact: Text) -> Bool? {
+  step = try sets.get(index)
   if step.adds.has(fact) { true } else if step.removes.has(fact) { false } else { none }
 }
 
-fn undoes(plan: Plan, index: Int, condition: Condition) -> Bool {
-  effect(plan, index, condition.fact) == some(not condition.is_true)
+fn undoes(sets: [FactSets], index: Int, condition: Condition) -> Bool {
+  effect(sets, index, condition.fact) == some(not condition.is_true)
 }
 
 fn has_earliest_stages(plan: Plan, loose: LoosePlan) -> Bool {

@@ -11,6 +11,8 @@ const painting = Plan {
   goal: ["painted"],
 }
 
+const painting_sets = fact_sets.of(painting)
+
 fn link(supplier: Supplier, consumer: Consumer, fact: Str, is_true: Bool = true) -> Link {
   Link { supplier, consumer, condition: Condition { fact, is_true } }
 }
@@ -32,10 +34,10 @@ const good = LoosePlan {
 fn passes_as_safe(loose: LoosePlan) -> Bool {
   Chains.of(loose, 4) is some(chains)
     and has_one_link_each(painting, loose)
-    and has_safe_links(painting, loose, chains)
+    and has_safe_links(painting, painting_sets, loose, chains)
 }
 
-expect passes_as_safe(good) and has_true_reasons(painting, good)
+expect passes_as_safe(good) and has_true_reasons(painting, painting_sets, good)
 
 test "a sequence has to run each kept step once, in order" {
   expect good.allows([3, 0, 1, 2]) and good.allows([0, 1, 2, 3])
@@ -82,7 +84,10 @@ test "a missing or false reason is rejected" {
     [:supplies(link(:step(0), :step(1), "tea"))],
   ]
   wrong = Ordering { ..supplying, reasons: each(reasons) }
-  expect not has_true_reasons(painting, LoosePlan { ..good, orderings: [wrong, protecting] })
+  expect not has_true_reasons(painting, painting_sets, LoosePlan {
+    ..good,
+    orderings: [wrong, protecting],
+  })
 }
 
 test "each step has to be listed once, with the removed ones in rising order" {

@@ -57,9 +57,10 @@ pub fn opposite(condition: Size) -> Size {
 fn number_step(edit facts: Set<Text>, step: Step) -> NumberedStep {
   claim (old facts).keys().is_prefix_of(facts.keys()), result.stands_for(facts.keys(), step)
 
+  added = Set.of(step.adds)
   NumberedStep {
     needs: number(edit facts, step.needs, step.needs_absent),
-    makes: number(edit facts, step.adds, step.removes.filter(fact => not step.adds.has(fact))),
+    makes: number(edit facts, step.adds, step.removes.filter(fact => not added.has(fact))),
     must_keep: step.must_keep,
   }
 }

@@ -2,7 +2,8 @@
 
 import bitset { BitSet }
 import ../fact_index { FactIndex }
-import ../plan { Plan, Step }
+import ../fact_sets { FactSets }
+import ../plan { Plan }
 import ./rules
 
 // For each step, those that it clashes with.
@@ -70,11 +71,14 @@ pub spec fn Clashes.are_of(self, plan: Plan) -> Bool {
   }
 }
 
-// Of the facts that two steps clash over, the first in byte order.
-pub fn first_fact(one: Step, other: Step) -> Text? {
-  (taken_from(one, other) + taken_from(other, one)).min()
-}
+// Of the facts that two steps clash over, the first in byte order. This only goes through the first
+// step's facts, since one large step may hold up thousands of small ones.
+pub fn first_fact(plan: Plan, sets: [FactSets], one: Int, other: Int) -> Text {
+  proved require fact_sets.are_of(plan, sets), rules.clash(plan, one, other)
+  claim never panics
 
-fn taken_from(user: Step, remover: Step) -> List<Text> {
-  remover.removes.filter(fact => user.adds.has(fact) or user.needs.has(fact))
+  (step, rival) = (plan.steps[one], sets[other])
+  taken = step.removes.filter(fact => rival.adds.has(fact) or rival.needs.has(fact))
+  lost = (step.adds + step.needs).filter(fact => rival.removes.has(fact))
+  (taken + lost).min() else panic("the steps clash")
 }

@@ -1,13 +1,21 @@
 // What kept a step from starting sooner.
 
 import ../chains { Chains }
+import ../fact_sets { FactSets }
 import ../plan { Plan }
 import ./clashes { Clashes, first_fact }
 import ./timetable { Clash, Holdup, Run }
 
 // Returns none if no step fits, as when this one starts at 0.
-pub fn of(plan: Plan, run: Run, runs: [Run], chains: Chains, clashes: Clashes) -> Holdup? {
-  proved require clashes.are_of(plan)
+pub fn of(
+  plan: Plan,
+  sets: [FactSets],
+  run: Run,
+  runs: [Run],
+  chains: Chains,
+  clashes: Clashes,
+) -> Holdup? {
+  proved require fact_sets.are_of(plan, sets), clashes.are_of(plan)
   claim never panics
 
   ended = runs.filter(other => other.end == run.start)
@@ -16,8 +24,7 @@ pub fn of(plan: Plan, run: Run, runs: [Run], chains: Chains, clashes: Clashes) -
   }
 
   if lowest_step(ended, other => clashes.has(run.step, other.step)) is some(step) {
-    fact = first_fact(plan.steps[run.step], plan.steps[step]) else panic("the steps clash")
-    return :clashes(Clash { step, fact })
+    return :clashes(Clash { step, fact: first_fact(plan, sets, run.step, step) })
   }
 
   worker = try run.worker

@@ -3,6 +3,7 @@
 part proofs/schedule
 
 import ../audit
+import ../fact_sets
 import ../loose_plan { LoosePlan }
 import ../plan { Plan, without_marks }
 import ./draft { Draft }
@@ -58,11 +59,11 @@ pub fn of(plan: Plan, loose: LoosePlan, crew: Int) -> Timetable {
   slacks = slack.slacks_of(runs, finish, chains, clashes)
   proof slack.slacks_are_exact(plan, loose, runs, chains, clashes, slacks)
 
-  unmoved = Set.of(early)
+  (unmoved, sets) = (Set.of(early), fact_sets.of(plan))
   slots = List.filled_by(runs.size, at => {
     Run { step, start, end, worker } = runs[at]
     held_up_by: Holdup? = if unmoved.has(runs[at]) {
-      holdups.of(plan, runs[at], runs, chains, clashes)
+      holdups.of(plan, sets, runs[at], runs, chains, clashes)
     } else {
       :just_in_time
     }
