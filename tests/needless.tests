@@ -113,3 +113,32 @@ test "a long chain of needless steps is removed quickly, however it's joined" {
     }
   }
 }
+
+// A job that logs in for itself, so that it doesn't matter whether another step has.
+fn job(n: Size) -> List<Step> {
+  [
+    Step { name: "prepare", adds: ["logged in", "ready {n}"] },
+    Step {
+      name: "job",
+      needs: ["logged in", "ready {n}"],
+      adds: ["done {n}"],
+      removes: ["logged in"],
+    },
+  ]
+}
+
+test "needless rolls are removed quickly, though each logs in for a job" {
+  set_time_limit(60s)
+  servers = each(1_000, 3_000)
+  running = List.filled_by(servers, n => "server {n} up")
+  var plan = Plan { start: running, steps: [], goal: running }
+  for n in 0..servers {
+    var roll = Step { name: "roll", adds: ["logged in"] }
+    if n > 0 { roll.adds.push(running[n - 1]) }
+    if n < servers - 1 { roll.removes.push(running[n]) }
+    plan.steps += [roll] + job(n)
+    plan.goal.push("done {n}")
+  }
+
+  expect partial_order(plan, effort: 0).removed == List.filled_by(servers, n => 3 * n)
+}
