@@ -142,3 +142,23 @@ test "needless rolls are removed quickly, though each logs in for a job" {
 
   expect partial_order(plan, effort: 0).removed == List.filled_by(servers, n => 3 * n)
 }
+
+// The time limit is what's tested. Such a chain can only be taken apart a few steps at a time.
+test "a long chain of needless steps is removed quickly, wherever it's tied to other work" {
+  set_time_limit(60s)
+  (lag, needy_percent) = each((1, 0), (2, 30))
+  (tied_from, tied_to) = each((0, 2_000), (0, 1_000), (1_000, 2_000))
+  trip = long_trip(u64(lag + tied_to), 2_000, lag, needy_percent)
+  var plan = Plan { ..trip, steps: [] }
+  for n, step in trip.steps {
+    if tied_from <= n < tied_to {
+      plan.steps += [Step { ..step, adds: step.adds + ["logged in"] }] + job(n)
+      plan.goal.push("done {n}")
+    } else {
+      plan.steps.push(step)
+    }
+  }
+
+  loose = partial_order(plan, effort: 0)
+  expect loose.kept.all(step => plan.steps[step].name != "wander")
+}
