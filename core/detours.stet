@@ -4,158 +4,102 @@
 // from its last step and works back. Whatever that step put right must never have been spoiled, so
 // the steps that spoiled it go too, along with those that then couldn't run.
 
-import bitset { BitSet }
-import ./numbered { NumberedPlan, opposite }
+import ./timelines { Timelines, Touch }
 
-// A step is known here by its place in the sequence.
-type Setting { place: Size, condition: Size }
+// A pass from the end of a sequence to its start. The timelines still have the steps that it has
+// left out.
+type Pass { lines: read Timelines, left_out: Set<Size> = Set() }
 
-// A pass from the end of a sequence to its start.
-type Pass {
-  plan: read NumberedPlan,
-  sequence: [Size],
-  // For each fact, the steps that give it a value, in order.
-  settings: Map<Size, List<Setting>>,
-  // For each step, those that need a condition which it brought about.
-  users: Map<Size, List<Size>>,
-  // What has to hold where the pass has got to, for the rest of the sequence to work.
-  wanted: BitSet,
-  left_out: BitSet = BitSet.new(),
-}
-  claim @plan.is_well_formed(), @plan.are_steps(@sequence), covers(@settings, @plan, @sequence)
-
-// Whether each fact that a step sets is listed, and no place is beyond the sequence.
-spec fn covers(settings: Map<Size, List<Setting>>, plan: NumberedPlan, sequence: [Size]) -> Bool {
-  (every index in sequence {
-    plan.steps.get(index) is some(step) and every n in step.makes { settings.has(n / 2) }
-  })
-    and every _, listed in settings {
-      every setting in listed { setting.place < sequence.size }
-    }
-}
-
-// Returns steps that a working sequence can do without. It finds some if any run of the steps can
-// be left out. Neither is proved, so the caller checks that the rest still work.
-pub fn steps_in(plan: NumberedPlan, sequence: [Size]) -> BitSet {
-  proved require plan.is_well_formed(), plan.are_steps(sequence)
+// Removes some steps if any run of them can be left out. That the rest still work isn't proved.
+pub fn remove_from(edit lines: Timelines) {
+  claim lines.sequence == old lines.sequence
   claim never panics
 
-  var pass = Pass {
-    plan,
-    sequence,
-    settings: settings_in(plan, sequence),
-    users: users_in(plan, sequence),
-    wanted: BitSet.of(plan.goal),
-  }
-
-  for place, index in reverse sequence {
-    invariant every part: Size {
-      if pass.left_out.has(part) { part < sequence.size }
-    }
-
-    if pass.left_out.has(place) { continue }
-    if pass.detour_ending_at(place) is some(detour) {
-      for part in detour { pass.left_out.add(part) }
-    } else {
-      for condition in plan.steps[index].makes { pass.wanted.remove(condition) }
-      for condition in plan.steps[index].needs { pass.wanted.add(condition) }
-    }
-  }
-
-  BitSet.of(pass.left_out.list().map(place => sequence[place]))
+  for place in places_in(lines) { lines.remove(place) }
 }
 
-fn settings_in(plan: NumberedPlan, sequence: [Size]) -> Map<Size, List<Setting>> {
-  proved require plan.are_steps(sequence)
-  claim covers(result, plan, sequence)
-
-  var settings = Map<Size, List<Setting>>()
-  for place, index in sequence {
-    for condition in plan.steps[index].makes {
-      settings.get_or_insert(condition / 2, []).push(Setting { place, condition })
-    }
-  }
-
-  settings
-}
-
-fn users_in(plan: NumberedPlan, sequence: [Size]) -> Map<Size, List<Size>> {
-  proved require plan.is_well_formed(), plan.are_steps(sequence)
+fn places_in(lines: Timelines) -> Set<Size> {
+  claim every place in result { place < lines.sequence.size }
   claim never panics
 
-  var users = Map<Size, List<Size>>(), holds = copy plan.start, origins = Map<Size, Size>()
-  for place, index in sequence {
-    for condition in plan.steps[index].needs {
-      if origins.get(condition) is some(origin) { users.get_or_insert(origin, []).push(place) }
-    }
+  var pass = Pass { lines }
+  for last in reverse 0..lines.sequence.size {
+    invariant every place in pass.left_out { place < lines.sequence.size }
 
-    for condition in plan.steps[index].makes {
-      if not holds[condition] { origins[condition] = place }
-      holds[condition] = true
-      holds[opposite(condition)] = false
-    }
+    if not lines.might_go(last) or pass.left_out.has(last) { continue }
+    detour = pass.detour_ending_at(last) else continue
+    pass.left_out.add_all(detour)
   }
 
-  users
+  pass.left_out
 }
 
 // The step at `last` and the earlier ones that have to go with it, or none if they can't go.
 fn Pass.detour_ending_at(self, last: Size) -> Set<Size>? {
-  proved require last < @sequence.size
+  proved require last < @lines.sequence.size
   claim if result is some(found) {
-    every place in found { place < @sequence.size }
+    every place in found { place <= last }
   }
 
   claim never panics
 
-  // For each wanted condition, how many of its fact's settings haven't been ruled out. Going on
-  // from there keeps the work in proportion to the detour.
-  var detour = Set.of([last]), counts = Map<Size, Size>()
+  // For each wanted condition, how far back its fact's touches have been ruled out. Going on from
+  // there keeps the work in proportion to the detour.
+  var detour = Set.of([last]), reached = Map<Size, Size>()
   for done in 0..=last {
-    invariant every place in detour { place < @sequence.size }
-    invariant every condition, count in counts {
-      @settings.get(condition / 2) is some(listed) and count <= listed.size
-    }
+    invariant every place in detour { place <= last }
 
     if done >= detour.size { break }
     place = detour.key_at(done)
-    step = @plan.steps[@sequence[place]]
-    if step.must_keep { return none }
-    if @users.get(place) is some(users) {
-      detour.extend(users.filter(user => user < last and not @left_out.has(user)))
-    }
+    if @lines.pinned.has(place) { return none }
+    for condition in @lines.step(place).makes {
+      invariant every part in detour { part <= last }
 
-    for condition in step.makes {
-      invariant every part in detour { part < @sequence.size }
-      invariant every other, count in counts {
-        @settings.get(other / 2) is some(listed) and count <= listed.size
-      }
-
-      if not @wanted.has(condition) { continue }
-      settings = @settings[condition / 2]
-      count = counts.get(condition) else settings.partition_point(setting => setting.place < last)
-      counts[condition] = try @fall_back(condition, settings[..count], edit detour)
+      @add_users(condition, place, last, edit detour)
+      if not @is_wanted(condition, last) { continue }
+      reached[condition] = try @fall_back(condition, reached.get(condition) else last, edit detour)
     }
   }
 
   detour
 }
 
-// Goes back to the last step that makes a condition and is staying, or else to the start, and adds
-// each step since then to the detour. Returns how many settings that leaves, or none if the
-// condition can't be had.
-fn Pass.fall_back(self, condition: Size, settings: [Setting], edit detour: Set<Size>) -> Size? {
-  proved require condition < @plan.start.size
-  claim if result is some(count) { count <= settings.size }
-  claim every place in detour {
-    (old detour).has(place) or any setting in settings { setting.place == place }
+// Adds the steps before `last` that need a condition, if the step at `origin` brought it about.
+fn Pass.add_users(self, condition: Size, origin: Size, last: Size, edit detour: Set<Size>) {
+  proved require condition < @lines.plan.start.size
+  claim every place in detour { (old detour).has(place) or place < last }
+
+  if @lines.holds_before(condition, origin) { return }
+  for touch in @lines.after(condition, origin) {
+    if touch.place >= last or touch.condition != condition { break }
+    if touch.is_need and not @left_out.has(touch.place) { detour.add(touch.place) }
+  }
+}
+
+// Whether a condition has to hold after a step, for the rest of the sequence to work.
+fn Pass.is_wanted(self, condition: Size, place: Size) -> Bool {
+  proved require condition < @lines.plan.start.size
+
+  for touch in @lines.after(condition, place) {
+    if not @left_out.has(touch.place) { return touch.is_need and touch.condition == condition }
   }
 
-  for at, setting in reverse settings {
-    if @left_out.has(setting.place) or detour.has(setting.place) { continue }
-    if setting.condition == condition { return at + 1 }
-    detour.add(setting.place)
+  false
+}
+
+// Goes back from just before `end` to a step that makes a condition and is staying, or else to the
+// start, and adds each step on the way that sets its fact to the detour. Returns the end of what's
+// left to go through, or none if the condition can't be had.
+fn Pass.fall_back(self, condition: Size, end: Size, edit detour: Set<Size>) -> Size? {
+  proved require condition < @lines.plan.start.size
+  claim if result is some(left) { left <= end }
+  claim every place in detour { (old detour).has(place) or place < end }
+
+  for touch in reverse @lines.before(condition, end) {
+    if touch.is_need or @left_out.has(touch.place) or detour.has(touch.place) { continue }
+    if touch.condition == condition { return touch.place + 1 }
+    detour.add(touch.place)
   }
 
-  if @plan.start[condition] { 0 } else { none }
+  if @lines.plan.start[condition] { 0 } else { none }
 }

@@ -1,3 +1,4 @@
+import ./numbered { NumberedPlan }
 import ../tests/model
 import ../tests/plans { random_plan, round_trip }
 
@@ -8,10 +9,12 @@ test "what's left still works, and has each step that has to be kept" {
     var trip = round_trip(u64(seed), 4 + seed % 13, 3 + seed % 4)
     trip.steps[trip.steps.size / 2].must_keep = true
     for plan in [trip, random_plan(u64(seed), seed % 30, 1 + seed % 7)] {
-      found = steps_in(NumberedPlan.of(plan), List.filled_by(plan.steps.size, index => Size(index)))
+      numbers = NumberedPlan.of(plan)
+      recorded = List.filled_by(plan.steps.size, index => Size(index))
+      found = places_in(Timelines.new(numbers, recorded))
       rest = List.filled_by(plan.steps.size, index => index).filter(index => not found.has(index))
       expect model.first_failure(plan, rest) is none
-      expect found.list().all(index => not plan.steps[index].must_keep)
+      expect found.all(index => not plan.steps[index].must_keep)
     }
   }
 }

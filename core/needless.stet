@@ -6,10 +6,8 @@
 part proofs/needless
 
 import bitset { BitSet }
-import ./detours
 import ./numbered { NumberedPlan, NumberedStep, negation, opposite, position }
-
-type Direction = forward | backward
+import ./sweeps { Direction }
 
 pub spec fn shortens(plan: NumberedPlan, shorter: [Size], sequence: [Size]) -> Bool {
   plan.is_carried_out_by(shorter) and is_part_of(shorter, sequence) and shorter.size < sequence.size
@@ -37,104 +35,81 @@ pub fn remove(plan: NumberedPlan, sequence: [Size]) -> List<Size> {
   claim never panics
 
   // Where a plan does a job in two ways, a sweep drops whichever it meets first. So try both ends.
-  backward = remove_from(:backward, plan, sequence)
-  if backward.size == sequence.size { return backward }
-  forward = remove_from(:forward, plan, sequence)
-  with_first_copies(plan, sequence, if forward.size < backward.size { forward } else { backward })
-}
-
-// Sweeps the sequence until a whole pass removes nothing.
-fn remove_from(direction: Direction, plan: NumberedPlan, sequence: [Size]) -> List<Size> {
-  proved require plan.is_well_formed(), plan.is_carried_out_by(sequence)
-  claim shortens(plan, result, sequence)
-    or (result == sequence and every at in 0..sequence.size { is_needed(plan, sequence, at) })
-
-  var kept = copy sequence
-  loop {
-    invariant plan.is_carried_out_by(kept), is_part_of(kept, sequence)
-    invariant kept == sequence or kept.size < sequence.size
-    decreases kept.size
-
-    candidates = match direction {
-      :forward => copy kept
-      :backward => kept.reversed()
-    }
-
-    spec before = kept
-    for done, step in candidates {
-      invariant kept.size < before.size
-        or (kept == before and every at, index in kept {
-          if candidates[..done].has(index) { is_needed(plan, kept, at) }
-        })
-
-      at = kept.find(step) else continue
-      if without(plan, kept, at) is some(shorter) {
-        proof part_of_a_part(shorter, kept, sequence)
-        kept = shorter
-      }
-    }
-
-    // Don't wait for the sweeps to settle, since each may only take one step off a long detour.
-    if without_detours(plan, kept) is some(shorter) { kept = shorter }
-
-    if kept.size == candidates.size { return kept }
+  backward = swept(:backward, plan, sequence) else return without_an_idle_step(plan, sequence)
+  shorter = if swept(:forward, plan, sequence) is some(forward) and forward.size < backward.size {
+    forward
+  } else {
+    backward
   }
+
+  with_first_copies(plan, sequence, shorter)
 }
 
-// Returns none if it finds no detour.
-fn without_detours(plan: NumberedPlan, sequence: [Size]) -> List<Size>? {
+// Returns none if the sweeps remove nothing.
+fn swept(direction: Direction, plan: NumberedPlan, sequence: [Size]) -> List<Size>? {
   proved require plan.is_well_formed(), plan.is_carried_out_by(sequence)
   claim if result is some(shorter) { shortens(plan, shorter, sequence) }
 
-  found = detours.steps_in(plan, sequence)
-  shorter = sequence.filter(index => plan.steps[index].must_keep or not found.has(index))
+  left = sweeps.steps_left(direction, plan, sequence)
+  shorter = sequence.filter(index => plan.steps[index].must_keep or left.has(index))
   if shorter.size < sequence.size and works(plan, shorter) { shorter } else { none }
 }
 
-// Leaves out the step at one place, and those that then can't run. Returns none if that would miss
-// the goal, or lose a step that has to be kept.
-fn without(plan: NumberedPlan, sequence: [Size], skipped: Size) -> List<Size>? {
-  proved require plan.is_well_formed(), plan.is_carried_out_by(sequence), skipped < sequence.size
-  claim if result is some(shorter) {
-    shortens(plan, shorter, sequence)
-  } else {
-    is_needed(plan, sequence, skipped)
-  }
-
+// The sweeps aren't proved to miss nothing, so this makes sure that no one step can be left out.
+fn without_an_idle_step(plan: NumberedPlan, sequence: [Size]) -> List<Size> {
+  proved require plan.is_well_formed(), plan.is_carried_out_by(sequence)
+  claim shortens(plan, result, sequence)
+    or (result == sequence and every at in 0..sequence.size { is_needed(plan, sequence, at) })
   claim never panics
 
-  var holds = copy plan.start, kept = copy sequence[..skipped]
-  for at, index in kept {
-    invariant is_state(plan, kept, at, holds)
+  needed = sole_suppliers(plan, sequence)
+  for at, index in sequence {
+    invariant every past in 0..at { is_needed(plan, sequence, past) }
 
-    apply(plan.steps[index], edit holds)
+    if plan.steps[index].must_keep or needed.has(at) { continue }
+    others = sequence[..at] + sequence[at + 1..]
+    prove others == sequence.without(at)
+    if works(plan, others) { return others }
   }
 
-  spec others = sequence.without(skipped)
-  proof begin_alike(plan, kept, sequence, skipped)
-  for at in skipped..sequence.size {
-    invariant is_state(plan, kept, kept.size, holds),
-      every past in 0..kept.size { plan.can_run(kept, past) }
-    invariant is_part_of(kept, sequence), every index in kept { position(sequence, index) < at }
-    invariant every past in 0..at {
-      if plan.steps[sequence[past]].must_keep { kept.has(sequence[past]) }
-    }
+  sequence
+}
 
-    invariant kept.size <= max(skipped, at - 1)
-    invariant if plan.works(others) { kept == others[..max(skipped, at - 1)] }
+// The places of the steps without which some requirement would be unmet.
+fn sole_suppliers(plan: NumberedPlan, sequence: [Size]) -> Set<Size> {
+  proved require plan.is_well_formed(), plan.are_steps(sequence)
+  claim every at in result { is_needed(plan, sequence, at) }
+  claim never panics
 
-    step = plan.steps[sequence[at]]
-    if at != skipped and step.needs.all(condition => holds[condition]) {
-      apply(step, edit holds)
-      spec before = kept
-      kept.push(sequence[at])
-      proof begin_alike(plan, before, kept, before.size)
-    } else if step.must_keep {
-      return none
-    }
+  var found = Set<Size>(), holds = copy plan.start
+
+  // For each condition, a step without which it wouldn't hold by now, if there's one.
+  var sources: List<Size?> = List.filled(plan.start.size, none)
+  for at, index in sequence {
+    invariant is_state(plan, sequence, at, holds), are_sources(plan, sequence, at, sources)
+    invariant every place in found { is_needed(plan, sequence, place) }
+
+    step = plan.steps[index]
+    proof sources_are_needed(plan, sequence, at, sources)
+    found.extend(step.needs.filter_map(condition => sources[condition]))
+    spec before = sources
+    note_sources(step, at, holds, edit sources)
+    proof sources_move_on(plan, sequence, at, holds, before, sources)
+    apply(step, edit holds)
   }
 
-  if plan.goal.all(condition => holds[condition]) { kept } else { none }
+  proof sources_are_needed(plan, sequence, sequence.size, sources)
+  found.extend(plan.goal.filter_map(condition => sources[condition]))
+  found
+}
+
+fn note_sources(step: NumberedStep, at: Size, holds: [Bool], edit sources: [Size?]) {
+  proved require holds.size == sources.size, every n in step.makes { n < holds.size }
+  claim are_noted(step, at, holds, old sources, sources)
+
+  for condition in step.makes {
+    sources[condition] = if holds[condition] { none } else { at }
+  }
 }
 
 // A sweep may leave any copy of a repeated step. Where it has left just one, this changes that for

@@ -1,0 +1,150 @@
+// A working sequence, arranged by fact, from which steps are being removed. It shows what leaving a
+// step out would do without running all the others.
+//
+// A step is known here by its place in the sequence, and the goal comes after the last.
+
+import bitset { BitSet }
+import ./numbered { NumberedPlan, NumberedStep }
+
+// A step needs or makes a condition. Either way, the condition holds just afterward.
+pub data Touch { place: Size, condition: Size, is_need: Bool }
+
+pub type Timelines {
+  pub readonly plan: read NumberedPlan,
+  pub readonly sequence: [Size],
+  pub readonly removed: BitSet = BitSet.new(),
+  // The goal, and steps that no working part of the sequence can do without. An attempt to remove
+  // steps can give up as soon as it meets one.
+  pub readonly pinned: BitSet,
+  // For each fact, the touches of the steps that are left, in order.
+  touches: List<List<Touch>>,
+}
+  claim @plan.is_well_formed(), @plan.are_steps(@sequence), @plan.start.size <= 2 * @touches.size
+  claim every all in @touches { are_in_order(all, @sequence.size) }
+
+spec fn are_in_order(touches: [Touch], last_place: Int) -> Bool {
+  every later, touch in touches {
+    touch.place <= last_place and every at in 0..later { touches[at].place <= touch.place }
+  }
+}
+
+pub fn Timelines.new(plan: NumberedPlan, sequence: [Size]) -> Timelines {
+  proved require plan.is_well_formed(), plan.are_steps(sequence)
+  claim result.sequence == sequence
+  claim never panics
+
+  var touches = List.filled(plan.start.size.ceil_div(2), List<Touch>())
+  for place, index in sequence {
+    invariant every all in touches { are_in_order(all, place) }
+
+    add_touches(edit touches, place, plan.steps[index].needs, is_need: true)
+    add_touches(edit touches, place, plan.steps[index].makes, is_need: false)
+  }
+
+  add_touches(edit touches, sequence.size, plan.goal, is_need: true)
+  var lines = Timelines { plan, sequence, pinned: BitSet.of([sequence.size]), touches }
+  lines.pin_steps()
+  lines
+}
+
+fn add_touches(edit touches: [List<Touch>], place: Size, conditions: [Size], is_need: Bool) {
+  proved require every condition in conditions { condition < 2 * touches.size }
+  proved require every all in touches { are_in_order(all, place) }
+  claim every all in touches { are_in_order(all, place) }
+
+  for condition in conditions {
+    touches[condition / 2].push(Touch { place, condition, is_need })
+  }
+}
+
+pub fn Timelines.step(self, place: Size) -> read NumberedStep {
+  proved require place < @sequence.size
+  claim @plan.are_conditions(result.needs), @plan.are_conditions(result.makes)
+
+  @plan.steps[@sequence[place]]
+}
+
+// The touches of a condition's fact by the steps before a place.
+pub fn Timelines.before(self, condition: Size, place: Size) -> [Touch] {
+  proved require condition < @plan.start.size
+  claim every touch in result { touch.place < place }
+
+  all = @touches[condition / 2]
+  all[..all.partition_point(touch => touch.place < place)]
+}
+
+pub fn Timelines.after(self, condition: Size, place: Size) -> [Touch] {
+  proved require condition < @plan.start.size
+
+  all = @touches[condition / 2]
+  all[all.partition_point(touch => touch.place <= place)..]
+}
+
+pub fn Timelines.holds_before(self, condition: Size, place: Size) -> Bool {
+  proved require condition < @plan.start.size
+
+  previous = @before(condition, place).last() else return @plan.start[condition]
+  previous.condition == condition
+}
+
+// Whether a step is still there, and isn't pinned.
+pub fn Timelines.might_go(self, place: Size) -> Bool {
+  not @removed.has(place) and not @pinned.has(place)
+}
+
+// Pins each step that has to be kept, or is the only one that could supply a pinned one. Removing
+// steps can leave more of those.
+pub fn Timelines.pin_steps(edit self) {
+  claim @sequence == old @sequence
+  claim never panics
+
+  // A pinned step can pin its suppliers, and also the steps that put right what it spoils.
+  for place in reverse 0..@sequence.size { @pin_if_needed(place) }
+  for place in 0..@sequence.size { @pin_if_needed(place) }
+}
+
+fn Timelines.pin_if_needed(edit self, place: Size) {
+  proved require place < @sequence.size
+
+  if not @might_go(place) { return }
+  step = @step(place)
+  if step.must_keep or step.makes.any(condition => @alone_supplies(place, condition)) {
+    @pinned.add(place)
+  }
+}
+
+fn Timelines.alone_supplies(self, place: Size, condition: Size) -> Bool {
+  proved require condition < @plan.start.size
+
+  // Nothing earlier can supply it once a pinned step has needed or made its opposite.
+  earlier = @before(condition, place)
+    .last_where(touch => touch.condition == condition or @pinned.has(touch.place))
+  could_hold = if earlier is some(touch) {
+    touch.condition == condition
+  } else {
+    @plan.start[condition]
+  }
+
+  if could_hold { return false }
+
+  for touch in @after(condition, place) {
+    if not touch.is_need { break }
+    if @pinned.has(touch.place) { return true }
+  }
+
+  false
+}
+
+// The steps that are left have to work by the time that the timelines are next read.
+pub fn Timelines.remove(edit self, place: Size) {
+  proved require place < @sequence.size
+  claim @sequence == old @sequence
+  claim never panics
+
+  @removed.add(place)
+  for condition in @step(place).needs + @step(place).makes {
+    edit all = @touches[condition / 2]
+    from = all.partition_point(touch => touch.place < place)
+    all.remove_range(from, from + all[from..].partition_point(touch => touch.place == place))
+  }
+}
