@@ -4,101 +4,112 @@
 // from its last step and works back. Whatever that step put right must never have been spoiled, so
 // the steps that spoiled it go too, along with those that then couldn't run.
 
-import ./timelines { Timelines, Touch }
+import bitset { BitSet }
+import ./dead_ends { DeadEnds }
+import ./timelines { Timelines }
 
-// A pass from the end of a sequence to its start. The timelines still have the steps that it has
-// left out.
-type Pass { lines: read Timelines, left_out: Set<Size> = Set() }
+// A search for a detour that ends with one step.
+type Attempt {
+  lines: read Timelines,
+  // The steps of later detours, which the timelines still have.
+  left_out: read BitSet,
+  last: Size,
+  detour: Set<Size>,
+  seen: BitSet,
+}
+  claim @last < @lines.sequence.size, every place in @detour { place <= @last }
 
-// Removes some steps if any run of them can be left out. That the rest still work isn't proved.
-pub fn remove_from(edit lines: Timelines) {
+// Removes some steps if any run of them can be left out, and returns their places. That the rest
+// still work isn't proved. An attempt is known by the place of its last step.
+pub fn remove_from(edit lines: Timelines, edit failed: DeadEnds<Size>) -> List<Size> {
   claim lines.sequence == old lines.sequence
   claim never panics
 
-  for place in places_in(lines) { lines.remove(place) }
-}
-
-fn places_in(lines: Timelines) -> Set<Size> {
-  claim every place in result { place < lines.sequence.size }
-  claim never panics
-
-  var pass = Pass { lines }
+  var left_out = BitSet.new()
   for last in reverse 0..lines.sequence.size {
-    invariant every place in pass.left_out { place < lines.sequence.size }
+    invariant every place: Size {
+      if left_out.has(place) { place < lines.sequence.size }
+    }
 
-    if not lines.might_go(last) or pass.left_out.has(last) { continue }
-    detour = pass.detour_ending_at(last) else continue
-    pass.left_out.add_all(detour)
+    if not lines.might_go(last) or left_out.has(last) or failed.has(last) { continue }
+    var attempt = Attempt { lines, left_out, last, detour: Set.of([last]), seen: BitSet.of([last]) }
+    if attempt.complete() {
+      found = attempt.detour.keys()
+      failed.reopen(found)
+      for place in found { left_out.add(place) }
+    } else {
+      failed.add(last, attempt.seen)
+    }
   }
 
-  pass.left_out
+  places = left_out.list()
+  for place in places { lines.remove(place) }
+  failed.reopen(places)
+  places
 }
 
-// The step at `last` and the earlier ones that have to go with it, or none if they can't go.
-fn Pass.detour_ending_at(self, last: Size) -> Set<Size>? {
-  proved require last < @lines.sequence.size
-  claim if result is some(found) {
-    every place in found { place <= last }
-  }
-
+// Adds the earlier steps that have to go with the last. Returns false if they can't go.
+fn Attempt.complete(edit self) -> Bool {
+  claim @last == old @last
   claim never panics
 
   // For each wanted condition, how far back its fact's touches have been ruled out. Going on from
   // there keeps the work in proportion to the detour.
-  var detour = Set.of([last]), reached = Map<Size, Size>()
-  for done in 0..=last {
-    invariant every place in detour { place <= last }
+  var reached = Map<Size, Size>()
+  for done in 0..=@last {
+    invariant @last == old @last, every _, end in reached { end <= @last }
 
-    if done >= detour.size { break }
-    place = detour.key_at(done)
-    if @lines.pinned.has(place) { return none }
+    if done >= @detour.size { break }
+    place = @detour.key_at(done)
+    if @lines.is_pinned(place) { return false }
     for condition in @lines.step(place).makes {
-      invariant every part in detour { part <= last }
+      invariant @last == old @last, every _, end in reached { end <= @last }
 
-      @add_users(condition, place, last, edit detour)
-      if not @is_wanted(condition, last) { continue }
-      reached[condition] = try @fall_back(condition, reached.get(condition) else last, edit detour)
+      @add_users(condition, place)
+      if not @is_wanted(condition) { continue }
+      reached[condition] =
+        @fall_back(condition, reached.get(condition) else @last) else return false
     }
   }
 
-  detour
+  true
 }
 
-// Adds the steps before `last` that need a condition, if the step at `origin` brought it about.
-fn Pass.add_users(self, condition: Size, origin: Size, last: Size, edit detour: Set<Size>) {
+// Adds the steps that need a condition, if the step at `origin` brought it about for them.
+fn Attempt.add_users(edit self, condition: Size, origin: Size) {
   proved require condition < @lines.plan.start.size
-  claim every place in detour { (old detour).has(place) or place < last }
 
-  if @lines.holds_before(condition, origin) { return }
+  if @lines.holds_before(condition, origin, edit @seen) { return }
   for touch in @lines.after(condition, origin) {
-    if touch.place >= last or touch.condition != condition { break }
-    if touch.is_need and not @left_out.has(touch.place) { detour.add(touch.place) }
+    if touch.place >= @last { break }
+    @seen.add(touch.place)
+    if touch.condition != condition { break }
+    if touch.is_need and not @left_out.has(touch.place) { @detour.add(touch.place) }
   }
 }
 
-// Whether a condition has to hold after a step, for the rest of the sequence to work.
-fn Pass.is_wanted(self, condition: Size, place: Size) -> Bool {
+// Whether a condition has to hold after the last step, for the rest of the sequence to work.
+fn Attempt.is_wanted(edit self, condition: Size) -> Bool {
   proved require condition < @lines.plan.start.size
 
-  for touch in @lines.after(condition, place) {
-    if not @left_out.has(touch.place) { return touch.is_need and touch.condition == condition }
-  }
-
-  false
+  next = @lines.after(condition, @last).first_where(touch => not @left_out.has(touch.place))
+    else return false
+  @seen.add(next.place)
+  next.is_need and next.condition == condition
 }
 
 // Goes back from just before `end` to a step that makes a condition and is staying, or else to the
-// start, and adds each step on the way that sets its fact to the detour. Returns the end of what's
-// left to go through, or none if the condition can't be had.
-fn Pass.fall_back(self, condition: Size, end: Size, edit detour: Set<Size>) -> Size? {
-  proved require condition < @lines.plan.start.size
+// start, and adds each step on the way that sets its fact. Returns the end of what's left to go
+// through, or none if the condition can't be had.
+fn Attempt.fall_back(edit self, condition: Size, end: Size) -> Size? {
+  proved require condition < @lines.plan.start.size, end <= @last
   claim if result is some(left) { left <= end }
-  claim every place in detour { (old detour).has(place) or place < end }
 
   for touch in reverse @lines.before(condition, end) {
-    if touch.is_need or @left_out.has(touch.place) or detour.has(touch.place) { continue }
+    if touch.is_need or @left_out.has(touch.place) or @detour.has(touch.place) { continue }
+    @seen.add(touch.place)
     if touch.condition == condition { return touch.place + 1 }
-    detour.add(touch.place)
+    @detour.add(touch.place)
   }
 
   if @lines.plan.start[condition] { 0 } else { none }

@@ -11,7 +11,8 @@ test "what's left still works, and has each step that has to be kept" {
     for plan in [trip, random_plan(u64(seed), seed % 30, 1 + seed % 7)] {
       numbers = NumberedPlan.of(plan)
       recorded = List.filled_by(plan.steps.size, index => Size(index))
-      found = places_in(Timelines.new(numbers, recorded))
+      var lines = Timelines.new(numbers, recorded), failed = DeadEnds<Size>.new()
+      found = remove_from(edit lines, edit failed)
       rest = List.filled_by(plan.steps.size, index => index).filter(index => not found.has(index))
       expect model.first_failure(plan, rest) is none
       expect found.all(index => not plan.steps[index].must_keep)

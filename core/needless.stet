@@ -49,6 +49,7 @@ pub fn remove(plan: NumberedPlan, sequence: [Size]) -> List<Size> {
 fn swept(direction: Direction, plan: NumberedPlan, sequence: [Size]) -> List<Size>? {
   proved require plan.is_well_formed(), plan.is_carried_out_by(sequence)
   claim if result is some(shorter) { shortens(plan, shorter, sequence) }
+  claim never panics
 
   left = sweeps.steps_left(direction, plan, sequence)
   shorter = sequence.filter(index => plan.steps[index].must_keep or left.has(index))

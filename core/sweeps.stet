@@ -1,11 +1,25 @@
 // Goes through a working sequence, and tries to leave out each step in turn.
 
 import bitset { BitSet }
+import ./dead_ends { DeadEnds }
 import ./detours
 import ./numbered { NumberedPlan }
 import ./timelines { Timelines }
 
 pub type Direction = forward | backward
+
+// What leaving some steps out does to the later ones.
+type Fallout {
+  // The steps that can't run.
+  stuck: BitSet = BitSet.new(),
+  // Each place and fact where a step will set the fact, and find it with another value than before.
+  surprised: Set<(Size, Size)> = Set(),
+  seen: BitSet,
+}
+
+// The first two parts of one step's fallout. An attempt is known by these, so that thousands of
+// steps which supply one large step don't each have to go through it.
+type Loss = (List<Size>, List<(Size, Size)>)
 
 // Sweeps until a whole pass removes nothing, and returns the steps that are left. It isn't proved
 // that those work, so the caller checks.
@@ -14,16 +28,18 @@ pub fn steps_left(direction: Direction, plan: NumberedPlan, sequence: [Size]) ->
   claim never panics
 
   var lines = Timelines.new(plan, sequence)
+  var failed_sweeps = DeadEnds<Loss>.new(), failed_detours = DeadEnds<Size>.new()
   for _ in sequence {
     invariant lines.sequence == sequence
 
-    count = lines.removed.count()
-    sweep(direction, edit lines)
+    swept = sweep(direction, edit lines, edit failed_sweeps)
+    failed_detours.reopen(swept)
     lines.pin_steps()
 
     // Don't wait for the sweeps to settle, since each may only take one step off a long detour.
-    detours.remove_from(edit lines)
-    if lines.removed.count() == count { break }
+    bypassed = detours.remove_from(edit lines, edit failed_detours)
+    failed_sweeps.reopen(bypassed)
+    if swept.is_empty() and bypassed.is_empty() { break }
   }
 
   var left = BitSet.new()
@@ -34,11 +50,13 @@ pub fn steps_left(direction: Direction, plan: NumberedPlan, sequence: [Size]) ->
   left
 }
 
-fn sweep(direction: Direction, edit lines: Timelines) {
+// Returns the places of the steps that it removes.
+fn sweep(direction: Direction, edit lines: Timelines, edit failed: DeadEnds<Loss>) -> List<Size> {
   claim lines.sequence == old lines.sequence
   claim never panics
 
   size = lines.sequence.size
+  var removed = List<Size>()
   for done in 0..size {
     place = match direction {
       :forward => done
@@ -46,45 +64,74 @@ fn sweep(direction: Direction, edit lines: Timelines) {
     }
 
     if not lines.might_go(place) { continue }
-    lost = lost_with(lines, place) else continue
+    lost = lost_with(lines, place, edit failed) else continue
     for part in lost { lines.remove(part) }
+    failed.reopen(lost)
+    removed += lost
   }
+
+  removed
 }
 
 // A step, and those that can't run without it. Returns none if that would miss the goal, or lose a
 // step that has to be kept.
-fn lost_with(lines: Timelines, first: Size) -> List<Size>? {
+fn lost_with(lines: Timelines, first: Size, edit failed: DeadEnds<Loss>) -> List<Size>? {
+  proved require first < lines.sequence.size
   claim if result is some(lost) {
     every place in lost { place < lines.sequence.size }
   }
 
   claim never panics
 
-  var lost = List<Size>(), to_visit = BitSet.of([first]), place = first
+  var fallout = Fallout { seen: BitSet.of([first]) }
+  if not fallout.add(lines, first) { return none }
+  loss = (fallout.stuck.list(), fallout.surprised.keys())
+  if failed.has(loss) { return none }
 
-  // Each step that's going to set a fact, and will find that it has the other value than before.
-  var surprised = Set<(Size, Size)>()
-  while place < lines.sequence.size {
+  var lost: List<Size> = [first], place = first
+  while fallout.stuck.first_from(place + 1) is some(next) {
+    invariant fallout.is_within(lines)
     decreases lines.sequence.size - place
 
+    place = next
     lost.push(place)
-    for condition in lines.step(place).makes {
-      fact: Size = condition / 2
-      holds_anyway = lines.holds_before(condition, place) != surprised.has((place, fact))
-      if holds_anyway { continue }
-      for touch in lines.after(condition, place) {
-        if not touch.is_need {
-          surprised.add((touch.place, fact))
-          break
-        }
-
-        if lines.pinned.has(touch.place) { return none }
-        to_visit.add(touch.place)
-      }
+    if not fallout.add(lines, place) {
+      failed.add(loss, fallout.seen)
+      return none
     }
-
-    place = to_visit.first_from(place + 1) else break
   }
 
   lost
+}
+
+// Leaves out one more step, after those that are already out. Returns false if that stops a pinned
+// step or the goal.
+fn Fallout.add(edit self, lines: Timelines, place: Size) -> Bool {
+  proved require place < lines.sequence.size, @is_within(lines)
+  claim @is_within(lines)
+  claim never panics
+
+  for condition in lines.step(place).makes {
+    fact: Size = condition / 2
+    holds_anyway = lines.holds_before(condition, place, edit @seen) != @surprised.has((place, fact))
+    if holds_anyway { continue }
+    for touch in lines.after(condition, place) {
+      @seen.add(touch.place)
+      if not touch.is_need {
+        @surprised.add((touch.place, fact))
+        break
+      }
+
+      if lines.is_pinned(touch.place) { return false }
+      @stuck.add(touch.place)
+    }
+  }
+
+  true
+}
+
+spec fn Fallout.is_within(self, lines: Timelines) -> Bool {
+  every place: Int {
+    if @stuck.has(place) { place < lines.sequence.size }
+  }
 }

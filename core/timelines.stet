@@ -13,9 +13,7 @@ pub type Timelines {
   pub readonly plan: read NumberedPlan,
   pub readonly sequence: [Size],
   pub readonly removed: BitSet = BitSet.new(),
-  // The goal, and steps that no working part of the sequence can do without. An attempt to remove
-  // steps can give up as soon as it meets one.
-  pub readonly pinned: BitSet,
+  pinned: BitSet = BitSet.new(),
   // For each fact, the touches of the steps that are left, in order.
   touches: List<List<Touch>>,
 }
@@ -42,7 +40,7 @@ pub fn Timelines.new(plan: NumberedPlan, sequence: [Size]) -> Timelines {
   }
 
   add_touches(edit touches, sequence.size, plan.goal, is_need: true)
-  var lines = Timelines { plan, sequence, pinned: BitSet.of([sequence.size]), touches }
+  var lines = Timelines { plan, sequence, touches }
   lines.pin_steps()
   lines
 }
@@ -60,6 +58,7 @@ fn add_touches(edit touches: [List<Touch>], place: Size, conditions: [Size], is_
 pub fn Timelines.step(self, place: Size) -> read NumberedStep {
   proved require place < @sequence.size
   claim @plan.are_conditions(result.needs), @plan.are_conditions(result.makes)
+  claim never panics
 
   @plan.steps[@sequence[place]]
 }
@@ -80,16 +79,24 @@ pub fn Timelines.after(self, condition: Size, place: Size) -> [Touch] {
   all[all.partition_point(touch => touch.place <= place)..]
 }
 
-pub fn Timelines.holds_before(self, condition: Size, place: Size) -> Bool {
+// This adds the step that shows the answer to `seen`.
+pub fn Timelines.holds_before(self, condition: Size, place: Size, edit seen: BitSet) -> Bool {
   proved require condition < @plan.start.size
 
   previous = @before(condition, place).last() else return @plan.start[condition]
+  seen.add(previous.place)
   previous.condition == condition
+}
+
+// Whether this is the goal, or a step that no working part of the sequence can do without. An
+// attempt to remove steps can give up as soon as it meets one. Not all such steps are known.
+pub fn Timelines.is_pinned(self, place: Size) -> Bool {
+  place >= @sequence.size or @pinned.has(place)
 }
 
 // Whether a step is still there, and isn't pinned.
 pub fn Timelines.might_go(self, place: Size) -> Bool {
-  not @removed.has(place) and not @pinned.has(place)
+  not @removed.has(place) and not @is_pinned(place)
 }
 
 // Pins each step that has to be kept, or is the only one that could supply a pinned one. Removing
@@ -118,7 +125,7 @@ fn Timelines.alone_supplies(self, place: Size, condition: Size) -> Bool {
 
   // Nothing earlier can supply it once a pinned step has needed or made its opposite.
   earlier = @before(condition, place)
-    .last_where(touch => touch.condition == condition or @pinned.has(touch.place))
+    .last_where(touch => touch.condition == condition or @is_pinned(touch.place))
   could_hold = if earlier is some(touch) {
     touch.condition == condition
   } else {
@@ -129,7 +136,7 @@ fn Timelines.alone_supplies(self, place: Size, condition: Size) -> Bool {
 
   for touch in @after(condition, place) {
     if not touch.is_need { break }
-    if @pinned.has(touch.place) { return true }
+    if @is_pinned(touch.place) { return true }
   }
 
   false

@@ -1,0 +1,21 @@
+import ../tests/model
+import ../tests/plans { random_plan, round_trip }
+
+// The caller drops a wrong answer in silence. A fresh start has no dead ends, so it would find
+// whatever a stale one had hidden.
+test "what's left still works, and a fresh start removes no more" {
+  set_time_limit(120s)
+  direction = each(Direction.all)
+  for seed in 0..2_000 {
+    var trip = round_trip(u64(seed), 4 + seed % 40, 3 + seed % 9)
+    trip.steps[trip.steps.size / 2].must_keep = true
+    for plan in [trip, random_plan(u64(seed), seed % 60, 1 + seed % 11)] {
+      numbers = NumberedPlan.of(plan)
+      recorded = List.filled_by(plan.steps.size, index => Size(index))
+      left = steps_left(direction, numbers, recorded).list()
+      expect model.first_failure(plan, left.map(index => Int(index))) is none
+      expect recorded.all(index => left.has(index) or not plan.steps[index].must_keep)
+      expect steps_left(direction, numbers, left).list() == left
+    }
+  }
+}
