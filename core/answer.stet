@@ -161,12 +161,18 @@ fn orderings_of(
 ) -> List<Ordering> {
   proved require problem.is_solved_by(solution), links.size == problem.needs.size
   proved require every edge in edges { is_ordering(solution.order, edge.0, edge.1) }
+  proved require edges.all_distinct(edge => edge)
   claim are_orderings_for(edges, links, problem, solution, result)
   claim never panics
 
   served = needs_served(edges, problem, solution)
   proof orderings_join_steps(problem, solution.order)
-  edges.map(edge => ordering_of(edge, served[edge], links, problem, solution))
+
+  // Among millions of edges, looking each one up would miss the cache.
+  List.filled_by(
+    edges.size,
+    at => ordering_of(edges[at], served.value_at(at), links, problem, solution),
+  )
 }
 
 fn ordering_of(
@@ -194,6 +200,8 @@ fn ordering_of(
 fn needs_served(edges: [Edge], problem: Problem, solution: Solution) -> Served {
   proved require problem.is_solved_by(solution),
     every edge in edges { is_ordering(solution.order, edge.0, edge.1) }
+  proved require edges.all_distinct(edge => edge)
+  claim result.keys() == edges
   claim every edge in edges {
     result.get(edge) is some(ids)
       and not ids.is_empty()
@@ -204,6 +212,7 @@ fn needs_served(edges: [Edge], problem: Problem, solution: Solution) -> Served {
 
   var served: Served = Map.of(edges, edge => (edge, List<Size>()))
   for id in 0..problem.needs.size {
+    invariant served.keys() == edges
     invariant every edge in edges {
       served.get(edge) is some(ids) and every other: Size {
         ids.has(other) == (other < id and serves(problem, solution, edge, other))
@@ -223,6 +232,7 @@ fn needs_served(edges: [Edge], problem: Problem, solution: Solution) -> Served {
 // Adds a need to each edge that supplies or protects it.
 fn note_need(edit served: Served, id: Size, problem: Problem, solution: Solution) {
   proved require problem.is_solved_by(solution), id < problem.needs.size
+  claim served.keys() == (old served).keys()
   claim every edge: Edge {
     if solution.order.has(edge.0, edge.1) {
       gains(old served, served, edge, id, serves(problem, solution, edge, id))
@@ -257,6 +267,7 @@ fn note_need(edit served: Served, id: Size, problem: Problem, solution: Solution
 }
 
 fn note(edit served: Served, edge: Edge, id: Size) {
+  claim served.keys() == (old served).keys()
   claim every other: Edge { gains(old served, served, other, id, other == edge) }
 
   if edit served.get(edge) is some(ids) { ids.push(id) }

@@ -3,7 +3,7 @@
 // checks the result that it's given.
 
 import bitset { BitSet }
-import ./chains { Chains }
+import ./chains { Chains, Unordered }
 import ./fact_index { FactIndex }
 import ./fact_sets { FactSets }
 import ./loose_plan { Consumer, Link, LoosePlan, Ordering, Reason, place }
@@ -68,10 +68,11 @@ fn keeps_what_serves(plan: Plan, loose: LoosePlan) -> Bool {
 
 fn has_no_spare_ordering(loose: LoosePlan, chains: Chains) -> Bool {
   proved require chains.are_of(loose), promises.has_listed_orderings(loose)
+  proved require every step in loose.kept { 0 <= step <= 1 << 56 }
   claim result == promises.has_no_spare_ordering(loose)
 
   // The orderings that lead to one step are listed together, starting here.
-  var first: Size = 0
+  var first: Size = 0, awaited = Unordered.new()
   for at, ordering in loose.orderings {
     invariant every past in 0..first {
       first < at
@@ -86,23 +87,24 @@ fn has_no_spare_ordering(loose: LoosePlan, chains: Chains) -> Bool {
     invariant every later in 0..at {
       every past in 0..later {
         loose.orderings[past].after != loose.orderings[later].after
-          or are_apart(chains, loose.orderings[past].before, loose.orderings[later].before)
+          or chains.are_apart(loose.orderings[past].before, loose.orderings[later].before)
       }
     }
 
-    if ordering.after != loose.orderings[first].after { first = at }
-    if any past in first..at {
-      not are_apart(chains, loose.orderings[past].before, ordering.before)
-    } {
-      return false
+    invariant awaited.goes_by(chains),
+      every step: Int {
+        awaited.has(step) == any past in first..at { loose.orderings[past].before == step }
+      }
+
+    if ordering.after != loose.orderings[first].after {
+      first = at
+      awaited = Unordered.new()
     }
+
+    if not awaited.add(ordering.before, chains) { return false }
   }
 
   true
-}
-
-fn are_apart(chains: Chains, one: Int, other: Int) -> Bool {
-  one != other and not chains.lead(one, other) and not chains.lead(other, one)
 }
 
 fn counts_its_pairs(loose: LoosePlan, chains: Chains) -> Bool {

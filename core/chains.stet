@@ -1,7 +1,7 @@
 // Which steps a loosened plan's orderings put before which, worked out afresh for the audit.
 
 import bitset { BitSet }
-import ./loose_plan { LoosePlan, place }
+import ./loose_plan { LoosePlan, Places, place }
 import ./promises { leads }
 
 // For each step, those from which a chain of orderings leads to it.
@@ -35,23 +35,62 @@ pub fn Chains.lead(self, from: Int, to: Int) -> Bool {
   @earlier.get(to) is some(steps) and steps.has(from)
 }
 
+pub spec fn Chains.are_apart(self, one: Int, other: Int) -> Bool {
+  one != other and not @lead(one, other) and not @lead(other, one)
+}
+
 pub spec fn Chains.are_of(self, loose: LoosePlan) -> Bool {
   every from: Int {
     every to: Int { @lead(from, to) == leads(loose, from, to) }
   }
 }
 
+// Steps with no chain from one to another. A new one is compared with them all at once.
+pub type Unordered { steps: BitSet, earlier: BitSet }
+
+pub fn Unordered.new() -> Unordered { Unordered { steps: BitSet.new(), earlier: BitSet.new() } }
+
+pub spec fn Unordered.has(self, step: Int) -> Bool { @steps.has(step) }
+
+pub spec fn Unordered.goes_by(self, chains: Chains) -> Bool {
+  every from: Int {
+    @earlier.has(from) == any to: Int { @has(to) and chains.lead(from, to) }
+  }
+}
+
+// Returns false unless the step is apart from all of these.
+pub fn Unordered.add(edit self, step: Size, chains: Chains) -> Bool {
+  proved require @goes_by(chains)
+  claim result == every other: Int {
+    if (old self).has(other) { chains.are_apart(other, step) }
+  }
+
+  claim if result {
+    @goes_by(chains)
+      and every other: Int { @has(other) == ((old self).has(other) or other == step) }
+  }
+
+  if @steps.has(step) or @earlier.has(step) { return false }
+  if chains.earlier.get(step) is some(earlier) {
+    if earlier.has_any(@steps) { return false }
+    @earlier.add_all(earlier)
+  }
+
+  @steps.add(step)
+  true
+}
+
 fn has_listed_orderings(loose: LoosePlan) -> Bool {
   claim result == promises.has_listed_orderings(loose)
 
+  places = Places.of(loose.kept)
   var reached = 0
   for done, ordering in loose.orderings {
     invariant reached
       == if done == 0 { 0 } else { place(loose.kept, loose.orderings[done - 1].after) }
 
-    before = loose.kept.find(ordering.before) else return false
-    after = loose.kept.find(ordering.after) else return false
-    if after <= before or after < reached { return false }
+    (before, after) = (places.get(ordering.before), places.get(ordering.after))
+    if not (before < after < loose.kept.size) or after < reached { return false }
     reached = after
   }
 

@@ -59,16 +59,36 @@ pub spec fn LoosePlan.is_followed_by(self, sequence: [Int]) -> Bool {
 // Where a step first appears in a sequence.
 pub spec fn place(sequence: [Int], step: Int) -> Int { sequence.find(step) else sequence.size }
 
+// Gives each step's `place` in one sequence without a search, as there may be millions to look up.
+pub type Places { firsts: Map<Int, Int>, size: Int }
+
+pub fn Places.of(sequence: [Int]) -> Places {
+  claim every step: Int { result.get(step) == place(sequence, step) }
+
+  var firsts = Map<Int, Int>()
+  for at, step in sequence {
+    invariant every other: Int {
+      firsts.get(other)
+        == if place(sequence, other) < at { some(place(sequence, other)) } else { none }
+    }
+
+    if not firsts.has(step) { firsts[step] = at }
+  }
+
+  Places { firsts, size: sequence.size }
+}
+
+pub fn Places.get(self, step: Int) -> Int { @firsts.get(step) else @size }
+
 // Says whether a sequence runs each kept step once and no other, and follows every ordering.
 pub fn LoosePlan.allows(self, sequence: [Int]) -> Bool {
   claim result == @is_followed_by(sequence)
 
+  (kept, places) = (Set.of(@kept), Places.of(sequence))
   for at, step in sequence {
-    if not @kept.has(step) or sequence.find(step) != at { return false }
+    if not kept.has(step) or places.get(step) != at { return false }
   }
 
-  @kept.all(step => sequence.has(step)) and @orderings.all(ordering => {
-    (sequence.find(ordering.before) else sequence.size)
-      < (sequence.find(ordering.after) else sequence.size)
-  })
+  @kept.all(step => places.get(step) < sequence.size)
+    and @orderings.all(ordering => places.get(ordering.before) < places.get(ordering.after))
 }
