@@ -152,7 +152,12 @@ fn Order.fill_row(edit self, node: Size, firsts: [Size]) {
       }
     }
 
-    if not @precedes(first, node) { @extend_row(node, first) }
+    if @precedes(first, node) { continue }
+    if @follows_all_before(node, first) {
+      @set_bits(node, first / 64, @missing_bits(node, first, first / 64))
+    } else {
+      @extend_row(node, first)
+    }
   }
 
   spec filled = self
@@ -160,6 +165,31 @@ fn Order.fill_row(edit self, node: Size, firsts: [Size]) {
   prove every a in 0..@size {
     every b in 0..@size { @has(a, b) == filled.has(a, b) }
   }
+}
+
+// Whether a node is after all that precedes `first`. That's usual when thousands of steps wait for
+// thousands of others, and is several times quicker to test than `extend_row` is to run.
+fn Order.follows_all_before(self, node: Size, first: Size) -> Bool {
+  proved require node < @size, first < @size
+  claim if result {
+    every a in 0..@size {
+      if @has(a, first) { @has(a, node) }
+    }
+  }
+
+  claim never panics
+
+  (wanted, had) = (@row(first), @row(node))
+  var missing = u64(0)
+  for column in 0..@row_words {
+    invariant if missing == 0 {
+      every done in 0..column { wanted[done] & ~had[done] == 0 }
+    }
+
+    missing |= wanted[column] & ~had[column]
+  }
+
+  missing == 0
 }
 
 pub fn Order.precedes(self, first: Size, second: Size) -> Bool {

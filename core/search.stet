@@ -7,6 +7,7 @@
 // A search runs from one checkpoint to the next, and is never told how much effort the caller has.
 // So one that goes further passes through every state of one that stops sooner.
 
+import ./order { Order }
 import ./problem { Problem, Solution }
 import ./relink { Bookmark }
 
@@ -72,6 +73,7 @@ pub fn Found.search_until(edit self, problem: Problem, checkpoint: Size) {
   @effort_spent = checkpoint
   needs = problem.needs_with_a_choice()
   share = max(checkpoint, default_effort) / effort_parts
+  least_spent = least_window_effort(@solution.order)
 
   // Windows that were too hard are worth another try once their share has grown.
   if checkpoint > default_effort and @round.width >= needs.size { @round = Round {} }
@@ -93,7 +95,7 @@ pub fn Found.search_until(edit self, problem: Problem, checkpoint: Size) {
         return
       }
 
-      spent = outcome.effort_spent
+      spent = max(outcome.effort_spent, least_spent)
       effort_left = if spent < effort_left { effort_left - Int(spent) } else { 0 }
     }
 
@@ -103,6 +105,16 @@ pub fn Found.search_until(edit self, problem: Problem, checkpoint: Size) {
   outcome = relink.improve(problem, edit @solution, needs, effort_left, @round.bookmark)
   @is_loosest = outcome.is_complete
   @round.bookmark = outcome.bookmark
+}
+
+// Each window builds the order afresh, which joins two rows for each ordering. Its own count of its
+// effort covers about two orderings for each step, and there may be thousands.
+fn least_window_effort(order: Order) -> i128 {
+  proved require order.is_strict()
+  claim never panics
+
+  orderings = order.immediate_predecessors().sum(firsts => i128(firsts.size))
+  orderings * order.row_words / 2
 }
 
 // Overlapping runs of the needs: first those of neighboring steps, and then those of the same
