@@ -114,16 +114,32 @@ pub fn Problem.narrowed(self, plan: NumberedPlan, solution: Solution, shorter: [
   claim never panics
 
   var rest = Problem.new(plan, shorter)
+  nodes = @nodes_in(rest)
   for id, need in @needs {
     invariant rest.is_of(plan), rest.sequence == shorter
 
-    consumer = @node_in(rest, need.consumer) else continue
-    supplier = @node_in(rest, solution.suppliers[id]) else continue
+    consumer = nodes[need.consumer] else continue
+    supplier = nodes[solution.suppliers[id]] else continue
     proof link_survives(self, plan, solution, shorter, id, supplier, consumer)
     rest.standing[Need { ..need, consumer }] = supplier
   }
 
   rest
+}
+
+// There may be far more needs than nodes, so each node is only looked for once.
+fn Problem.nodes_in(self, other: Problem) -> List<Size?> {
+  proved require @sequence.all_distinct(step => step)
+  claim result.size == @sequence.size + 2, @are_nodes_in(other.sequence, result)
+
+  var nodes = List<Size?>()
+  for node in 0..@goal_node() + 1 {
+    invariant nodes.size == node, @are_nodes_in(other.sequence, nodes)
+
+    nodes.push(@node_in(other, node))
+  }
+
+  nodes
 }
 
 // The number that another problem gives to a node, or none if it doesn't have that step.

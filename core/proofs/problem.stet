@@ -179,6 +179,12 @@ spec fn Problem.node_of(self, steps: [Size], node: Int) -> Int {
   if steps.get(node - 1) is some(step) { position(@sequence, step) + 1 } else { @sequence.size + 1 }
 }
 
+spec fn Problem.are_nodes_in(self, steps: [Size], nodes: [Size?]) -> Bool {
+  every node, other in nodes {
+    if other is some(found) { found <= steps.size + 1 and @node_of(steps, found) == node }
+  }
+}
+
 // A link is intact in any allowed sequence that has both of its ends.
 proof fn link_survives(
   problem: Problem,
