@@ -1,6 +1,6 @@
 // Slow and obvious versions of the spec's terms, which use only the package's types.
 
-import loosen { Condition, LoosePlan, Plan, Step }
+import loosen { Condition, Link, LoosePlan, Plan, Step }
 
 pub fn conditions(present: [Text], absent: [Text]) -> List<Condition> {
   present.map(fact => Condition { fact }) + absent.map(fact => Condition { fact, is_true: false })
@@ -90,6 +90,32 @@ pub fn fewest_pairs(plan: Plan, steps: [Int]) -> Int? {
     .filter(sequence => first_failure(plan, sequence) is none)
     .flat_map(sequence => linkings(plan, sequence).map(edges => implied_pairs(edges, steps.size)))
     .min()
+}
+
+// The link whose supplier is the step that last changed the fact in the recording, or the start.
+pub fn as_recorded(plan: Plan, link: Link) -> Link {
+  var recorded = Link { ..link, supplier: :start }, facts = copy plan.start
+  for index, step in plan.steps {
+    if link.consumer == :step(index) { break }
+    if not meets(facts, [link.condition]) { recorded.supplier = :step(index) }
+    facts = facts_after(facts, step)
+  }
+
+  recorded
+}
+
+// The pairs that such links order, when each threat stays on the side where it was recorded.
+pub fn recorded_pairs(plan: Plan, kept: [Int], links: [Link]) -> Int {
+  var edges: Edges = []
+  for link in links {
+    supplier = if link.supplier is :step(index) { index } else { -1 }
+    consumer = if link.consumer is :step(index) { index } else { plan.steps.size }
+    undoers = kept.filter(at => at != consumer and undoes(plan.steps[at], link.condition))
+    edges += undoers.map(at => if at < supplier { (at, supplier) } else { (consumer, at) })
+    edges.push((supplier, consumer))
+  }
+
+  implied_pairs(edges, plan.steps.size)
 }
 
 fn permutations(items: [Int]) -> List<List<Int>> {

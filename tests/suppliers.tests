@@ -1,6 +1,8 @@
 // The recorded suppliers stand, unless others give a strictly looser order.
 
-import loosen { Plan, Step, default_effort, explain, partial_order }
+import loosen { LoosePlan, Plan, Step, default_effort, explain, partial_order }
+import ./model
+import ./plans { random_plan }
 
 const bake = Step { name: "bake", adds: ["bread", "cake"] }
 const eat = Step { name: "eat", removes: ["bread"] }
@@ -31,4 +33,28 @@ test "a supplier does change if that loosens the order" {
   loose = partial_order(plan, effort: each(0, default_effort))
   expect loose.removed == [0] and loose.orderings.is_empty()
   expect loose.links.any(link => link.supplier == :start and link.consumer == :step(2))
+}
+
+// Returns whether the rule applied, with some step removed.
+fn expect_recorded_suppliers(plan: Plan, loose: LoosePlan) -> Bool {
+  recorded = loose.links.map(link => model.as_recorded(plan, link))
+  if recorded.any(link => link.supplier is :step(index) and loose.removed.has(index)) {
+    return false
+  }
+
+  expect loose.links == recorded
+    or loose.ordered_pairs < model.recorded_pairs(plan, loose.kept, recorded)
+  not loose.removed.is_empty()
+}
+
+test "recorded suppliers that are all kept still supply, unless the order is strictly looser" {
+  set_time_limit(120s)
+  effort = each(0, 300, 3_000, 100_000)
+  var applied = 0
+  for seed in 0..4_000 {
+    plan = random_plan(u64(seed), 3 + seed % 14, 1 + seed % 5)
+    if expect_recorded_suppliers(plan, partial_order(plan, effort)) { applied += 1 }
+  }
+
+  expect applied > 1_000
 }
