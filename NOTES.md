@@ -17,6 +17,7 @@ None.
 11. No timetable that keeps these orderings with this crew finishes before the lower bound.
 12. Durations, and which steps are unattended or marked as just in time, never change how my plan is loosened, refused or explained.
 13. Marks never change the finish, the lower bound, who does which step, or when an unmarked step runs. They never make a step start earlier.
+14. If the steps that supplied things in my recording are all kept, they still supply them, unless I get a strictly looser order.
 
 ## Other rules
 - The result may turn recorded steps round. A requirement can be supplied by a step that was recorded later, so the recorded sequence need not be one that the result allows.
@@ -29,7 +30,7 @@ None.
 - A refusal names one unmet requirement: the first in `needs`, or else the first in `needs_absent`. The goal is treated in the same way.
 - A detour is a run of steps that leaves the facts as it found them. It's removed unless one of its steps has `must_keep`. Steps on other facts may come in between.
 - If a step is recorded several times and one copy will do, the first that will do in its own place is kept. Once the steps have been loosened, a copy that's already gone isn't brought back.
-- The recorded suppliers and directions stand unless the search finds a strictly looser order, or a supplier is removed as needless.
+- A requirement's recorded supplier is the step that last changed its fact to what's needed, in the whole recording, or else the start. For rule 14, the order that those give has each threat on the side where it was recorded, and whole orders are compared. So a looser order may change other suppliers than those that it has to.
 - Each requirement has one supplier for all sequences. An order that's only safe because different steps would restore a fact in different sequences is never returned, and "loosest" doesn't count it.
 - Searching never keeps a step that `effort: 0` removes.
 - Two steps in one stage may set a fact to opposite values, if nothing relies on which of them wins. They clash, so a timetable doesn't overlap them.

@@ -51,7 +51,19 @@ fn swept(direction: Direction, plan: NumberedPlan, sequence: [Size]) -> List<Siz
   claim if result is some(shorter) { shortens(plan, shorter, sequence) }
   claim never panics
 
-  left = sweeps.steps_left(direction, plan, sequence)
+  part_with(sweeps.steps_left(direction, plan, sequence), plan, sequence)
+}
+
+// The part of a sequence that has just these steps, or none unless that's shorter and still works.
+pub fn part_with(left: BitSet, plan: NumberedPlan, sequence: [Size]) -> List<Size>? {
+  proved require plan.is_well_formed(), plan.is_carried_out_by(sequence)
+  claim if result is some(shorter) { shortens(plan, shorter, sequence) }
+  claim if result is some(shorter) {
+    every index in shorter { left.has(index) or plan.steps[index].must_keep }
+  }
+
+  claim never panics
+
   shorter = sequence.filter(index => plan.steps[index].must_keep or left.has(index))
   if shorter.size < sequence.size and works(plan, shorter) { shorter } else { none }
 }

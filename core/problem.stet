@@ -7,6 +7,7 @@
 part proofs/problem
 
 import bitset { BitSet }
+import ./needless { is_part_of }
 import ./numbered { NumberedPlan, negation, opposite, position }
 import ./order { Order, lists_each_node, max_size }
 
@@ -121,6 +122,29 @@ pub fn Problem.narrowed(self, plan: NumberedPlan, solution: Solution, shorter: [
     consumer = nodes[need.consumer] else continue
     supplier = nodes[solution.suppliers[id]] else continue
     proof link_survives(self, plan, solution, shorter, id, supplier, consumer)
+    rest.standing[Need { ..need, consumer }] = supplier
+  }
+
+  rest
+}
+
+// The problem for a working part of this one's sequence. Whichever step last changed a fact for a
+// need still supplies it, if that step is there.
+pub fn Problem.with_only(self, plan: NumberedPlan, part: [Size]) -> Problem {
+  proved require @is_of(plan), plan.is_carried_out_by(part)
+  proved require is_part_of(part, @sequence), part.size <= @sequence.size
+  claim result.is_of(plan), result.sequence == part
+  claim never panics
+
+  var rest = Problem.new(plan, part)
+  nodes = @nodes_in(rest)
+  for need in @needs {
+    invariant rest.is_of(plan), rest.sequence == part
+
+    consumer = nodes[need.consumer] else continue
+    changer = @earliest_supplier(need)
+    supplier = nodes[changer] else continue
+    proof lasts_in_a_part(self, plan, part, need, changer, supplier, consumer)
     rest.standing[Need { ..need, consumer }] = supplier
   }
 

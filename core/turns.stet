@@ -5,6 +5,7 @@
 
 part proofs/turns
 
+import bitset { BitSet }
 import ./answer
 import ./loose_plan { LoosePlan }
 import ./needless { is_needed }
@@ -55,10 +56,38 @@ fn first_turn(plan: NumberedPlan) -> Progress {
   claim result.is_settled(plan)
   claim never panics
 
-  recorded = List.filled_by(plan.steps.size, index => Size(index))
-  problem = Problem.new(plan, needless.remove(plan, recorded))
-  found = search.begin(problem, next_window: 0)
+  kept = needless.remove(plan, recording(plan))
+  (problem, found) = begin(plan, Problem.new(plan, kept), next_window: 0)
   settle(plan, problem, found)
+}
+
+fn recording(plan: NumberedPlan) -> List<Size> {
+  claim is_recording(plan, result)
+
+  List.filled_by(plan.steps.size, index => Size(index))
+}
+
+// Begins a search on the steps that are left. Removing steps opens the way to other suppliers, so
+// this goes back to the recorded ones unless the others are strictly looser. A search only ever
+// finds fewer pairs, so that stays true however far it goes.
+fn begin(plan: NumberedPlan, take problem: Problem, next_window: Size) -> (Problem, Found) {
+  proved require works_as_recorded(plan), problem.is_of(plan)
+  claim result.0.is_of(plan), result.0.is_solved_by(result.1.solution)
+  claim result.0.sequence.size <= (old problem).sequence.size
+  claim never panics
+
+  found = search.begin(problem, next_window)
+  all = recording(plan)
+  if needless.part_with(BitSet.of(problem.sequence), plan, all) is some(part) {
+    proof pigeonhole(part, index => index, problem.sequence)
+    recorded = Problem.new(plan, all).with_only(plan, part)
+    as_recorded = search.begin(recorded, next_window)
+    if as_recorded.solution.order.pairs <= found.solution.order.pairs {
+      return (recorded, as_recorded)
+    }
+  }
+
+  (problem, found)
 }
 
 // Searches up to the next checkpoint. Returns none if there's nothing left to search for.
@@ -85,9 +114,7 @@ fn Progress.next_turn(self, plan: NumberedPlan) -> Progress? {
 // Removes the steps that an order shows to be needless, until it shows none. If any go, a new
 // search begins on the rest.
 fn settle(plan: NumberedPlan, take problem: Problem, take found: Found) -> Progress {
-  proved require plan.start.size == 2 * plan.facts.size,
-    problem.is_of(plan),
-    problem.is_solved_by(found.solution)
+  proved require works_as_recorded(plan), problem.is_of(plan), problem.is_solved_by(found.solution)
   claim result.is_settled(plan)
   claim result.problem.sequence.size < (old problem).sequence.size
     or (result.problem.sequence.size == (old problem).sequence.size and result.found == old found)
@@ -103,9 +130,9 @@ fn settle(plan: NumberedPlan, take problem: Problem, take found: Found) -> Progr
     proof answer.kept_carries_it_out(loose, plan, problem, found.solution, kept)
     shorter = needless.remove(plan, kept)
     if shorter.size == kept.size { return Progress { problem, found, loose } }
-    problem = problem.narrowed(plan, found.solution, shorter)
+    rest = problem.narrowed(plan, found.solution, shorter)
 
     // Going back to the first window each time would starve the end of a large plan.
-    found = search.begin(problem, found.round.next_window)
+    (problem, found) = begin(plan, rest, found.round.next_window)
   }
 }

@@ -226,6 +226,31 @@ proof fn link_survives(
   }
 }
 
+// Leaving steps out puts no threat inside a link.
+proof fn lasts_in_a_part(
+  problem: Problem,
+  plan: NumberedPlan,
+  part: [Size],
+  need: Need,
+  changer: Size,
+  supplier: Int,
+  consumer: Int,
+) {
+  require problem.is_of(plan), is_part_of(part, problem.sequence), problem.lasts(changer, need)
+  require 0 <= supplier <= part.size + 1, 0 <= consumer <= part.size + 1
+  require problem.node_of(part, supplier) == changer,
+    problem.node_of(part, consumer) == need.consumer
+  claim supplier < consumer, node_makes(plan, part, supplier, need.condition)
+  claim every node in supplier + 1..consumer {
+    not node_makes(plan, part, node, negation(need.condition))
+  }
+
+  prove every node in supplier + 1..consumer {
+    changer < problem.node_of(part, node) < need.consumer
+      and not problem.undoes(problem.node_of(part, node), need)
+  }
+}
+
 proof fn stays_made(plan: NumberedPlan, steps: [Size], maker: Int, count: Int, condition: Size) {
   require plan.are_steps(steps),
     0 <= maker <= count <= steps.size,

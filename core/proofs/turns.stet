@@ -28,7 +28,7 @@ proof fn numbering_works(source: Plan, plan: NumberedPlan) {
 
 // Whether the answer describes the search's solution, and keeps no step that could be left out.
 spec fn Progress.is_settled(self, plan: NumberedPlan) -> Bool {
-  plan.start.size == 2 * plan.facts.size
+  works_as_recorded(plan)
     and @problem.is_of(plan)
     and @problem.is_solved_by(@found.solution)
     and answer.describes(@loose, plan, @problem, @found.solution)
