@@ -1,6 +1,9 @@
 // A recorded detour only stays if one of its steps has to be kept, or if it saves steps.
 
 import loosen { Plan, Step, default_effort, partial_order }
+import random
+import ./model
+import ./plans { interleaved, joined, random_plan }
 
 // Launches some services, stops each one, and resumes them all.
 fn restart(services: [Text]) -> Plan {
@@ -60,4 +63,81 @@ test "a detour stays if it's the shorter way to do a job" {
   effort = each(0, default_effort)
   expect partial_order(buying, effort).kept == [2]
   expect partial_order(three_launches(), effort).kept == [3, 4]
+}
+
+test "each detour has to save steps itself, and can't lean on another that does" {
+  shortcuts = each(1, 5)
+  var plan = joined([restart(["db", "web"])] + List.filled(shortcuts, buying))
+  plan.start.push("logged in")
+  for edit step in plan.steps { step.needs.push("logged in") }
+  expect partial_order(plan, effort: each(0, default_effort)).kept
+    == [0] + List.filled_by(shortcuts, n => 6 + 3 * n)
+}
+
+fn facts_before(plan: Plan, at: Size) -> Set<Text> {
+  var facts = copy plan.start
+  for step in plan.steps[..at] { facts = model.facts_after(facts, step) }
+  Set.of(facts)
+}
+
+// Steps that each change a few facts, and then one that puts them all back. Each leaves a trace for
+// that one to clear, so that none of them is part of any other detour.
+fn with_a_detour(plan: Plan, seed: u64, fact_count: Size) -> Plan {
+  var rng = random.new(~seed), changed = Set<Text>(), detour = List<Step>()
+  at = rng.below(plan.steps.size + 1)
+  facts = facts_before(plan, at)
+  traces = List.filled_by(1 + rng.below(3), n => "trace {n}")
+  for left in traces {
+    drawn = List.filled_by(1 + rng.below(2), _ => "f{rng.below(fact_count)}")
+    changed.extend(drawn)
+    (were_true, were_false) = (drawn.filter(f => facts.has(f)), drawn.filter(f => not facts.has(f)))
+    detour.push(Step { name: "wander", adds: were_false + [left], removes: were_true })
+  }
+
+  detour.push(Step {
+    name: "wander",
+    needs: traces,
+    adds: changed.intersection(facts).keys(),
+    removes: changed.difference(facts).keys() + traces,
+  })
+
+  Plan { ..plan, steps: plan.steps[..at] + detour + plan.steps[at..] }
+}
+
+// Whether any steps at all can be left out, so that the rest still run and end with the same facts.
+fn might_have_a_detour(plan: Plan) -> Bool {
+  size = plan.steps.size
+  for choice in 0..(1 << size) - 1 {
+    rest = List
+      .filled_by(size, at => at)
+      .filter(at => (choice >> at) % 2 == 1 or plan.steps[at].must_keep)
+    if rest.size == size or model.first_failure(plan, rest) is not none { continue }
+    shorter = Plan { ..plan, steps: rest.map(at => plan.steps[at]) }
+    if facts_before(shorter, rest.size) == facts_before(plan, size) { return true }
+  }
+
+  false
+}
+
+test "a detour on a plan's own facts never costs steps, and only stays if it saves some" {
+  set_time_limit(120s)
+  effort = each(0, default_effort)
+  var (gone, stayed) = (0, 0)
+  for seed in 0..6_000 {
+    work = random_plan(u64(seed), 2 + seed % 5, 2 + seed % 4)
+    if might_have_a_detour(work) { continue }
+    other = Plan { steps: List.filled(seed % 3, Step { name: "other", must_keep: true }), goal: [] }
+    plan = interleaved(with_a_detour(work, u64(seed), 2 + seed % 4), other, u64(seed))
+    kept = partial_order(plan, effort).kept
+    without_it = partial_order(work, effort).kept.size + other.steps.size
+    if kept.any(step => plan.steps[step].name == "wander") {
+      expect kept.size < without_it
+      stayed += 1
+    } else {
+      expect kept.size <= without_it
+      gone += 1
+    }
+  }
+
+  expect gone > 1_000
 }
