@@ -7,6 +7,7 @@
 import bitset { BitSet }
 import ./dead_ends { DeadEnds }
 import ./timelines { Timelines }
+import ./worklist { Worklist }
 
 // A search for a detour that ends with one step.
 type Attempt {
@@ -14,10 +15,10 @@ type Attempt {
   // The steps of later detours, which the timelines still have.
   left_out: read BitSet,
   last: Size,
-  detour: Set<Size>,
+  detour: Worklist,
   seen: BitSet,
 }
-  claim @last < @lines.sequence.size, every place in @detour { place <= @last }
+  claim @last < @lines.sequence.size, every place in @detour.places { place <= @last }
 
 // Removes some steps if any run of them can be left out, and returns their places. That the rest
 // still work isn't proved. An attempt is known by the place of its last step.
@@ -32,9 +33,16 @@ pub fn remove_from(edit lines: Timelines, edit failed: DeadEnds<Size>) -> List<S
     }
 
     if not lines.might_go(last) or left_out.has(last) or failed.has(last) { continue }
-    var attempt = Attempt { lines, left_out, last, detour: Set.of([last]), seen: BitSet.of([last]) }
+    var attempt = Attempt {
+      lines,
+      left_out,
+      last,
+      detour: Worklist.of(last),
+      seen: BitSet.of([last]),
+    }
+
     if attempt.complete() {
-      found = attempt.detour.keys()
+      found = attempt.detour.places
       failed.reopen(found)
       for place in found { left_out.add(place) }
     } else {
@@ -53,34 +61,47 @@ fn Attempt.complete(edit self) -> Bool {
   claim @last == old @last
   claim never panics
 
-  // For each wanted condition, how far back its fact's touches have been ruled out. Going on from
-  // there keeps the work in proportion to the detour.
-  var reached = Map<Size, Size>()
+  // For each condition that the detour makes, the latest step that could be relied on for it, if
+  // one has to be. Going on from there keeps the work in proportion to the detour.
+  var makers = Map<Size, Size?>()
   for done in 0..=@last {
-    invariant @last == old @last, every _, end in reached { end <= @last }
+    invariant @last == old @last, are_up_to(makers, @last)
 
-    if done >= @detour.size { break }
-    place = @detour.key_at(done)
+    place = @detour.places.get(done) else break
     if @lines.is_pinned(place) { return false }
     for condition in @lines.step(place).makes {
-      invariant @last == old @last, every _, end in reached { end <= @last }
+      invariant @last == old @last, are_up_to(makers, @last)
 
       @add_users(condition, place)
-      if not @is_wanted(condition) { continue }
-      reached[condition] =
-        @fall_back(condition, reached.get(condition) else @last) else return false
+      maker = makers.get_or_insert_by(condition, () => if @is_wanted(condition) {
+        some(@last)
+      } else {
+        none
+      })
+
+      if maker is some(gone) and @detour.has(gone) {
+        makers[condition] = @fall_back(condition, gone)
+        if makers[condition] is none and not @lines.plan.start[condition] { return false }
+      }
     }
   }
 
   true
 }
 
+spec fn are_up_to(makers: Map<Size, Size?>, last: Size) -> Bool {
+  every _, maker in makers {
+    if maker is some(place) { place <= last }
+  }
+}
+
 // Adds the steps that need a condition, if the step at `origin` brought it about for them.
 fn Attempt.add_users(edit self, condition: Size, origin: Size) {
   proved require condition < @lines.plan.start.size
 
-  if @lines.holds_before(condition, origin, edit @seen) { return }
-  for touch in @lines.after(condition, origin) {
+  (before, after) = @lines.around(condition, origin)
+  if @lines.holds_after(before, condition, edit @seen) { return }
+  for touch in after {
     if touch.place >= @last { break }
     @seen.add(touch.place)
     if touch.condition != condition { break }
@@ -92,25 +113,25 @@ fn Attempt.add_users(edit self, condition: Size, origin: Size) {
 fn Attempt.is_wanted(edit self, condition: Size) -> Bool {
   proved require condition < @lines.plan.start.size
 
-  next = @lines.after(condition, @last).first_where(touch => not @left_out.has(touch.place))
-    else return false
+  (_, after) = @lines.around(condition, @last)
+  next = after.first_where(touch => not @left_out.has(touch.place)) else return false
   @seen.add(next.place)
   next.is_need and next.condition == condition
 }
 
-// Goes back from just before `end` to a step that makes a condition and is staying, or else to the
-// start, and adds each step on the way that sets its fact. Returns the end of what's left to go
-// through, or none if the condition can't be had.
+// Goes back from just before `end` to a step that makes a condition and is staying, and adds each
+// step on the way that sets its fact. Returns that step, or none if it gets to the start.
 fn Attempt.fall_back(edit self, condition: Size, end: Size) -> Size? {
   proved require condition < @lines.plan.start.size, end <= @last
-  claim if result is some(left) { left <= end }
+  claim if result is some(maker) { maker < end }
 
-  for touch in reverse @lines.before(condition, end) {
+  (before, _) = @lines.around(condition, end)
+  for touch in reverse before {
     if touch.is_need or @left_out.has(touch.place) or @detour.has(touch.place) { continue }
     @seen.add(touch.place)
-    if touch.condition == condition { return touch.place + 1 }
+    if touch.condition == condition { return touch.place }
     @detour.add(touch.place)
   }
 
-  if @lines.plan.start[condition] { 0 } else { none }
+  none
 }

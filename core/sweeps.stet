@@ -12,8 +12,8 @@ pub type Direction = forward | backward
 type Fallout {
   // The steps that can't run.
   stuck: BitSet = BitSet.new(),
-  // Each place and fact where a step will set the fact, and find it with another value than before.
-  surprised: Set<(Size, Size)> = Set(),
+  // For a fact, the next step that will set it, and find it with another value than before.
+  surprised: Map<Size, Size> = Map(),
   seen: BitSet,
 }
 
@@ -85,7 +85,7 @@ fn lost_with(lines: Timelines, first: Size, edit failed: DeadEnds<Loss>) -> List
 
   var fallout = Fallout { seen: BitSet.of([first]) }
   if not fallout.add(lines, first) { return none }
-  loss = (fallout.stuck.list(), fallout.surprised.keys())
+  loss = (fallout.stuck.list(), fallout.surprised.map((fact, place) => (fact, place)))
   if failed.has(loss) { return none }
 
   var lost: List<Size> = [first], place = first
@@ -113,12 +113,14 @@ fn Fallout.add(edit self, lines: Timelines, place: Size) -> Bool {
 
   for condition in lines.step(place).makes {
     fact: Size = condition / 2
-    holds_anyway = lines.holds_before(condition, place, edit @seen) != @surprised.has((place, fact))
+    (before, after) = lines.around(condition, place)
+    holds_anyway =
+      lines.holds_after(before, condition, edit @seen) != (@surprised.get(fact) == place)
     if holds_anyway { continue }
-    for touch in lines.after(condition, place) {
+    for touch in after {
       @seen.add(touch.place)
       if not touch.is_need {
-        @surprised.add((touch.place, fact))
+        @surprised[fact] = touch.place
         break
       }
 

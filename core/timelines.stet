@@ -63,27 +63,23 @@ pub fn Timelines.step(self, place: Size) -> read NumberedStep {
   @plan.steps[@sequence[place]]
 }
 
-// The touches of a condition's fact by the steps before a place.
-pub fn Timelines.before(self, condition: Size, place: Size) -> [Touch] {
+// The touches of a condition's fact by the steps before a place, and by those after it.
+pub fn Timelines.around(self, condition: Size, place: Size) -> ([Touch], [Touch]) {
   proved require condition < @plan.start.size
-  claim every touch in result { touch.place < place }
+  claim every touch in result.0 { touch.place < place }
 
   all = @touches[condition / 2]
-  all[..all.partition_point(touch => touch.place < place)]
+  from = all.partition_point(touch => touch.place < place)
+  rest = all[from..]
+  (all[..from], rest[rest.find_where(touch => touch.place > place) else rest.size..])
 }
 
-pub fn Timelines.after(self, condition: Size, place: Size) -> [Touch] {
+// Whether a condition holds after some of its fact's first touches. This adds the step that shows
+// the answer to `seen`.
+pub fn Timelines.holds_after(self, touches: [Touch], condition: Size, edit seen: BitSet) -> Bool {
   proved require condition < @plan.start.size
 
-  all = @touches[condition / 2]
-  all[all.partition_point(touch => touch.place <= place)..]
-}
-
-// This adds the step that shows the answer to `seen`.
-pub fn Timelines.holds_before(self, condition: Size, place: Size, edit seen: BitSet) -> Bool {
-  proved require condition < @plan.start.size
-
-  previous = @before(condition, place).last() else return @plan.start[condition]
+  previous = touches.last() else return @plan.start[condition]
   seen.add(previous.place)
   previous.condition == condition
 }
@@ -124,8 +120,8 @@ fn Timelines.alone_supplies(self, place: Size, condition: Size) -> Bool {
   proved require condition < @plan.start.size
 
   // Nothing earlier can supply it once a pinned step has needed or made its opposite.
-  earlier = @before(condition, place)
-    .last_where(touch => touch.condition == condition or @is_pinned(touch.place))
+  (before, after) = @around(condition, place)
+  earlier = before.last_where(touch => touch.condition == condition or @is_pinned(touch.place))
   could_hold = if earlier is some(touch) {
     touch.condition == condition
   } else {
@@ -134,7 +130,7 @@ fn Timelines.alone_supplies(self, place: Size, condition: Size) -> Bool {
 
   if could_hold { return false }
 
-  for touch in @after(condition, place) {
+  for touch in after {
     if not touch.is_need { break }
     if @is_pinned(touch.place) { return true }
   }
