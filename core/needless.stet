@@ -134,7 +134,7 @@ fn with_first_copies(plan: NumberedPlan, sequence: [Size], swept: [Size]) -> Lis
   claim shortens(plan, result, sequence)
 
   repeats = sequence.sorted()
-    .group_by(index => plan.steps[index])
+    .group_by(index => in_standard_form(plan.steps[index]))
     .values()
     .filter(copies => copies.size > 1)
   var kept = copy swept
@@ -149,6 +149,11 @@ fn with_first_copies(plan: NumberedPlan, sequence: [Size], swept: [Size]) -> Lis
 
     if total(kept) >= before { return kept }
   }
+}
+
+// Copies may list their facts in any order.
+fn in_standard_form(step: NumberedStep) -> NumberedStep {
+  NumberedStep { ..step, needs: step.needs.sorted(), makes: step.makes.sorted() }
 }
 
 fn total(indexes: [Size]) -> i128 { indexes.sum(index => i128(index)) }
