@@ -7,6 +7,9 @@ part proofs/needless
 
 import bitset { BitSet }
 import ./numbered { NumberedPlan, NumberedStep, negation, opposite, position }
+import ./order { max_size }
+import ./round_trips
+import ./shortcuts
 import ./sweeps { Direction }
 
 pub spec fn shortens(plan: NumberedPlan, shorter: [Size], sequence: [Size]) -> Bool {
@@ -43,6 +46,29 @@ pub fn remove(plan: NumberedPlan, sequence: [Size]) -> List<Size> {
   }
 
   with_first_copies(plan, sequence, shorter)
+}
+
+// Like `remove`, but takes the recorded detours out first, so that no sweep can drop a step and
+// leave a detour to do its work. Returns none if there are none.
+pub fn remove_detours_first(plan: NumberedPlan, recorded: [Size]) -> List<Size>? {
+  proved require plan.is_well_formed(), plan.is_carried_out_by(recorded)
+  claim if result is some(direct) { shortens(plan, direct, recorded) }
+  claim never panics
+
+  rest = try part_with(round_trips.steps_left(plan, recorded), plan, recorded)
+  with_first_copies(plan, recorded, remove(plan, rest))
+}
+
+// Brings back the detours that are a shorter way to do something than `direct` has. Returns none if
+// there are none.
+pub fn with_shortcuts(plan: NumberedPlan, recorded: [Size], direct: [Size]) -> List<Size>? {
+  proved require plan.is_well_formed(), plan.is_carried_out_by(recorded)
+  proved require plan.steps.size <= max_size, plan.are_steps(direct)
+  claim if result is some(shorter) { shortens(plan, shorter, recorded) }
+  claim never panics
+
+  shorter = try part_with(shortcuts.taken(plan, direct, remove(plan, recorded)), plan, recorded)
+  if shorter.size < direct.size { with_first_copies(plan, recorded, shorter) } else { none }
 }
 
 // Returns none if the sweeps remove nothing.

@@ -30,8 +30,6 @@ pub fn steps_left(direction: Direction, plan: NumberedPlan, sequence: [Size]) ->
   var lines = Timelines.new(plan, sequence)
   var failed_sweeps = DeadEnds<Loss>.new(), failed_detours = DeadEnds<Size>.new()
   for _ in sequence {
-    invariant lines.sequence == sequence
-
     swept = sweep(direction, edit lines, edit failed_sweeps)
     failed_detours.reopen(swept)
     lines.pin_steps()
@@ -42,12 +40,7 @@ pub fn steps_left(direction: Direction, plan: NumberedPlan, sequence: [Size]) ->
     if swept.is_empty() and bypassed.is_empty() { break }
   }
 
-  var left = BitSet.new()
-  for place, index in sequence {
-    if not lines.removed.has(place) { left.add(index) }
-  }
-
-  left
+  lines.steps_left()
 }
 
 // Returns the places of the steps that it removes.

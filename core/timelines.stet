@@ -12,7 +12,7 @@ pub data Touch { place: Size, condition: Size, is_need: Bool }
 pub type Timelines {
   pub readonly plan: read NumberedPlan,
   pub readonly sequence: [Size],
-  pub readonly removed: BitSet = BitSet.new(),
+  removed: BitSet = BitSet.new(),
   pinned: BitSet = BitSet.new(),
   // For each fact, the touches of the steps that are left, in order.
   touches: List<List<Touch>>,
@@ -61,6 +61,16 @@ pub fn Timelines.step(self, place: Size) -> read NumberedStep {
   claim never panics
 
   @plan.steps[@sequence[place]]
+}
+
+// The plan's index for each step that hasn't been removed.
+pub fn Timelines.steps_left(self) -> BitSet {
+  var left = BitSet.new()
+  for place, index in @sequence {
+    if not @removed.has(place) { left.add(index) }
+  }
+
+  left
 }
 
 // The touches of a condition's fact by the steps before a place, and by those after it.

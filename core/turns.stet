@@ -56,7 +56,22 @@ fn first_turn(plan: NumberedPlan) -> Progress {
   claim result.is_settled(plan)
   claim never panics
 
-  kept = needless.remove(plan, recording(plan))
+  recorded = recording(plan)
+  direct = needless.remove_detours_first(plan, recorded)
+    else return first_turn_with(plan, needless.remove(plan, recorded))
+  plain = first_turn_with(plan, direct)
+
+  // A detour only stays if it still saves steps once both ways have been loosened.
+  shorter = needless.with_shortcuts(plan, recorded, direct) else return plain
+  with_detours = first_turn_with(plan, shorter)
+  if with_detours.loose.kept.size < plain.loose.kept.size { with_detours } else { plain }
+}
+
+fn first_turn_with(plan: NumberedPlan, kept: [Size]) -> Progress {
+  proved require works_as_recorded(plan), plan.is_carried_out_by(kept), kept.size <= plan.steps.size
+  claim result.is_settled(plan)
+  claim never panics
+
   (problem, found) = begin(plan, Problem.new(plan, kept), next_window: 0)
   settle(plan, problem, found)
 }

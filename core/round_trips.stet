@@ -1,0 +1,179 @@
+// Finds the detours that were recorded: runs of steps that leave every fact as they found it, with
+// any steps on other facts in between. They're called round trips here, since detours.stet goes by
+// just the facts that are wanted afterward.
+
+import bitset { BitSet }
+import ./dead_ends { DeadEnds }
+import ./numbered { NumberedPlan, opposite }
+import ./timelines { Timelines }
+import ./worklist { Worklist }
+
+// A search for a round trip that ends with one step.
+type Attempt { lines: read Timelines, last: Size, trip: Worklist, seen: BitSet }
+  claim @last < @lines.sequence.size, every place in @trip.places { place <= @last }
+
+// For each place, the conditions that its step makes and that didn't already hold. Removing a round
+// trip doesn't alter any other step's.
+type Changes = List<List<Size>>
+
+// Once a trip has this many steps, as many of its facts are used to test whether it's hopeless.
+const sample_size = 32
+
+// The steps of a working sequence that are left when all its round trips are out. Of two that
+// overlap, the one that ends later goes. It isn't proved that the rest work, so the caller checks.
+pub fn steps_left(plan: NumberedPlan, sequence: [Size]) -> BitSet {
+  proved require plan.is_well_formed(), plan.are_steps(sequence)
+  claim never panics
+
+  var lines = Timelines.new(plan, sequence), failed = DeadEnds<Size>.new()
+  var changes = changes_in(lines)
+  for _ in sequence {
+    invariant are_changes_for(lines, changes)
+
+    if not remove_some(edit lines, edit changes, edit failed) { break }
+  }
+
+  lines.steps_left()
+}
+
+spec fn are_changes_for(lines: Timelines, changes: Changes) -> Bool {
+  changes.size == lines.sequence.size and every made in changes {
+    every condition in made { condition < lines.plan.start.size }
+  }
+}
+
+fn changes_in(lines: Timelines) -> Changes {
+  claim are_changes_for(lines, result)
+  claim never panics
+
+  var changes: Changes = [], holds = copy lines.plan.start
+  for place in 0..lines.sequence.size {
+    invariant changes.size == place
+
+    makes = lines.step(place).makes
+    changes.push(makes.filter(condition => not holds[condition]))
+    for condition in makes {
+      holds[condition] = true
+      holds[opposite(condition)] = false
+    }
+  }
+
+  changes
+}
+
+fn remove_some(edit lines: Timelines, edit changes: Changes, edit failed: DeadEnds<Size>) -> Bool {
+  proved require are_changes_for(lines, changes)
+  claim are_changes_for(lines, changes)
+  claim never panics
+
+  var has_removed = false
+  for last in reverse 0..lines.sequence.size {
+    invariant lines.sequence == old lines.sequence, are_changes_for(lines, changes)
+
+    if not lines.might_go(last) or failed.has(last) { continue }
+    var attempt = Attempt { lines, last, trip: Worklist.of(last), seen: BitSet.of([last]) }
+    if attempt.complete(edit changes) {
+      found = attempt.trip.places
+      for place in found { lines.remove(place) }
+      failed.reopen(found)
+      has_removed = true
+    } else {
+      failed.add(last, attempt.seen)
+    }
+  }
+
+  has_removed
+}
+
+// Adds the earlier steps that the trip has to have. Returns false if there's no such trip.
+fn Attempt.complete(edit self, edit changes: Changes) -> Bool {
+  proved require are_changes_for(@lines, changes)
+  claim @last == old @last, are_changes_for(@lines, changes)
+  claim never panics
+
+  // For each condition that the trip brings about, the place from which it has every step that
+  // touches that fact.
+  var reached = Map<Size, Size>()
+  for done in 0..=@last {
+    invariant @last == old @last, are_changes_for(@lines, changes), @has_reached(reached)
+
+    place = @trip.places.get(done) else break
+    if done == sample_size and not @were_ever_as_they_end(reached.keys().first_items(sample_size)) {
+      return false
+    }
+
+    for at in 0..changes[place].size {
+      invariant @last == old @last, @has_reached(reached)
+
+      condition = changes[place][at]
+      end = reached.get(condition) else (@last + 1)
+      if end <= place { continue }
+      reached[condition] = @take_in(condition, place, end) else {
+        // Thousands of attempts may reach one large step, and they tend to fail at the same fact.
+        changes[place].swap(0, at)
+        return false
+      }
+    }
+  }
+
+  true
+}
+
+spec fn Attempt.has_reached(self, reached: Map<Size, Size>) -> Bool {
+  every condition, end in reached { condition < @lines.plan.start.size and end <= @last + 1 }
+}
+
+// Adds the steps before `end` that touch a condition's fact, from when it was last as it ends
+// before a change at `place`. Returns how far back that is, or none if it never was or one has to
+// stay.
+fn Attempt.take_in(edit self, condition: Size, place: Size, end: Size) -> Size? {
+  proved require condition < @lines.plan.start.size, end <= @last + 1
+  claim if result is some(first) { first <= place }
+
+  first = try @last_as_it_ends(condition, place)
+  (before, _) = @lines.around(condition, end)
+  for touch in reverse before {
+    if touch.place < first { break }
+    if @lines.is_pinned(touch.place) { return none }
+    @seen.add(touch.place)
+    @trip.add(touch.place)
+  }
+
+  first
+}
+
+// The latest place, up to `end`, that finds a condition's fact as the trip's last step leaves it.
+fn Attempt.last_as_it_ends(edit self, condition: Size, end: Size) -> Size? {
+  proved require condition < @lines.plan.start.size
+  claim if result is some(place) { place <= end }
+
+  holds = @lines.holds_after(@lines.around(condition, @last + 1).0, condition, edit @seen)
+  var place = end
+  for touch in reverse @lines.around(condition, end).0 {
+    @seen.add(touch.place)
+    if (touch.condition == condition) == holds { return place }
+    place = touch.place
+  }
+
+  if @lines.plan.start[condition] == holds { place } else { none }
+}
+
+// Whether some step finds all these conditions' facts as the last one leaves them. In a tangled
+// plan they seldom are, and without this test each attempt would take in every earlier step.
+fn Attempt.were_ever_as_they_end(edit self, conditions: [Size]) -> Bool {
+  proved require every condition in conditions { condition < @lines.plan.start.size }
+
+  var place = @last
+  loop {
+    decreases place
+
+    tried = place
+    for condition in conditions {
+      invariant place <= tried
+
+      place = @last_as_it_ends(condition, place) else return false
+    }
+
+    if place == tried { return true }
+  }
+}
