@@ -74,6 +74,20 @@ test "each detour has to save steps itself, and can't lean on another that does"
     == [0] + List.filled_by(shortcuts, n => 6 + 3 * n)
 }
 
+test "a detour goes if turning other steps round saves as many" {
+  plan = Plan {
+    steps: [
+      Step { name: "saw", adds: ["planks", "dust"] },
+      Step { name: "sweep", adds: ["swept"], removes: ["dust"] },
+      Step { name: "buy planks", adds: ["planks"] },
+      Step { name: "sand", needs_absent: ["dust"], adds: ["sanded", "dust"] },
+    ],
+    goal: ["planks", "sanded"],
+  }
+
+  expect partial_order(plan).kept == [3, 0]
+}
+
 fn facts_before(plan: Plan, at: Size) -> Set<Text> {
   var facts = copy plan.start
   for step in plan.steps[..at] { facts = model.facts_after(facts, step) }
@@ -122,7 +136,7 @@ fn might_have_a_detour(plan: Plan) -> Bool {
 test "a detour on a plan's own facts never costs steps, and only stays if it saves some" {
   set_time_limit(120s)
   effort = each(0, default_effort)
-  var (gone, stayed) = (0, 0)
+  var gone = 0
   for seed in 0..6_000 {
     work = random_plan(u64(seed), 2 + seed % 5, 2 + seed % 4)
     if might_have_a_detour(work) { continue }
@@ -132,7 +146,6 @@ test "a detour on a plan's own facts never costs steps, and only stays if it sav
     without_it = partial_order(work, effort).kept.size + other.steps.size
     if kept.any(step => plan.steps[step].name == "wander") {
       expect kept.size < without_it
-      stayed += 1
     } else {
       expect kept.size <= without_it
       gone += 1
