@@ -16,6 +16,9 @@ import ./problem { Problem }
 import ./promises
 import ./search { Found }
 
+// Enough to finish the search of most small plans, in under a millisecond.
+const trial_effort = 100_000
+
 // The steps that are left, the search on those, and the answer if no more turns are taken.
 type Progress { problem: Problem, found: Found, loose: LoosePlan }
 
@@ -35,8 +38,18 @@ pub fn propose(source: Plan, effort: Size) -> LoosePlan {
 
   plan = NumberedPlan.of(source)
   proof numbering_works(source, plan)
-  var progress = first_turn(plan)
-  spec first = progress
+  progress = first_turn(plan).take_turns(plan, effort)
+  proof settled_keeps_promises(source, plan, progress)
+  progress.loose
+}
+
+fn Progress.take_turns(take self, plan: NumberedPlan, effort: Size) -> Progress {
+  proved require @is_settled(plan)
+  claim result.is_settled(plan), result.loose == last_turn(plan, old self, effort).loose
+  claim never panics
+
+  spec first = self
+  var progress = self
   while progress.found.next_checkpoint() <= effort {
     // Any turn's answer is fit to return.
     invariant progress.is_settled(plan)
@@ -46,11 +59,11 @@ pub fn propose(source: Plan, effort: Size) -> LoosePlan {
     progress = progress.next_turn(plan) else break
   }
 
-  proof settled_keeps_promises(source, plan, progress)
-  progress.loose
+  progress
 }
 
-// This turn has no search, so that no effort goes on steps that are about to be removed.
+// This turn's answer has had no search, so that no effort goes on steps that are about to be
+// removed.
 fn first_turn(plan: NumberedPlan) -> Progress {
   proved require works_as_recorded(plan)
   claim result.is_settled(plan)
@@ -60,11 +73,23 @@ fn first_turn(plan: NumberedPlan) -> Progress {
   direct = needless.remove_detours_first(plan, recorded)
     else return first_turn_with(plan, needless.remove(plan, recorded))
   plain = first_turn_with(plan, direct)
-
-  // A detour only stays if it still saves steps once both ways have been loosened.
   shorter = needless.with_shortcuts(plan, recorded, direct) else return plain
   with_detours = first_turn_with(plan, shorter)
-  if with_detours.loose.kept.size < plain.loose.kept.size { with_detours } else { plain }
+  if with_detours.saves_steps_over(plain, plan) { with_detours } else { plain }
+}
+
+// A search may find that the other way needs no more steps after all. Changing to it then could add
+// ordered pairs, which more effort must never do, so a short search on each settles it beforehand.
+fn Progress.saves_steps_over(self, other: Progress, plan: NumberedPlan) -> Bool {
+  proved require @is_settled(plan), other.is_settled(plan)
+  claim never panics
+
+  if @loose.kept.size >= other.loose.kept.size { return false }
+
+  // A search that's cut short shows too little to give up a shorter answer for.
+  rival = (copy other).take_turns(plan, trial_effort)
+  not rival.found.is_loosest
+    or (copy self).take_turns(plan, trial_effort).loose.kept.size < rival.loose.kept.size
 }
 
 fn first_turn_with(plan: NumberedPlan, kept: [Size]) -> Progress {
