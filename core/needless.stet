@@ -63,11 +63,12 @@ pub fn remove_detours_first(plan: NumberedPlan, recorded: [Size]) -> List<Size>?
 // there are none.
 pub fn with_shortcuts(plan: NumberedPlan, recorded: [Size], direct: [Size]) -> List<Size>? {
   proved require plan.is_well_formed(), plan.is_carried_out_by(recorded)
-  proved require plan.steps.size <= max_size, plan.are_steps(direct)
+  proved require plan.steps.size <= max_size
   claim if result is some(shorter) { shortens(plan, shorter, recorded) }
   claim never panics
 
-  shorter = try part_with(shortcuts.taken(plan, direct, remove(plan, recorded)), plan, recorded)
+  best = shortcuts.taken(plan, BitSet.of(direct), BitSet.of(remove(plan, recorded)))
+  shorter = try part_with(best, plan, recorded)
   if shorter.size < direct.size { with_first_copies(plan, recorded, shorter) } else { none }
 }
 

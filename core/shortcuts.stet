@@ -1,25 +1,29 @@
 // Takes the best of two ways to shorten one sequence.
 //
-// The steps that only one way has fall into groups, such that no group sets a fact that another
-// sets or needs. Each fact then goes just as it does in one of the two ways, whichever is chosen
-// for each group, so every choice works.
+// The steps that only one way has are disputed. They fall into groups, such that whether a
+// requirement is met depends on just one group. So either way can be chosen for each.
 
 import bitset { BitSet }
 import graph { UnionFind }
-import ./numbered { NumberedPlan }
+import ./numbered { NumberedPlan, opposite }
 import ./order { max_size }
 
-// The steps of `usual`, but with those of `other` in each group where that has strictly fewer. It
-// isn't proved that they work, so the caller checks.
-pub fn taken(plan: NumberedPlan, usual: [Size], other: [Size]) -> BitSet {
-  proved require plan.steps.size <= max_size, plan.are_steps(usual), plan.are_steps(other)
+// The steps of `usual`, but with those of `other` in each group where that has strictly fewer. Both
+// run as they were recorded. It isn't proved that the result works, so the caller checks.
+pub fn taken(plan: NumberedPlan, usual: BitSet, other: BitSet) -> BitSet {
+  proved require plan.is_well_formed(), plan.steps.size <= max_size
   claim never panics
 
-  (in_usual, in_other) = (BitSet.of(usual), BitSet.of(other))
-  disputed = (usual + other).filter(index => in_usual.has(index) != in_other.has(index))
-  var chosen = copy in_usual
-  for group in groups_of(plan, disputed) {
-    if 2 * group.count(index => in_other.has(index)) < group.size {
+  var groups = groups_of(plan, usual, other), members = Map<Size, List<Size>>()
+  for index in 0..plan.steps.size {
+    if usual.has(index) != other.has(index) {
+      members.get_or_insert(groups.find(index), []).push(index)
+    }
+  }
+
+  var chosen = copy usual
+  for _, group in members {
+    if group.count(index => other.has(index)) < group.count(index => usual.has(index)) {
       chosen.toggle_all(BitSet.of(group))
     }
   }
@@ -27,26 +31,49 @@ pub fn taken(plan: NumberedPlan, usual: [Size], other: [Size]) -> BitSet {
   chosen
 }
 
-fn groups_of(plan: NumberedPlan, steps: [Size]) -> List<List<Size>> {
-  proved require plan.steps.size <= max_size, every index in steps { index < plan.steps.size }
+type Index = Size where it < max_size
+
+fn groups_of(plan: NumberedPlan, usual: BitSet, other: BitSet) -> UnionFind {
+  proved require plan.is_well_formed(), plan.steps.size <= max_size
   claim never panics
 
-  // For each fact that some of the steps set, one that does.
-  var setters = Map<Size, Size>()
-  for index in steps {
-    invariant every _, setter in setters { setter < max_size }
+  // What the undisputed steps have left, and for each fact, the others that may have changed it
+  // since.
+  var holds = copy plan.start, changers = Map<Size, List<Index>>(), groups = UnionFind.new()
+  for index, step in plan.steps {
+    if not usual.has(index) and not other.has(index) { continue }
+    is_disputed = usual.has(index) != other.has(index)
+    for condition in step.needs {
+      changer = join_changers(condition, edit changers, edit groups) else continue
+      if is_disputed { _ = groups.union(index, changer) }
+    }
 
-    for condition in plan.steps[index].makes { setters[condition / 2] = index }
-  }
-
-  var groups = UnionFind.new()
-  for index in steps {
-    for condition in plan.steps[index].needs + plan.steps[index].makes {
-      if setters.get(condition / 2) is some(setter) { _ = groups.union(index, setter) }
+    for condition in step.makes {
+      if not is_disputed {
+        changers.swap_remove(condition / 2)
+        holds[condition] = true
+        holds[opposite(condition)] = false
+      } else if not holds[condition] or changers.has(condition / 2) {
+        changers.get_or_insert(condition / 2, []).push(index)
+      }
     }
   }
 
-  var members = Map<Size, List<Size>>()
-  for index in steps { members.get_or_insert(groups.find(index), []).push(index) }
-  members.values()
+  for condition in plan.goal { _ = join_changers(condition, edit changers, edit groups) }
+  groups
+}
+
+// Puts the steps that decide a requirement in one group, and returns one to stand for them all.
+fn join_changers(
+  condition: Size,
+  edit changers: Map<Size, List<Index>>,
+  edit groups: UnionFind,
+) -> Index? {
+  claim never panics
+
+  edit steps = changers.get(condition / 2) else return none
+  first = try steps.first()
+  for index in steps { _ = groups.union(first, index) }
+  steps.truncate(1)
+  first
 }

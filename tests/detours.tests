@@ -69,7 +69,11 @@ test "each detour has to save steps itself, and can't lean on another that does"
   shortcuts = each(1, 5)
   var plan = joined([restart(["db", "web"])] + List.filled(shortcuts, buying))
   plan.start.push("logged in")
-  for edit step in plan.steps { step.needs.push("logged in") }
+  for edit step in plan.steps {
+    step.needs.push("logged in")
+    step.adds += ["logged in", "log written"]
+  }
+
   expect partial_order(plan, effort: each(0, default_effort)).kept
     == [0] + List.filled_by(shortcuts, n => 6 + 3 * n)
 }
