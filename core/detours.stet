@@ -69,10 +69,10 @@ fn Attempt.complete(edit self) -> Bool {
 
     place = @detour.places.get(done) else break
     if @lines.is_pinned(place) { return false }
-    for condition in @lines.step(place).makes {
+    for slot, condition in @lines.step(place).makes {
       invariant @last == old @last, are_up_to(makers, @last)
 
-      @add_users(condition, place)
+      @add_users(place, slot)
       maker = makers.get_or_insert_by(condition, () => if @is_wanted(condition) {
         some(@last)
       } else {
@@ -96,10 +96,11 @@ spec fn are_up_to(makers: Map<Size, Size?>, last: Size) -> Bool {
 }
 
 // Adds the steps that need a condition, if the step at `origin` brought it about for them.
-fn Attempt.add_users(edit self, condition: Size, origin: Size) {
-  proved require condition < @lines.plan.start.size
+fn Attempt.add_users(edit self, origin: Size, slot: Size) {
+  proved require origin <= @last, slot < @lines.step(origin).makes.size
 
-  (before, after) = @lines.around(condition, origin)
+  condition = @lines.step(origin).makes[slot]
+  (before, after) = @lines.around_making(origin, slot)
   if @lines.holds_after(before, condition, edit @seen) { return }
   for touch in after {
     if touch.place >= @last { break }

@@ -104,9 +104,9 @@ fn Fallout.add(edit self, lines: Timelines, place: Size) -> Bool {
   claim @is_within(lines)
   claim never panics
 
-  for condition in lines.step(place).makes {
+  for slot, condition in lines.step(place).makes {
     fact: Size = condition / 2
-    (before, after) = lines.around(condition, place)
+    (before, after) = lines.around_making(place, slot)
     holds_anyway =
       lines.holds_after(before, condition, edit @seen) != (@surprised.get(fact) == place)
     if holds_anyway { continue }

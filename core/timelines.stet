@@ -6,8 +6,9 @@
 import bitset { BitSet }
 import ./numbered { NumberedPlan, NumberedStep }
 
-// A step needs or makes a condition. Either way, the condition holds just afterward.
-pub data Touch { place: Size, condition: Size, is_need: Bool }
+// A step needs or makes a condition. Either way, the condition holds just afterward. `slot` is
+// where the step lists it.
+pub data Touch { place: Size, condition: Size, is_need: Bool, slot: Size }
 
 pub type Timelines {
   pub readonly plan: read NumberedPlan,
@@ -16,14 +17,35 @@ pub type Timelines {
   pinned: BitSet = BitSet.new(),
   // For each fact, the touches of the steps that are left, in order.
   touches: List<List<Touch>>,
+  // For each place and each condition that its step makes, where that touch is among its fact's.
+  spots: List<List<Size>>,
 }
   claim @plan.is_well_formed(), @plan.are_steps(@sequence), @plan.start.size <= 2 * @touches.size
   claim every all in @touches { are_in_order(all, @sequence.size) }
+  claim every all in @touches { have_slots(@plan, @sequence, all) }
+  claim has_each_slot(@plan, @sequence, @spots)
 
 spec fn are_in_order(touches: [Touch], last_place: Int) -> Bool {
   every later, touch in touches {
     touch.place <= last_place and every at in 0..later { touches[at].place <= touch.place }
   }
+}
+
+spec fn slot_count(plan: NumberedPlan, sequence: [Size], place: Int) -> Int {
+  index = sequence.get(place) else return 0
+  step = plan.steps.get(index) else return 0
+  step.makes.size
+}
+
+spec fn have_slots(plan: NumberedPlan, sequence: [Size], touches: [Touch]) -> Bool {
+  every touch in touches {
+    touch.is_need or touch.slot < slot_count(plan, sequence, touch.place)
+  }
+}
+
+spec fn has_each_slot(plan: NumberedPlan, sequence: [Size], spots: [List<Size>]) -> Bool {
+  spots.size == sequence.size
+    and every place, own in spots { own.size == slot_count(plan, sequence, place) }
 }
 
 pub fn Timelines.new(plan: NumberedPlan, sequence: [Size]) -> Timelines {
@@ -33,14 +55,16 @@ pub fn Timelines.new(plan: NumberedPlan, sequence: [Size]) -> Timelines {
 
   var touches = List.filled(plan.start.size.ceil_div(2), List<Touch>())
   for place, index in sequence {
-    invariant every all in touches { are_in_order(all, place) }
+    invariant every all in touches { are_in_order(all, place) and have_slots(plan, sequence, all) }
 
     add_touches(edit touches, place, plan.steps[index].needs, is_need: true)
     add_touches(edit touches, place, plan.steps[index].makes, is_need: false)
   }
 
   add_touches(edit touches, sequence.size, plan.goal, is_need: true)
-  var lines = Timelines { plan, sequence, touches }
+  spots = sequence.map(index => List.filled(plan.steps[index].makes.size, Size(0)))
+  var lines = Timelines { plan, sequence, touches, spots }
+  for fact in 0..lines.touches.size { lines.note_spots(fact, from: 0) }
   lines.pin_steps()
   lines
 }
@@ -49,9 +73,26 @@ fn add_touches(edit touches: [List<Touch>], place: Size, conditions: [Size], is_
   proved require every condition in conditions { condition < 2 * touches.size }
   proved require every all in touches { are_in_order(all, place) }
   claim every all in touches { are_in_order(all, place) }
+  claim every fact, all in touches {
+    every touch in all {
+      (old touches)[fact].has(touch)
+        or (touch.place == place and touch.is_need == is_need and touch.slot < conditions.size)
+    }
+  }
 
-  for condition in conditions {
-    touches[condition / 2].push(Touch { place, condition, is_need })
+  for slot, condition in conditions {
+    touches[condition / 2].push(Touch { place, condition, is_need, slot })
+  }
+}
+
+fn Timelines.note_spots(edit self, fact: Size, from: Size) {
+  proved require fact < @touches.size
+  claim never panics
+
+  all = @touches[fact]
+  for at in from..all.size {
+    Touch { place, is_need, slot, .. } = all[at]
+    if not is_need { @spots[place][slot] = at }
   }
 }
 
@@ -82,6 +123,19 @@ pub fn Timelines.around(self, condition: Size, place: Size) -> ([Touch], [Touch]
   from = all.partition_point(touch => touch.place < place)
   rest = all[from..]
   (all[..from], rest[rest.find_where(touch => touch.place > place) else rest.size..])
+}
+
+// The touches of a fact before and after a step makes one of its conditions. This is the inner loop
+// of an attempt that spreads far, so it avoids the search that `around` makes.
+pub fn Timelines.around_making(self, place: Size, slot: Size) -> ([Touch], [Touch]) {
+  proved require place < @sequence.size, slot < @step(place).makes.size
+  claim never panics
+
+  condition = @step(place).makes[slot]
+  (all, at) = (@touches[condition / 2][..], @spots[place][slot])
+
+  // A removed step's spots are out of date.
+  if all.get(at)?.place == place { (all[..at], all[at + 1..]) } else { @around(condition, place) }
 }
 
 // Whether a condition holds after some of its fact's first touches. This adds the step that shows
@@ -159,5 +213,6 @@ pub fn Timelines.remove(edit self, place: Size) {
     edit all = @touches[condition / 2]
     from = all.partition_point(touch => touch.place < place)
     all.remove_range(from, from + all[from..].partition_point(touch => touch.place == place))
+    @note_spots(condition / 2, from)
   }
 }
