@@ -114,15 +114,17 @@ A `TimetableRefusal` is the first of these that applies:
 A timetable's time and memory grow with the square of the plan's size. The plans in bench/ took up to 2 s at 10,000 steps, and up to 20 or 40 s at 30,000, depending on the machine. With every step marked, they took up to 3 s and 65 s.
 
 ## Effort and size
-Finding the loosest order is NP-hard, so `partial_order(plan, effort: n)` limits the search, and returns the best order found. Effort counts work and not time, so results repeat. `default_effort` is a second or two for each search, and 0 loosens the plan with no search. A looser order can show that more steps are needless, and then the search starts again with the full effort. That has taken about 2 s in all at 200 steps, 10 s at 2,000, and 150 s for 10,000 of which 2,000 were needless.
+Finding the loosest order is NP-hard, so `partial_order(plan, effort: n)` limits the search, and returns the best order found. Effort counts work and not time, so results repeat. `default_effort` is a second or two for each search, and 0 returns an order that has had no search. A looser order can show that more steps are needless, and then the search starts again with the full effort. That has taken about 2 s in all at 200 steps, 10 s at 2,000, and 150 s for 10,000 of which 2,000 were needless.
 
 More effort never gives a worse answer, which is one with more steps, or as many and more ordered pairs. A plan's search always takes the same path, and effort only says how far to go. It stops at the last checkpoint that the effort covers, and those are `default_effort` halved or doubled any number of times. A larger plan's first checkpoint comes later: about 30,000 at 100 steps, 31 million at 1,000, and `default_effort` from about 3,200. Any less effort is the same as 0.
 
-Steps are removed greedily, so a shorter plan may exist. A step that's only needless once others are moved may stay: "bake, toast, earn, buy bread (`must_keep`)" keeps the baking, though the bought bread could be toasted.
+A detour is a run of steps that leaves the facts as it found them. Those are taken out first, and one only stays if it has a `must_keep` step or is a shorter way to do a job. That choice is the same at every effort, and may take a short search of its own. Other steps are removed greedily, so a shorter plan may exist. A step that's only needless once others are moved may stay: "bake, toast, earn, buy bread (`must_keep`)" keeps the baking, though the bought bread could be toasted.
 
 Plans of twenty steps took from under a millisecond to 2 s. About half of the dense random ones ran out of effort, and so had `is_loosest: false`. The slowest plan in bench/ takes 1 to 3 s at 1,000 steps, depending on the machine, and 6 to 9 s at 10,000. There the benchmark takes about 75 MB, or 210 MB with its plan of 300,000 links. At that size, the default effort gains little over 0 on those plans, but it left two fifths fewer pairs on the one with 2,000 needless steps.
 
-The work outside the search grows at least with the square of the plan's size, and effort doesn't limit it. It grows with the cube if each step only becomes needless once another has gone and the rest have been loosened again. A plan that was built to do that took 52 s at 3,000 steps.
+The work outside the search grows at least with the square of the plan's size, and effort doesn't limit it. It grows with the cube if each step only becomes needless once another has gone and the rest have been loosened again.
+
+Time grows about in proportion to the facts listed. With 200,000 in one step, loosening at effort 0 and a timetable each took about a second. If half of the steps need a fact that the other half remove, the result itself grows with the square. At 4,000 steps that took 1.5 s, the default search added 1 s, and a timetable took 0.4 s. At 10,000 it has 25 million orderings, and took 14 s and several GB, with 3 s for a timetable.
 
 ## What's proved
 These hold at any effort, for every plan of up to `max_steps` steps. That's 100 million, far more than would fit in memory, and a longer plan panics. The first claims are on `partial_order`, in terms that core/plan.stet and core/promises.stet define.
@@ -148,10 +150,10 @@ These claims are on `timetable`, for any result and crew, in terms that core/cre
 **Only tested,** on examples or random plans:
 - `is_loosest` is only true of the loosest order. That's compared with brute force up to 6 steps, and with searches from other recordings of the same steps up to 12.
 - No step or run of steps can be left out of `kept`, unless one of them has `must_keep`.
-- Detours, which are runs of steps that leave the facts as they found them, are removed, even with unrelated steps among them. The first copy of a repeated step is kept. Both fail on some plans (REVIEWS.md, bugs 1 and 4).
+- A detour is removed, even with unrelated steps among it, unless it has a `must_keep` step or saves steps. The first copy of a repeated step is kept. NOTES.md says how those are judged.
 - A search that's stopped and carried on ends as loose as one that isn't.
-- The recorded suppliers stand unless the search finds a looser order, and searching brings back no removed step.
-- Long chains of needless steps are removed quickly. This fails on some plans (REVIEWS.md, bug 2).
+- If the steps that last changed each needed fact in the recording are all kept, they're still the suppliers, unless the order has strictly fewer pairs than they'd give. Searching brings back no removed step.
+- Long chains of needless steps, steps with very many facts, and plans with millions of orderings are handled quickly.
 - Durations, unattended steps and marks don't affect loosening, its refusals or `explain`.
 - A timetable follows the starting rule, puts off marked steps from the last slot to the first, and has the holdups, `workers_used` and exact `lower_bound` described above. Those are compared with a slow model that follows the rules word for word.
 - The text of `explain`, a timetable, a refusal and a condition, and that each stage, ordering, reason, slot and refusal takes one line. Given one plan and another's result, `explain` may panic or name the wrong steps.

@@ -1,4 +1,5 @@
 # Reviews
+The bugs in the first two reviews have been fixed. The owner settled their questions: that behavior stays as it is.
 
 ## 2027-01-08, of d2ebb86
 Four bugs. None gives an unsafe order or a wrong timetable.
