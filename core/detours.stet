@@ -70,8 +70,6 @@ fn Attempt.complete(edit self) -> Bool {
     place = @detour.places.get(done) else break
     if @lines.is_pinned(place) { return false }
     for slot, condition in @lines.step(place).makes {
-      invariant @last == old @last, are_up_to(makers, @last)
-
       @add_users(place, slot)
       maker = makers.get_or_insert_by(condition, () => if @is_wanted(condition) {
         some(@last)

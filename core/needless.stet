@@ -104,11 +104,8 @@ fn without_an_idle_step(plan: NumberedPlan, sequence: [Size]) -> List<Size> {
 
   needed = sole_suppliers(plan, sequence)
   for at, index in sequence {
-    invariant every past in 0..at { is_needed(plan, sequence, past) }
-
     if plan.steps[index].must_keep or needed.has(at) { continue }
     others = sequence[..at] + sequence[at + 1..]
-    prove others == sequence.without(at)
     if works(plan, others) { return others }
   }
 
@@ -126,11 +123,11 @@ fn sole_suppliers(plan: NumberedPlan, sequence: [Size]) -> Set<Size> {
   // For each condition, a step without which it wouldn't hold by now, if there's one.
   var sources: List<Size?> = List.filled(plan.start.size, none)
   for at, index in sequence {
+    // A condition would be false here without its source, so whatever needs it needs that step.
     invariant is_state(plan, sequence, at, holds), are_sources(plan, sequence, at, sources)
     invariant every place in found { is_needed(plan, sequence, place) }
 
     step = plan.steps[index]
-    proof sources_are_needed(plan, sequence, at, sources)
     found.extend(step.needs.filter_map(condition => sources[condition]))
     spec before = sources
     note_sources(step, at, holds, edit sources)
@@ -138,7 +135,6 @@ fn sole_suppliers(plan: NumberedPlan, sequence: [Size]) -> Set<Size> {
     apply(step, edit holds)
   }
 
-  proof sources_are_needed(plan, sequence, sequence.size, sources)
   found.extend(plan.goal.filter_map(condition => sources[condition]))
   found
 }

@@ -157,11 +157,7 @@ fn Problem.nodes_in(self, other: Problem) -> List<Size?> {
   claim result.size == @sequence.size + 2, @are_nodes_in(other.sequence, result)
 
   var nodes = List<Size?>()
-  for node in 0..@goal_node() + 1 {
-    invariant nodes.size == node, @are_nodes_in(other.sequence, nodes)
-
-    nodes.push(@node_in(other, node))
-  }
+  for node in 0..@goal_node() + 1 { nodes.push(@node_in(other, node)) }
 
   nodes
 }

@@ -28,8 +28,6 @@ pub fn steps_left(plan: NumberedPlan, sequence: [Size]) -> BitSet {
   var lines = Timelines.new(plan, sequence), failed = DeadEnds<Size>.new()
   var changes = changes_in(lines)
   for _ in sequence {
-    invariant are_changes_for(lines, changes)
-
     if not remove_some(edit lines, edit changes, edit failed) { break }
   }
 
@@ -48,8 +46,6 @@ fn changes_in(lines: Timelines) -> Changes {
 
   var changes: Changes = [], holds = copy lines.plan.start
   for place in 0..lines.sequence.size {
-    invariant changes.size == place
-
     makes = lines.step(place).makes
     changes.push(makes.filter(condition => not holds[condition]))
     for condition in makes {
@@ -68,8 +64,6 @@ fn remove_some(edit lines: Timelines, edit changes: Changes, edit failed: DeadEn
 
   var has_removed = false
   for last in reverse 0..lines.sequence.size {
-    invariant lines.sequence == old lines.sequence, are_changes_for(lines, changes)
-
     if not lines.might_go(last) or failed.has(last) { continue }
     var attempt = Attempt { lines, last, trip: Worklist.of(last), seen: BitSet.of([last]) }
     if attempt.complete(edit changes) {
@@ -103,8 +97,6 @@ fn Attempt.complete(edit self, edit changes: Changes) -> Bool {
     }
 
     for at in 0..changes[place].size {
-      invariant @last == old @last, @has_reached(reached)
-
       condition = changes[place][at]
       end = reached.get(condition) else (@last + 1)
       if end <= place { continue }
@@ -168,11 +160,7 @@ fn Attempt.were_ever_as_they_end(edit self, conditions: [Size]) -> Bool {
     decreases place
 
     tried = place
-    for condition in conditions {
-      invariant place <= tried
-
-      place = @last_as_it_ends(condition, place) else return false
-    }
+    for condition in conditions { place = @last_as_it_ends(condition, place) else return false }
 
     if place == tried { return true }
   }

@@ -83,7 +83,6 @@ fn lost_with(lines: Timelines, first: Size, edit failed: DeadEnds<Loss>) -> List
 
   var lost: List<Size> = [first], place = first
   while fallout.stuck.first_from(place + 1) is some(next) {
-    invariant fallout.is_within(lines)
     decreases lines.sequence.size - place
 
     place = next

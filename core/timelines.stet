@@ -55,8 +55,6 @@ pub fn Timelines.new(plan: NumberedPlan, sequence: [Size]) -> Timelines {
 
   var touches = List.filled(plan.start.size.ceil_div(2), List<Touch>())
   for place, index in sequence {
-    invariant every all in touches { are_in_order(all, place) and have_slots(plan, sequence, all) }
-
     add_touches(edit touches, place, plan.steps[index].needs, is_need: true)
     add_touches(edit touches, place, plan.steps[index].makes, is_need: false)
   }

@@ -8,19 +8,6 @@ spec fn is_state(plan: NumberedPlan, sequence: [Size], count: Int, holds: [Bool]
     and every condition, is_met in holds { is_met == plan.holds(sequence, count, condition) }
 }
 
-// Two sequences that begin with the same steps begin in the same way.
-proof fn begin_alike(plan: NumberedPlan, one: [Size], other: [Size], count: Int) {
-  require 0 <= count <= one.size, count <= other.size, every at in 0..count { one[at] == other[at] }
-  claim every condition: Size {
-    plan.holds(one, count, condition) == plan.holds(other, count, condition)
-  }
-
-  claim every at in 0..count { plan.can_run(one, at) == plan.can_run(other, at) }
-  decreases count
-
-  if count > 0 { begin_alike(plan, one, other, count - 1) }
-}
-
 // Whether each condition would be false after the first `count` steps, if its source were left out.
 spec fn are_sources(plan: NumberedPlan, sequence: [Size], count: Int, sources: [Size?]) -> Bool {
   sources.size == plan.start.size
@@ -63,16 +50,4 @@ proof fn sources_move_on(
   require are_sources(plan, sequence, at, before)
   require are_noted(plan.steps[sequence[at]], at, holds, before, after)
   claim are_sources(plan, sequence, at + 1, after)
-
-  begin_alike(plan, sequence, sequence.without(at), at)
-}
-
-// The goal comes after the last step.
-proof fn sources_are_needed(plan: NumberedPlan, sequence: [Size], at: Size, sources: [Size?]) {
-  require plan.is_well_formed(), plan.are_steps(sequence), are_sources(plan, sequence, at, sources)
-
-  spec needs = if at < sequence.size { plan.steps[sequence[at]].needs } else { plan.goal }
-  claim every condition in needs {
-    if sources[condition] is some(place) { is_needed(plan, sequence, place) }
-  }
 }

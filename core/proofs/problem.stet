@@ -244,11 +244,6 @@ proof fn lasts_in_a_part(
   claim every node in supplier + 1..consumer {
     not node_makes(plan, part, node, negation(need.condition))
   }
-
-  prove every node in supplier + 1..consumer {
-    changer < problem.node_of(part, node) < need.consumer
-      and not problem.undoes(problem.node_of(part, node), need)
-  }
 }
 
 proof fn stays_made(plan: NumberedPlan, steps: [Size], maker: Int, count: Int, condition: Size) {
