@@ -41,6 +41,13 @@ test "a refusal names the first unmet need, and only then one that has to be abs
   expect verdict(Plan { ..plan, goal: ["a"] }).ends_with(`needs not "x"`)
 }
 
+test "a goal that needs a fact both present and absent is missed either way" {
+  plan = Plan { steps: [], goal: ["open"], goal_absent: ["open"] }
+  expect verdict(plan) == `the plan misses its goal, which needs "open"`
+  expect verdict(Plan { ..plan, steps: [Step { name: "open", adds: ["open"] }] })
+    == `the plan misses its goal, which needs not "open"`
+}
+
 test "facts are compared byte for byte" {
   goal: List<Text> = [each("Café", "café ", "cafe\u{301}", "")]
   expect Plan { start: ["café"], steps: [], goal }.check() fails :goal_missed(_)

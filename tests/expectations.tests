@@ -1,7 +1,7 @@
 // What has to be true of any result, however large its plan and wherever its search stopped. This
 // is worked out with the model, and shares nothing with the package's own check.
 
-import loosen { Condition, Consumer, Link, LoosePlan, Plan }
+import loosen { Condition, Consumer, Link, LoosePlan, Plan, Refusal, partial_order }
 import ./model
 
 // For each kept step, those that have to run before it.
@@ -101,4 +101,10 @@ fn expect_parallel_stages(plan: Plan, loose: LoosePlan) {
       }
     }
   }
+}
+
+// The refusal of a plan that has to be refused.
+pub fn refusal_of(plan: Plan) -> Refusal {
+  _ = partial_order(plan) catch refusal { return refusal }
+  panic("the plan works")
 }

@@ -1,14 +1,10 @@
 // Whatever the names and facts hold, each stage, ordering, reason, refusal and step of a timetable
 // takes one line.
 
-import loosen { Condition, FailedStep, Plan, Refusal, Step, explain, partial_order, timetable }
+import loosen { Condition, FailedStep, Plan, Step, explain, partial_order, timetable }
 import random
+import ./expectations { refusal_of }
 import ./plans { random_plan }
-
-fn refusal_of(plan: Plan) -> Refusal {
-  _ = partial_order(plan) catch refusal { return refusal }
-  panic("the plan works")
-}
 
 test "an explanation shows line breaks, and the link keeps the real ones" {
   fact = "built\r\nok"

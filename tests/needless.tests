@@ -1,4 +1,4 @@
-import loosen { Plan, Step, partial_order }
+import loosen { Plan, Step, default_effort, explain, partial_order }
 import ./model
 import ./plans { interleaved, long_trip, random_plan, round_trip }
 
@@ -34,16 +34,50 @@ test "a later copy is kept if the first won't do" {
   expect removed([buy, eat, buy, buy], "bread") == [0, 3]
 }
 
+test "the first copy is kept even if it changed nothing as recorded" {
+  plan = Plan {
+    steps: [
+      Step { name: "mill", adds: ["flour"] },
+      Step { name: "bake", needs: ["flour"], adds: ["bread"] },
+      Step { name: "buy", adds: ["bread"] },
+      Step { name: "eat", removes: ["bread"], adds: ["full"] },
+      Step { name: "buy", adds: ["bread"] },
+    ],
+    goal: ["bread"],
+  }
+
+  expect partial_order(plan, effort: each(0, default_effort)).kept == [2]
+}
+
 test "of two ways to do a job, the shorter is kept" {
   expect removed([buy, knead, bake], "bread") == [1, 2]
   expect removed([knead, bake, buy], "bread") == [0, 1]
 }
 
+const put_down = Step {
+  name: "put down",
+  needs: ["in hand"],
+  adds: ["on bench"],
+  removes: ["in hand"],
+}
+
+const pick_up = Step {
+  name: "pick up",
+  needs: ["on bench"],
+  adds: ["in hand"],
+  removes: ["on bench"],
+}
+
 test "a detour is removed, though neither half of it could go alone" {
-  put_down = Step { name: "put down", needs: ["in hand"], adds: ["on bench"], removes: ["in hand"] }
-  pick_up = Step { name: "pick up", needs: ["on bench"], adds: ["in hand"], removes: ["on bench"] }
   cut = Step { name: "cut", needs: ["in hand"], adds: ["slices"] }
   expect removed([put_down, pick_up, cut], "slices") == [0, 1]
+}
+
+test "a detour stays if one of its steps has to be kept" {
+  inspect = Step { name: "inspect", needs: ["on bench"], must_keep: true }
+  plan = Plan { start: ["in hand"], steps: [put_down, inspect, pick_up], goal: ["in hand"] }
+  loose = partial_order(plan)
+  expect loose.kept == [0, 1, 2] and loose.stages.size == 3 and loose.ordered_pairs == 3
 }
 
 test "a detour is removed when one step ends what two began" {
@@ -73,6 +107,23 @@ test "a step that has to be kept also keeps its suppliers" {
 test "a step is removed if one that was recorded later can do its job" {
   toast = Step { name: "toast", needs: ["bread"], adds: ["toast"] }
   expect removed([knead, bake, toast, Step { ..buy, must_keep: true }], "toast") == [0, 1]
+}
+
+test "a step that's only needless once others are moved may stay" {
+  plan = Plan {
+    steps: [
+      Step { name: "bake", adds: ["bread"] },
+      Step { name: "toast", needs: ["bread"], adds: ["toast"] },
+      Step { name: "earn", adds: ["money"] },
+      Step { ..buy, needs: ["money"], must_keep: true },
+    ],
+    goal: ["toast"],
+  }
+
+  loose = partial_order(plan)
+  expect loose.kept.size == 4
+  expect explain(plan, loose).lines().filter(line => line.contains(" before "))
+    == ["#1 bake before #2 toast", "#3 earn before #4 buy bread"]
 }
 
 test "any detour is removed, whatever else goes on during it" {

@@ -4,6 +4,17 @@ import loosen { Plan, Step }
 import random { Rng }
 import ./model
 
+// The light was first switched on at the end of a chain, but a lamp would do as well.
+pub const reading = Plan {
+  steps: [
+    Step { name: "fetch fuel", adds: ["fuel"] },
+    Step { name: "start generator", needs: ["fuel"], adds: ["power", "light"] },
+    Step { name: "read", needs: ["light"], adds: ["read"] },
+    Step { name: "light lamp", adds: ["warm", "light"] },
+  ],
+  goal: ["power", "warm", "read"],
+}
+
 // A working plan of random steps. With few facts, most have several suppliers and several threats.
 pub fn random_plan(seed: u64, step_count: Size, fact_count: Size) -> Plan {
   var rng = random.new(seed)

@@ -1,18 +1,7 @@
 import loosen { Plan, Step, partial_order }
 import random
 import ./model
-import ./plans { joined, keeping_all, random_plan, recorded_again }
-
-// The light was first switched on at the end of a chain, but a lamp would do as well.
-const reading = Plan {
-  steps: [
-    Step { name: "fetch fuel", adds: ["fuel"] },
-    Step { name: "start generator", needs: ["fuel"], adds: ["power", "light"] },
-    Step { name: "read", needs: ["light"], adds: ["read"] },
-    Step { name: "light lamp", adds: ["warm", "light"] },
-  ],
-  goal: ["power", "warm", "read"],
-}
+import ./plans { joined, keeping_all, random_plan, reading, recorded_again }
 
 test "another supplier loosens the order, even one that was recorded later" {
   loose = partial_order(reading)

@@ -4,6 +4,8 @@ import loosen {
   BadDuration, Clash, LoosePlan, Plan, Step, Timetable, TimetableRefusal, explain, partial_order,
   timetable,
 }
+import ./expectations
+import ./plans { reading }
 
 const tea = Plan {
   start: ["water"],
@@ -96,6 +98,40 @@ test "the rule can miss the earliest finish" {
     3-5 worker 2: #4 d (slack 2, worker busy with #2)
     5-7 worker 1: #5 e (slack 0, worker busy with #3)
     """
+}
+
+test "a larger crew can finish later" {
+  in_oven = Step { name: "", needs: ["oven"], removes: ["oven"], duration: 30 }
+  plan = Plan {
+    start: ["oven"],
+    steps: [
+      Step { name: "mix", adds: ["dough"] },
+      Step { ..in_oven, name: "bake", needs: ["dough", "oven"], adds: ["bread", "oven"] },
+      Step { name: "cool", needs: ["bread"], adds: ["a"], duration: 30, is_unattended: true },
+      Step { ..in_oven, name: "roast", adds: ["b", "oven"] },
+    ],
+    goal: ["a", "b"],
+  }
+
+  expect timetable_of(plan, 1).finish == 61
+  expect "{timetable_of(plan, 2)}" == """
+    Finish: 90. Lower bound: 61. Workers used: 2 of 2.
+    0-1 worker 1: #1 mix (slack 29)
+    0-30 worker 2: #4 roast (slack 0)
+    30-60 worker 1: #2 bake (slack 0, clashes with #4 over "oven")
+    60-90 unattended: #3 cool (slack 0, follows #2)
+    """
+}
+
+test "steps that clash may share a stage, and a timetable keeps them apart" {
+  steps = ["a", "b"].map(food => Step { ..baking(food, 1), is_unattended: false })
+  plan = Plan { start: ["oven free"], steps, goal: ["a", "b"] }
+  loose = partial_order(plan)
+  expect loose.stages == [[0, 1]] and loose.orderings.is_empty()
+  made = timetable(plan, loose, 2)
+  expect made.finish == 2 and made.lower_bound == 1
+  expect made.text().lines().last()
+    == `1-2 worker 1: #2 bake b (slack 0, clashes with #1 over "oven free")`
 }
 
 test "steps clash even over facts that nothing needs" {
@@ -200,6 +236,16 @@ test "a result is refused once it has lost an ordering, or its plan has a new ne
   expect timetable(changed, loose, 1) fails :wrong_result
 }
 
+test "a result that still keeps its promises is timetabled, though its edited plan is refused" {
+  loose = partial_order(reading)
+  var edited = copy reading
+  edited.steps[1].adds = ["power"]
+  expect "{expectations.refusal_of(edited)}" == `step 3 (read) can't run: it needs "light"`
+  made = timetable(edited, loose, 2)
+  expect made.finish == 2
+  expect made.text().lines().last() == "1-2 worker 2: #3 read (slack 0, follows #4)"
+}
+
 test "only a kept step's duration is refused, and the lowest-numbered is named" {
   var plan = copy tea
   plan.steps[1].duration = 0
@@ -281,6 +327,31 @@ test "a host is drained just before its install" {
     30-35 worker 1: #4 install (slack 0, follows #2)
     35-36 worker 1: #5 restore (slack 0, follows #4)
     """
+}
+
+test "a marked step stays early if its own worker is busy, though another is idle" {
+  rollout = Plan {
+    start: ["serving"],
+    steps: [
+      Step { name: "build", adds: ["staged"], duration: 30, is_unattended: true },
+      Step {
+        name: "drain",
+        needs: ["serving"],
+        removes: ["serving"],
+        adds: ["drained"],
+        duration: 2,
+      },
+      Step { name: "install", needs: ["drained", "staged"], adds: ["new"], duration: 5 },
+      Step { name: "restore", needs: ["new"], adds: ["serving"] },
+      Step { name: "fetch logs", adds: ["logs"], duration: 2, is_unattended: true },
+      Step { name: "write report", needs: ["logs"], adds: ["report"], duration: 28 },
+    ],
+    goal: ["serving", "new", "report"],
+  }
+
+  text = timetable_of(marking(rollout, ["drain"]), 2).text()
+  expect text.lines()[0] == "Finish: 36. Lower bound: 36. Workers used: 1 of 2."
+  expect text.lines().has("0-2 worker 1: #2 drain (slack 0)")
 }
 
 test "a marked step goes by where the next one now stands" {
