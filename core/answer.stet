@@ -3,7 +3,6 @@
 part proofs/answer
 
 import ./loose_plan { Consumer, Link, LoosePlan, Ordering, Reason, Supplier, place }
-import ./needless { is_needed }
 import ./numbered { NumberedPlan, makes_what_it_sets, negation }
 import ./order { Order, has_a_last_step, pairs_are_counted }
 import ./plan { Condition, Plan }
@@ -11,6 +10,7 @@ import ./problem {
   Problem, Solution, is_ordering, node_makes, node_needs, start_node, suppliers_are_enough,
 }
 import ./promises { leads, stage_of }
+import ./removal/needless { is_needed }
 
 // Two nodes, of which the first goes directly before the second.
 type Edge = (Size, Size)

@@ -8,12 +8,12 @@ part proofs/turns
 import bitset { BitSet }
 import ./answer
 import ./loose_plan { LoosePlan }
-import ./needless { is_needed }
 import ./numbered { NumberedPlan }
 import ./order { max_size }
 import ./plan { Plan }
 import ./problem { Problem }
 import ./promises
+import ./removal/needless { is_needed }
 import ./search { Found }
 
 // Enough to finish the search of most small plans, in under a millisecond.

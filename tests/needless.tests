@@ -1,6 +1,6 @@
 import loosen { Plan, Step, default_effort, explain, partial_order }
 import ./model
-import ./plans { interleaved, long_trip, random_plan, round_trip }
+import ./plans { interleaved, long_detour, random_detour, random_plan }
 
 fn removed(steps: List<Step>, goal: Str) -> List<Int> {
   partial_order(Plan { start: ["in hand"], steps, goal: [goal] }).removed
@@ -130,7 +130,7 @@ test "any detour is removed, whatever else goes on during it" {
   set_time_limit(120s)
   for seed in 0..1_000 {
     work = random_plan(u64(seed), seed % 7, 3)
-    plan = interleaved(work, round_trip(u64(seed), 1 + seed % 11, 2 + seed % 5), u64(seed))
+    plan = interleaved(work, random_detour(u64(seed), 1 + seed % 11, 2 + seed % 5), u64(seed))
     loose = partial_order(plan, effort: 0)
     expect loose.kept.all(step => plan.steps[step].name != "wander")
   }
@@ -139,8 +139,8 @@ test "any detour is removed, whatever else goes on during it" {
 test "no run of the kept steps can be left out, unless one of them has to be kept" {
   set_time_limit(120s)
   for seed in 0..1_000 {
-    // Part of the trip is needed, to reach a step in the middle.
-    var plan = round_trip(u64(seed), 4 + seed % 13, 3 + seed % 4)
+    // Part of the detour is needed, to reach a step in the middle.
+    var plan = random_detour(u64(seed), 4 + seed % 13, 3 + seed % 4)
     plan.steps[plan.steps.size / 2].must_keep = true
     kept = partial_order(plan, effort: 10_000).kept
     for from in 0..kept.size {
@@ -158,7 +158,8 @@ test "a long chain of needless steps is removed quickly, however it's joined" {
   for lag in 1..=2 {
     for needy_percent in [0, 30, 100] {
       seed = u64(lag + needy_percent)
-      plan = interleaved(random_plan(seed, 20, 5), long_trip(seed, 3_000, lag, needy_percent), seed)
+      plan =
+        interleaved(random_plan(seed, 20, 5), long_detour(seed, 3_000, lag, needy_percent), seed)
       loose = partial_order(plan, effort: 0)
       expect loose.kept.all(step => plan.steps[step].name != "wander")
     }
@@ -199,9 +200,9 @@ test "a long chain of needless steps is removed quickly, wherever it's tied to o
   set_time_limit(60s)
   (lag, needy_percent) = each((1, 0), (2, 30))
   (tied_from, tied_to) = each((0, 2_000), (0, 1_000), (1_000, 2_000))
-  trip = long_trip(u64(lag + tied_to), 2_000, lag, needy_percent)
-  var plan = Plan { ..trip, steps: [] }
-  for n, step in trip.steps {
+  detour = long_detour(u64(lag + tied_to), 2_000, lag, needy_percent)
+  var plan = Plan { ..detour, steps: [] }
+  for n, step in detour.steps {
     if tied_from <= n < tied_to {
       plan.steps += [Step { ..step, adds: step.adds + ["logged in"] }] + job(n)
       plan.goal.push("done {n}")

@@ -112,7 +112,7 @@ pub fn interleaved(one: Plan, other: Plan, seed: u64) -> Plan {
 
 // A working plan whose goal is its start, so that all of it is a detour. Each step changes a few
 // facts and may need any others, and the last ones put things back.
-pub fn round_trip(seed: u64, steps_out: Size, fact_count: Size) -> Plan {
+pub fn random_detour(seed: u64, steps_out: Size, fact_count: Size) -> Plan {
   var rng = random.new(seed)
   all = List.filled_by(fact_count, n => "f{n}")
   start = all.filter(_ => rng.below(2) == 0)
@@ -136,6 +136,29 @@ pub fn round_trip(seed: u64, steps_out: Size, fact_count: Size) -> Plan {
   }
 
   Plan { start, steps, goal: start, goal_absent: all.filter(fact => not start.has(fact)) }
+}
+
+// A plan that's all one detour, whose steps make a long chain. Each spoils a fact of its own, and
+// puts right the one that was spoiled `lag` steps earlier. Some also need it to have been spoiled.
+pub fn long_detour(seed: u64, size: Size, lag: Size, needy_percent: Size) -> Plan {
+  var rng = random.new(seed)
+  all = List.filled_by(size - lag, n => "f{n}")
+  start = Set.of(all.filter(_ => rng.below(2) == 0))
+  steps = List.filled_by(size, n => {
+    spoiled: List<Text> = if n < all.size { [all[n]] } else { [] }
+    mended: List<Text> = if n >= lag { [all[n - lag]] } else { [] }
+    read = if rng.below(100) < needy_percent { mended } else { [] }
+    Step {
+      name: "wander",
+      needs: read.filter(fact => not start.has(fact)),
+      needs_absent: read.filter(fact => start.has(fact)),
+      adds: spoiled.filter(fact => not start.has(fact)) + mended.filter(fact => start.has(fact)),
+      removes: spoiled.filter(fact => start.has(fact)) + mended.filter(fact => not start.has(fact)),
+    }
+  })
+
+  goal = all.filter(fact => start.has(fact))
+  Plan { start: goal, steps, goal, goal_absent: all.filter(fact => not start.has(fact)) }
 }
 
 fn tagged(facts: [Text], number: Int) -> List<Text> { facts.map(fact => "{number}.{fact}") }
@@ -171,29 +194,6 @@ pub fn all_plans_of(steps: [Step]) -> List<Plan> {
   }
 
   found
-}
-
-// Another such plan, whose steps make one long chain. Each spoils a fact of its own, and puts right
-// the one that was spoiled `lag` steps earlier. Some also need it to have been spoiled.
-pub fn long_trip(seed: u64, size: Size, lag: Size, needy_percent: Size) -> Plan {
-  var rng = random.new(seed)
-  all = List.filled_by(size - lag, n => "f{n}")
-  start = Set.of(all.filter(_ => rng.below(2) == 0))
-  steps = List.filled_by(size, n => {
-    spoiled: List<Text> = if n < all.size { [all[n]] } else { [] }
-    mended: List<Text> = if n >= lag { [all[n - lag]] } else { [] }
-    read = if rng.below(100) < needy_percent { mended } else { [] }
-    Step {
-      name: "wander",
-      needs: read.filter(fact => not start.has(fact)),
-      needs_absent: read.filter(fact => start.has(fact)),
-      adds: spoiled.filter(fact => not start.has(fact)) + mended.filter(fact => start.has(fact)),
-      removes: spoiled.filter(fact => start.has(fact)) + mended.filter(fact => not start.has(fact)),
-    }
-  })
-
-  goal = all.filter(fact => start.has(fact))
-  Plan { start: goal, steps, goal, goal_absent: all.filter(fact => not start.has(fact)) }
 }
 
 pub data Parcel { from: Text, to: Text, truck: Size = 0 }

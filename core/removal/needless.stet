@@ -1,14 +1,29 @@
-// Removes the steps that a working sequence can do without.
+// Removes the steps that a working sequence can do without. Finding the very fewest steps is
+// NP-hard, and this doesn't promise it.
 //
-// A step is left out along with each later one that then can't run, and so is each detour. Finding
-// the very fewest steps is NP-hard, and this doesn't promise it.
+// These are the ways of choosing steps to remove, in the order that they run:
+// 1. Detours (detours.stet) are runs of steps that leave every fact as they found it. They go
+//    first, or a sweep could drop the step that did a job and leave a detour to do it again.
+// 2. Sweeps (sweeps.stet) leave out one step at a time, along with each later one that then can't
+//    run. They find the steps that serve nothing, and the spare ways of doing a job.
+// 3. Repairs (repairs.stet) are steps that spoil things and then put them right. A sweep misses one
+//    that begins with several unrelated steps, so these take turns with the sweeps.
+// 4. If those removed anything, a repeated step is changed for its first copy, since they may have
+//    left any copy.
+// 5. If they removed nothing, each step is tried alone in case it's idle. This is the only way
+//    that's proved to miss nothing.
+// 6. Shortcuts (shortcuts.stet) are detours that do a job in fewer steps. To find them, 2 to 5 are
+//    also run with the detours left in, and the two answers are compared.
+//
+// 1 and 6 only apply to the recording. The others run again whenever loosening has moved the steps
+// (turns.stet).
 
 part proofs/needless
 
 import bitset { BitSet }
-import ./numbered { NumberedPlan, NumberedStep, negation, opposite, position }
-import ./order { max_size }
-import ./round_trips
+import ../numbered { NumberedPlan, NumberedStep, negation, opposite, position }
+import ../order { max_size }
+import ./detours
 import ./shortcuts
 import ./sweeps { Direction }
 
@@ -55,7 +70,7 @@ pub fn remove_detours_first(plan: NumberedPlan, recorded: [Size]) -> List<Size>?
   claim if result is some(direct) { shortens(plan, direct, recorded) }
   claim never panics
 
-  rest = try part_with(round_trips.steps_left(plan, recorded), plan, recorded)
+  rest = try part_with(detours.steps_left(plan, recorded), plan, recorded)
   with_first_copies(plan, recorded, remove(plan, rest))
 }
 

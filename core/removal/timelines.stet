@@ -4,7 +4,7 @@
 // A step is known here by its place in the sequence, and the goal comes after the last.
 
 import bitset { BitSet }
-import ./numbered { NumberedPlan, NumberedStep }
+import ../numbered { NumberedPlan, NumberedStep }
 
 // A step needs or makes a condition. Either way, the condition holds just afterward. `slot` is
 // where the step lists it.

@@ -5,8 +5,8 @@
 
 import bitset { BitSet }
 import graph { UnionFind }
-import ./numbered { NumberedPlan, opposite }
-import ./order { max_size }
+import ../numbered { NumberedPlan, opposite }
+import ../order { max_size }
 
 // The steps of `usual`, but with those of `other` in each group where that has strictly fewer. Both
 // run as they were recorded. It isn't proved that the result works, so the caller checks.

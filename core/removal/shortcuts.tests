@@ -1,6 +1,6 @@
 import ./sweeps
-import ../tests/model
-import ../tests/plans { joined, random_plan }
+import ../../tests/model
+import ../../tests/plans { joined, random_plan }
 
 // The caller drops a wrong answer in silence, so nothing else would show one.
 test "the best of two ways works, and is no longer than either" {

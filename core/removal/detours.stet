@@ -1,25 +1,24 @@
 // Finds the detours that were recorded: runs of steps that leave every fact as they found it, with
-// any steps on other facts in between. They're called round trips here, since detours.stet goes by
-// just the facts that are wanted afterward.
+// any steps on other facts in between.
 
 import bitset { BitSet }
+import ../numbered { NumberedPlan, opposite }
 import ./dead_ends { DeadEnds }
-import ./numbered { NumberedPlan, opposite }
 import ./timelines { Timelines }
 import ./worklist { Worklist }
 
-// A search for a round trip that ends with one step.
-type Attempt { lines: read Timelines, last: Size, trip: Worklist, seen: BitSet }
-  claim @last < @lines.sequence.size, every place in @trip.places { place <= @last }
+// A search for a detour that ends with one step.
+type Attempt { lines: read Timelines, last: Size, detour: Worklist, seen: BitSet }
+  claim @last < @lines.sequence.size, every place in @detour.places { place <= @last }
 
-// For each place, the conditions that its step makes and that didn't already hold. Removing a round
-// trip doesn't alter any other step's.
+// For each place, the conditions that its step makes and that didn't already hold. Removing a
+// detour doesn't alter any other step's.
 type Changes = List<List<Size>>
 
-// Once a trip has this many steps, as many of its facts are used to test whether it's hopeless.
+// Once a detour has this many steps, as many of its facts are used to test whether it's hopeless.
 const sample_size = 32
 
-// The steps of a working sequence that are left when all its round trips are out. Of two that
+// The steps of a working sequence that are left when all its detours are out. Of two that
 // overlap, the one that ends later goes. It isn't proved that the rest work, so the caller checks.
 pub fn steps_left(plan: NumberedPlan, sequence: [Size]) -> BitSet {
   proved require plan.is_well_formed(), plan.are_steps(sequence)
@@ -65,9 +64,9 @@ fn remove_some(edit lines: Timelines, edit changes: Changes, edit failed: DeadEn
   var has_removed = false
   for last in reverse 0..lines.sequence.size {
     if not lines.might_go(last) or failed.has(last) { continue }
-    var attempt = Attempt { lines, last, trip: Worklist.of(last), seen: BitSet.of([last]) }
+    var attempt = Attempt { lines, last, detour: Worklist.of(last), seen: BitSet.of([last]) }
     if attempt.complete(edit changes) {
-      found = attempt.trip.places
+      found = attempt.detour.places
       for place in found { lines.remove(place) }
       failed.reopen(found)
       has_removed = true
@@ -79,19 +78,19 @@ fn remove_some(edit lines: Timelines, edit changes: Changes, edit failed: DeadEn
   has_removed
 }
 
-// Adds the earlier steps that the trip has to have. Returns false if there's no such trip.
+// Adds the earlier steps that the detour has to have. Returns false if there's no such detour.
 fn Attempt.complete(edit self, edit changes: Changes) -> Bool {
   proved require are_changes_for(@lines, changes)
   claim @last == old @last, are_changes_for(@lines, changes)
   claim never panics
 
-  // For each condition that the trip brings about, the place from which it has every step that
+  // For each condition that the detour brings about, the place from which it has every step that
   // touches that fact.
   var reached = Map<Size, Size>()
   for done in 0..=@last {
     invariant @last == old @last, are_changes_for(@lines, changes), @has_reached(reached)
 
-    place = @trip.places.get(done) else break
+    place = @detour.places.get(done) else break
     if done == sample_size and not @were_ever_as_they_end(reached.keys().first_items(sample_size)) {
       return false
     }
@@ -128,13 +127,13 @@ fn Attempt.take_in(edit self, condition: Size, place: Size, end: Size) -> Size? 
     if touch.place < first { break }
     if @lines.is_pinned(touch.place) { return none }
     @seen.add(touch.place)
-    @trip.add(touch.place)
+    @detour.add(touch.place)
   }
 
   first
 }
 
-// The latest place, up to `end`, that finds a condition's fact as the trip's last step leaves it.
+// The latest place, up to `end`, that finds a condition's fact as the detour's last step leaves it.
 fn Attempt.last_as_it_ends(edit self, condition: Size, end: Size) -> Size? {
   proved require condition < @lines.plan.start.size
   claim if result is some(place) { place <= end }

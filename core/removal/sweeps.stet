@@ -1,9 +1,10 @@
-// Goes through a working sequence, and tries to leave out each step in turn.
+// Goes through a working sequence, and tries to leave out each step in turn. Needless repairs are
+// taken out after each such sweep.
 
 import bitset { BitSet }
+import ../numbered { NumberedPlan }
 import ./dead_ends { DeadEnds }
-import ./detours
-import ./numbered { NumberedPlan }
+import ./repairs
 import ./timelines { Timelines }
 
 pub type Direction = forward | backward
@@ -28,14 +29,14 @@ pub fn steps_left(direction: Direction, plan: NumberedPlan, sequence: [Size]) ->
   claim never panics
 
   var lines = Timelines.new(plan, sequence)
-  var failed_sweeps = DeadEnds<Loss>.new(), failed_detours = DeadEnds<Size>.new()
+  var failed_sweeps = DeadEnds<Loss>.new(), failed_repairs = DeadEnds<Size>.new()
   for _ in sequence {
     swept = sweep(direction, edit lines, edit failed_sweeps)
-    failed_detours.reopen(swept)
+    failed_repairs.reopen(swept)
     lines.pin_steps()
 
-    // Don't wait for the sweeps to settle, since each may only take one step off a long detour.
-    bypassed = detours.remove_from(edit lines, edit failed_detours)
+    // Don't wait for the sweeps to settle, since each may only take one step off a long repair.
+    bypassed = repairs.remove_from(edit lines, edit failed_repairs)
     failed_sweeps.reopen(bypassed)
     if swept.is_empty() and bypassed.is_empty() { break }
   }

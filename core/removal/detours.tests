@@ -1,6 +1,6 @@
 import loosen { Plan }
-import ../tests/model
-import ../tests/plans { interleaved, random_plan, round_trip }
+import ../../tests/model
+import ../../tests/plans { interleaved, random_detour, random_plan }
 
 // The facts before each step, and at the end.
 fn states(plan: Plan, sequence: [Int]) -> List<Set<Text>> {
@@ -20,9 +20,9 @@ fn left_of(plan: Plan) -> List<Int> {
 test "what's left works, ends with the same facts, and has no run that changes nothing" {
   set_time_limit(120s)
   for seed in 0..2_000 {
-    var trip = round_trip(u64(seed), 4 + seed % 40, 3 + seed % 7)
-    trip.steps[trip.steps.size / 2].must_keep = true
-    for plan in [trip, random_plan(u64(seed), seed % 30, 1 + seed % 7)] {
+    var detour = random_detour(u64(seed), 4 + seed % 40, 3 + seed % 7)
+    detour.steps[detour.steps.size / 2].must_keep = true
+    for plan in [detour, random_plan(u64(seed), seed % 30, 1 + seed % 7)] {
       left = left_of(plan)
       facts = states(plan, left)
       expect model.first_failure(plan, left) is none
@@ -37,11 +37,14 @@ test "what's left works, ends with the same facts, and has no run that changes n
   }
 }
 
-test "a long, tangled trip is found among other work" {
+test "a long, tangled detour is found among other work" {
   set_time_limit(120s)
   for seed in 0..50 {
-    plan =
-      interleaved(random_plan(u64(seed), 20, 5), round_trip(u64(seed), 100, 20 + seed), u64(seed))
+    plan = interleaved(
+      random_plan(u64(seed), 20, 5),
+      random_detour(u64(seed), 100, 20 + seed),
+      u64(seed),
+    )
     expect left_of(plan).all(index => plan.steps[index].name != "wander")
   }
 }

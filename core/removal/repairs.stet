@@ -1,6 +1,8 @@
-// Finds the detours in a working sequence: steps that only spoil things and then put them right.
+// Finds the needless repairs in a working sequence: steps that only spoil things and then put them
+// right. Unlike a detour, a repair may leave facts changed, so long as nothing wants them
+// afterward.
 //
-// A detour may begin with several steps that have nothing to do with each other, so this starts
+// A repair may begin with several steps that have nothing to do with each other, so this starts
 // from its last step and works back. Whatever that step put right must never have been spoiled, so
 // the steps that spoiled it go too, along with those that then couldn't run.
 
@@ -9,16 +11,16 @@ import ./dead_ends { DeadEnds }
 import ./timelines { Timelines }
 import ./worklist { Worklist }
 
-// A search for a detour that ends with one step.
+// A search for a repair that ends with one step.
 type Attempt {
   lines: read Timelines,
-  // The steps of later detours, which the timelines still have.
+  // The steps of later repairs, which the timelines still have.
   left_out: read BitSet,
   last: Size,
-  detour: Worklist,
+  repair: Worklist,
   seen: BitSet,
 }
-  claim @last < @lines.sequence.size, every place in @detour.places { place <= @last }
+  claim @last < @lines.sequence.size, every place in @repair.places { place <= @last }
 
 // Removes some steps if any run of them can be left out, and returns their places. That the rest
 // still work isn't proved. An attempt is known by the place of its last step.
@@ -37,12 +39,12 @@ pub fn remove_from(edit lines: Timelines, edit failed: DeadEnds<Size>) -> List<S
       lines,
       left_out,
       last,
-      detour: Worklist.of(last),
+      repair: Worklist.of(last),
       seen: BitSet.of([last]),
     }
 
     if attempt.complete() {
-      found = attempt.detour.places
+      found = attempt.repair.places
       failed.reopen(found)
       for place in found { left_out.add(place) }
     } else {
@@ -61,13 +63,13 @@ fn Attempt.complete(edit self) -> Bool {
   claim @last == old @last
   claim never panics
 
-  // For each condition that the detour makes, the latest step that could be relied on for it, if
-  // one has to be. Going on from there keeps the work in proportion to the detour.
+  // For each condition that the repair makes, the latest step that could be relied on for it, if
+  // one has to be. Going on from there keeps the work in proportion to the repair.
   var makers = Map<Size, Size?>()
   for done in 0..=@last {
     invariant @last == old @last, are_up_to(makers, @last)
 
-    place = @detour.places.get(done) else break
+    place = @repair.places.get(done) else break
     if @lines.is_pinned(place) { return false }
     for slot, condition in @lines.step(place).makes {
       @add_users(place, slot)
@@ -77,7 +79,7 @@ fn Attempt.complete(edit self) -> Bool {
         none
       })
 
-      if maker is some(gone) and @detour.has(gone) {
+      if maker is some(gone) and @repair.has(gone) {
         makers[condition] = @fall_back(condition, gone)
         if makers[condition] is none and not @lines.plan.start[condition] { return false }
       }
@@ -104,7 +106,7 @@ fn Attempt.add_users(edit self, origin: Size, slot: Size) {
     if touch.place >= @last { break }
     @seen.add(touch.place)
     if touch.condition != condition { break }
-    if touch.is_need and not @left_out.has(touch.place) { @detour.add(touch.place) }
+    if touch.is_need and not @left_out.has(touch.place) { @repair.add(touch.place) }
   }
 }
 
@@ -126,10 +128,10 @@ fn Attempt.fall_back(edit self, condition: Size, end: Size) -> Size? {
 
   (before, _) = @lines.around(condition, end)
   for touch in reverse before {
-    if touch.is_need or @left_out.has(touch.place) or @detour.has(touch.place) { continue }
+    if touch.is_need or @left_out.has(touch.place) or @repair.has(touch.place) { continue }
     @seen.add(touch.place)
     if touch.condition == condition { return touch.place }
-    @detour.add(touch.place)
+    @repair.add(touch.place)
   }
 
   none
