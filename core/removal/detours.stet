@@ -3,13 +3,9 @@
 
 import bitset { BitSet }
 import ../numbered { NumberedPlan, opposite }
+import ./attempts { Attempt }
 import ./dead_ends { DeadEnds }
 import ./timelines { Timelines }
-import ./worklist { Worklist }
-
-// A search for a detour that ends with one step.
-type Attempt { lines: read Timelines, last: Size, detour: Worklist, seen: BitSet }
-  claim @last < @lines.sequence.size, every place in @detour.places { place <= @last }
 
 // For each place, the conditions that its step makes and that didn't already hold. Removing a
 // detour doesn't alter any other step's.
@@ -26,7 +22,7 @@ pub fn steps_left(plan: NumberedPlan, sequence: [Size]) -> BitSet {
 
   var lines = Timelines.new(plan, sequence), failed = DeadEnds<Size>.new()
   var changes = changes_in(lines)
-  for _ in sequence {
+  for _ in 0..lines.most_passes() {
     if not remove_some(edit lines, edit changes, edit failed) { break }
   }
 
@@ -63,43 +59,48 @@ fn remove_some(edit lines: Timelines, edit changes: Changes, edit failed: DeadEn
 
   var has_removed = false
   for last in reverse 0..lines.sequence.size {
-    if not lines.might_go(last) or failed.has(last) { continue }
-    var attempt = Attempt { lines, last, detour: Worklist.of(last), seen: BitSet.of([last]) }
-    if attempt.complete(edit changes) {
-      found = attempt.detour.places
-      for place in found { lines.remove(place) }
-      failed.reopen(found)
-      has_removed = true
-    } else {
-      failed.add(last, attempt.seen)
-    }
+    detour = attempts.ending_with(
+      last,
+      lines,
+      edit failed,
+      (edit attempt) => complete(edit attempt, lines, edit changes),
+    ) else continue
+    for place in detour { lines.remove(place) }
+    has_removed = true
   }
 
   has_removed
 }
 
 // Adds the earlier steps that the detour has to have. Returns false if there's no such detour.
-fn Attempt.complete(edit self, edit changes: Changes) -> Bool {
-  proved require are_changes_for(@lines, changes)
-  claim @last == old @last, are_changes_for(@lines, changes)
+fn complete(edit attempt: Attempt, lines: Timelines, edit changes: Changes) -> Bool {
+  proved require attempt.last < lines.sequence.size, are_changes_for(lines, changes)
+  claim attempt.last == old attempt.last, are_changes_for(lines, changes)
   claim never panics
 
   // For each condition that the detour brings about, the place from which it has every step that
   // touches that fact.
   var reached = Map<Size, Size>()
-  for done in 0..=@last {
-    invariant @last == old @last, are_changes_for(@lines, changes), @has_reached(reached)
+  for done in 0..=attempt.last {
+    invariant attempt.last == old attempt.last,
+      are_changes_for(lines, changes),
+      has_reached(attempt, lines, reached)
 
-    place = @detour.places.get(done) else break
-    if done == sample_size and not @were_ever_as_they_end(reached.keys().first_items(sample_size)) {
+    place = attempt.places.get(done) else break
+    if done == sample_size
+        and not were_ever_as_they_end(
+          edit attempt,
+          lines,
+          reached.keys().first_items(sample_size),
+        ) {
       return false
     }
 
     for at in 0..changes[place].size {
       condition = changes[place][at]
-      end = reached.get(condition) else (@last + 1)
+      end = reached.get(condition) else (attempt.last + 1)
       if end <= place { continue }
-      reached[condition] = @take_in(condition, place, end) else {
+      reached[condition] = take_in(edit attempt, lines, condition, place, end) else {
         // Thousands of attempts may reach one large step, and they tend to fail at the same fact.
         changes[place].swap(0, at)
         return false
@@ -110,56 +111,67 @@ fn Attempt.complete(edit self, edit changes: Changes) -> Bool {
   true
 }
 
-spec fn Attempt.has_reached(self, reached: Map<Size, Size>) -> Bool {
-  every condition, end in reached { condition < @lines.plan.start.size and end <= @last + 1 }
+spec fn has_reached(attempt: Attempt, lines: Timelines, reached: Map<Size, Size>) -> Bool {
+  every condition, end in reached {
+    condition < lines.plan.start.size and end <= attempt.last + 1
+  }
 }
 
 // Adds the steps before `end` that touch a condition's fact, from when it was last as it ends
 // before a change at `place`. Returns how far back that is, or none if it never was or one has to
 // stay.
-fn Attempt.take_in(edit self, condition: Size, place: Size, end: Size) -> Size? {
-  proved require condition < @lines.plan.start.size, end <= @last + 1
+fn take_in(
+  edit attempt: Attempt,
+  lines: Timelines,
+  condition: Size,
+  place: Size,
+  end: Size,
+) -> Size? {
+  proved require condition < lines.plan.start.size, end <= attempt.last + 1
   claim if result is some(first) { first <= place }
 
-  first = try @last_as_it_ends(condition, place)
-  (before, _) = @lines.around(condition, end)
+  first = try last_as_it_ends(edit attempt, lines, condition, place)
+  (before, _) = lines.around(condition, end)
   for touch in reverse before {
     if touch.place < first { break }
-    if @lines.is_pinned(touch.place) { return none }
-    @seen.add(touch.place)
-    @detour.add(touch.place)
+    if lines.is_pinned(touch.place) { return none }
+    attempt.seen.add(touch.place)
+    attempt.add(touch.place)
   }
 
   first
 }
 
 // The latest place, up to `end`, that finds a condition's fact as the detour's last step leaves it.
-fn Attempt.last_as_it_ends(edit self, condition: Size, end: Size) -> Size? {
-  proved require condition < @lines.plan.start.size
+fn last_as_it_ends(edit attempt: Attempt, lines: Timelines, condition: Size, end: Size) -> Size? {
+  proved require condition < lines.plan.start.size
   claim if result is some(place) { place <= end }
 
-  holds = @lines.holds_after(@lines.around(condition, @last + 1).0, condition, edit @seen)
+  holds =
+    lines.holds_after(lines.around(condition, attempt.last + 1).0, condition, edit attempt.seen)
   var place = end
-  for touch in reverse @lines.around(condition, end).0 {
-    @seen.add(touch.place)
+  for touch in reverse lines.around(condition, end).0 {
+    attempt.seen.add(touch.place)
     if (touch.condition == condition) == holds { return place }
     place = touch.place
   }
 
-  if @lines.plan.start[condition] == holds { place } else { none }
+  if lines.plan.start[condition] == holds { place } else { none }
 }
 
 // Whether some step finds all these conditions' facts as the last one leaves them. In a tangled
 // plan they seldom are, and without this test each attempt would take in every earlier step.
-fn Attempt.were_ever_as_they_end(edit self, conditions: [Size]) -> Bool {
-  proved require every condition in conditions { condition < @lines.plan.start.size }
+fn were_ever_as_they_end(edit attempt: Attempt, lines: Timelines, conditions: [Size]) -> Bool {
+  proved require every condition in conditions { condition < lines.plan.start.size }
 
-  var place = @last
+  var place = attempt.last
   loop {
     decreases place
 
     tried = place
-    for condition in conditions { place = @last_as_it_ends(condition, place) else return false }
+    for condition in conditions {
+      place = last_as_it_ends(edit attempt, lines, condition, place) else return false
+    }
 
     if place == tried { return true }
   }

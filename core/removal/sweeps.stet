@@ -30,7 +30,7 @@ pub fn steps_left(direction: Direction, plan: NumberedPlan, sequence: [Size]) ->
 
   var lines = Timelines.new(plan, sequence)
   var failed_sweeps = DeadEnds<Loss>.new(), failed_repairs = DeadEnds<Size>.new()
-  for _ in sequence {
+  for _ in 0..lines.most_passes() {
     swept = sweep(direction, edit lines, edit failed_sweeps)
     failed_repairs.reopen(swept)
     lines.pin_steps()

@@ -112,6 +112,10 @@ pub fn Timelines.steps_left(self) -> BitSet {
   left
 }
 
+// A bound for a loop that stops at the first pass to remove nothing, which shows that it ends. It
+// never cuts one short, since no step could be left after this many passes.
+pub fn Timelines.most_passes(self) -> Size { @sequence.size }
+
 // The touches of a condition's fact by the steps before a place, and by those after it.
 pub fn Timelines.around(self, condition: Size, place: Size) -> ([Touch], [Touch]) {
   proved require condition < @plan.start.size
