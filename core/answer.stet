@@ -3,7 +3,7 @@
 part proofs/answer
 
 import ./loose_plan { Consumer, Link, LoosePlan, Ordering, Reason, Supplier, place }
-import ./numbered { NumberedPlan, makes_what_it_sets, negation }
+import ./numbered { NumberedPlan, is_condition, makes_what_it_sets, negation }
 import ./order { Order, has_a_last_step, pairs_are_counted }
 import ./plan { Condition, Plan }
 import ./problem {
@@ -19,9 +19,7 @@ type Edge = (Size, Size)
 type Served = Map<Edge, List<Size>>
 
 pub fn of(plan: NumberedPlan, problem: Problem, solution: Solution, is_loosest: Bool) -> LoosePlan {
-  proved require problem.is_of(plan),
-    problem.is_solved_by(solution),
-    plan.start.size == 2 * plan.facts.size
+  proved require problem.is_of(plan), problem.is_solved_by(solution), plan.names_each_fact()
   claim describes(result, plan, problem, solution), result.is_loosest == is_loosest
   claim never panics
 
@@ -136,9 +134,7 @@ fn edges_to(node: Size, firsts: [Size]) -> List<Edge> {
 }
 
 fn links_of(plan: NumberedPlan, problem: Problem, solution: Solution) -> List<Link> {
-  proved require problem.is_of(plan),
-    problem.is_solved_by(solution),
-    plan.start.size == 2 * plan.facts.size
+  proved require problem.is_of(plan), problem.is_solved_by(solution), plan.names_each_fact()
   claim are_links(plan, problem, solution, result)
   claim never panics
 

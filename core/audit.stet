@@ -68,7 +68,7 @@ fn keeps_what_serves(plan: Plan, loose: LoosePlan) -> Bool {
 
 fn has_no_spare_ordering(loose: LoosePlan, chains: Chains) -> Bool {
   proved require chains.are_of(loose), promises.has_listed_orderings(loose)
-  proved require every step in loose.kept { 0 <= step <= 1 << 56 }
+  proved require every step in loose.kept { 0 <= step <= Size.largest() }
   claim result == promises.has_no_spare_ordering(loose)
 
   // The orderings that lead to one step are listed together, starting here.

@@ -1,6 +1,6 @@
 // A plan with numbers in place of its texts. Fact n gives two conditions: 2n says that it's true,
 // and 2n + 1 that it's false. So removing a fact is just making another condition hold, and the
-// rest of the package treats both alike.
+// rest of the package treats both alike. Only this module does arithmetic on those numbers.
 
 part proofs/numbered
 
@@ -45,13 +45,34 @@ pub fn NumberedPlan.of(plan: Plan) -> NumberedPlan {
 }
 
 pub fn NumberedPlan.condition(self, condition: Size) -> Condition {
-  Condition { fact: @facts[condition / 2], is_true: condition % 2 == 0 }
+  Condition { fact: @facts[fact_of(condition)], is_true: condition % 2 == 0 }
 }
 
 pub fn opposite(condition: Size) -> Size {
   claim result == negation(condition)
 
   condition ^ 1
+}
+
+// The number of the fact that a condition and its opposite are about.
+pub fn fact_of(condition: Size) -> Size { condition / 2 }
+
+pub fn NumberedPlan.fact_count(self) -> Size { @start.size.ceil_div(2) }
+
+// `holds` says whether each condition holds. This brings it up to date when the step has run.
+pub fn NumberedStep.apply(self, edit holds: [Bool]) {
+  proved require every n in @makes {
+    n < holds.size and negation(n) < holds.size and not @makes.has(negation(n))
+  }
+
+  claim every n, is_met in holds {
+    is_met == (@makes.has(n) or ((old holds)[n] and not @makes.has(negation(n))))
+  }
+
+  for condition in @makes {
+    holds[condition] = true
+    holds[opposite(condition)] = false
+  }
 }
 
 fn number_step(edit facts: Set<Text>, step: Step) -> NumberedStep {
@@ -89,7 +110,7 @@ fn number_of(facts: Set<Text>, fact: Text) -> Size {
 
 // The largest Size is no condition's number, and is left as it is.
 pub spec fn negation(condition: Size) -> Size {
-  if condition % 2 == 0 { min(condition + 1, 1 << 56) } else { condition - 1 }
+  if condition % 2 == 0 { min(condition + 1, Size.largest()) } else { condition - 1 }
 }
 
 pub spec fn NumberedPlan.stands_for(self, plan: Plan) -> Bool {
@@ -110,6 +131,15 @@ pub spec fn NumberedPlan.is_well_formed(self) -> Bool {
         and @are_conditions(step.makes)
         and every n in step.makes { not step.makes.has(negation(n)) }
     }
+}
+
+// Whether each condition can be put back in the user's terms.
+pub spec fn NumberedPlan.names_each_fact(self) -> Bool { @start.size == 2 * @facts.size }
+
+pub spec fn is_condition(plan: NumberedPlan, condition: Condition, number: Size) -> Bool {
+  number < 2 * plan.facts.size
+    and condition.fact == plan.facts[number / 2]
+    and condition.is_true == (number % 2 == 0)
 }
 
 pub spec fn NumberedPlan.are_conditions(self, numbers: [Size]) -> Bool {

@@ -54,7 +54,7 @@ fn Progress.take_turns(take self, plan: NumberedPlan, effort: Size) -> Progress 
     // Any turn's answer is fit to return.
     invariant progress.is_settled(plan)
     invariant last_turn(plan, progress, effort).loose == last_turn(plan, first, effort).loose
-    decreases (progress.problem.sequence.size, (1 << 56) - progress.found.effort_spent)
+    decreases (progress.problem.sequence.size, Size.largest() - progress.found.effort_spent)
 
     progress = progress.next_turn(plan) else break
   }
@@ -132,7 +132,7 @@ fn begin(plan: NumberedPlan, take problem: Problem, next_window: Size) -> (Probl
 
 // Searches up to the next checkpoint. Returns none if there's nothing left to search for.
 fn Progress.next_turn(self, plan: NumberedPlan) -> Progress? {
-  proved require @is_settled(plan), @found.next_checkpoint() <= 1 << 56
+  proved require @is_settled(plan), @found.next_checkpoint() <= Size.largest()
   claim if result is some(next) {
     next.is_settled(plan) and next.is_further_than(self) and not next.loose.is_worse_than(@loose)
   }

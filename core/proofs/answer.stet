@@ -188,12 +188,6 @@ spec fn is_consumer(problem: Problem, consumer: Consumer, node: Int) -> Bool {
   }
 }
 
-spec fn is_condition(plan: NumberedPlan, condition: Condition, number: Size) -> Bool {
-  number < 2 * plan.facts.size
-    and condition.fact == plan.facts[number / 2]
-    and condition.is_true == (number % 2 == 0)
-}
-
 spec fn are_links(plan: NumberedPlan, problem: Problem, solution: Solution, links: [Link]) -> Bool {
   links.size == problem.needs.size == solution.suppliers.size and every id, link in links {
     is_supplier(problem, link.supplier, solution.suppliers[id])

@@ -4,7 +4,7 @@ part of turns
 
 spec fn works_as_recorded(plan: NumberedPlan) -> Bool {
   plan.is_well_formed()
-    and plan.start.size == 2 * plan.facts.size
+    and plan.names_each_fact()
     and plan.steps.size + 2 <= max_size
     and every recorded: List<Size> {
       if is_recording(plan, recorded) { plan.is_carried_out_by(recorded) }
@@ -62,7 +62,7 @@ proof fn settled_keeps_promises(source: Plan, plan: NumberedPlan, progress: Prog
 // Where the turns end, with this much effort.
 spec fn last_turn(plan: NumberedPlan, from: Progress, effort: Size) -> Progress {
   claim not result.loose.is_worse_than(from.loose)
-  decreases (from.problem.sequence.size, (1 << 56) - from.found.effort_spent)
+  decreases (from.problem.sequence.size, Size.largest() - from.found.effort_spent)
 
   if from.can_go_on(plan, effort) and from.next_turn(plan) is some(next) {
     last_turn(plan, next, effort)
@@ -78,7 +78,7 @@ spec fn Progress.can_go_on(self, plan: NumberedPlan, effort: Size) -> Bool {
 proof fn more_turns_are_no_worse(plan: NumberedPlan, from: Progress, less: Size, more: Size) {
   require less <= more
   claim not last_turn(plan, from, more).loose.is_worse_than(last_turn(plan, from, less).loose)
-  decreases (from.problem.sequence.size, (1 << 56) - from.found.effort_spent)
+  decreases (from.problem.sequence.size, Size.largest() - from.found.effort_spent)
 
   if from.can_go_on(plan, less) and from.next_turn(plan) is some(next) {
     more_turns_are_no_worse(plan, next, less, more)

@@ -2,7 +2,7 @@
 // any steps on other facts in between.
 
 import bitset { BitSet }
-import ../numbered { NumberedPlan, opposite }
+import ../numbered { NumberedPlan }
 import ./attempts { Attempt }
 import ./dead_ends { DeadEnds }
 import ./timelines { Timelines }
@@ -41,12 +41,9 @@ fn changes_in(lines: Timelines) -> Changes {
 
   var changes: Changes = [], holds = copy lines.plan.start
   for place in 0..lines.sequence.size {
-    makes = lines.step(place).makes
-    changes.push(makes.filter(condition => not holds[condition]))
-    for condition in makes {
-      holds[condition] = true
-      holds[opposite(condition)] = false
-    }
+    step = lines.step(place)
+    changes.push(step.makes.filter(condition => not holds[condition]))
+    step.apply(edit holds)
   }
 
   changes

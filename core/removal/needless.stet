@@ -21,7 +21,7 @@
 part proofs/needless
 
 import bitset { BitSet }
-import ../numbered { NumberedPlan, NumberedStep, negation, opposite, position }
+import ../numbered { NumberedPlan, NumberedStep, position }
 import ../order { max_size }
 import ./detours
 import ./shortcuts
@@ -147,7 +147,7 @@ fn sole_suppliers(plan: NumberedPlan, sequence: [Size]) -> Set<Size> {
     spec before = sources
     note_sources(step, at, holds, edit sources)
     proof sources_move_on(plan, sequence, at, holds, before, sources)
-    apply(step, edit holds)
+    step.apply(edit holds)
   }
 
   found.extend(plan.goal.filter_map(condition => sources[condition]))
@@ -229,23 +229,8 @@ fn works(plan: NumberedPlan, sequence: [Size]) -> Bool {
       every past in 0..at { plan.can_run(sequence, past) }
 
     if not plan.steps[index].needs.all(condition => holds[condition]) { return false }
-    apply(plan.steps[index], edit holds)
+    plan.steps[index].apply(edit holds)
   }
 
   plan.goal.all(condition => holds[condition])
-}
-
-fn apply(step: NumberedStep, edit holds: [Bool]) {
-  proved require every n in step.makes {
-    n < holds.size and negation(n) < holds.size and not step.makes.has(negation(n))
-  }
-
-  claim every n, is_met in holds {
-    is_met == (step.makes.has(n) or ((old holds)[n] and not step.makes.has(negation(n))))
-  }
-
-  for condition in step.makes {
-    holds[condition] = true
-    holds[opposite(condition)] = false
-  }
 }

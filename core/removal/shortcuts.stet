@@ -5,7 +5,7 @@
 
 import bitset { BitSet }
 import graph { UnionFind }
-import ../numbered { NumberedPlan, opposite }
+import ../numbered { NumberedPlan, fact_of }
 import ../order { max_size }
 
 // The steps of `usual`, but with those of `other` in each group where that has strictly fewer. Both
@@ -50,13 +50,13 @@ fn groups_of(plan: NumberedPlan, usual: BitSet, other: BitSet) -> UnionFind {
 
     for condition in step.makes {
       if not is_disputed {
-        changers.swap_remove(condition / 2)
-        holds[condition] = true
-        holds[opposite(condition)] = false
-      } else if not holds[condition] or changers.has(condition / 2) {
-        changers.get_or_insert(condition / 2, []).push(index)
+        changers.swap_remove(fact_of(condition))
+      } else if not holds[condition] or changers.has(fact_of(condition)) {
+        changers.get_or_insert(fact_of(condition), []).push(index)
       }
     }
+
+    if not is_disputed { step.apply(edit holds) }
   }
 
   for condition in plan.goal { _ = join_changers(condition, edit changers, edit groups) }
@@ -71,7 +71,7 @@ fn join_changers(
 ) -> Index? {
   claim never panics
 
-  edit steps = changers.get(condition / 2) else return none
+  edit steps = changers.get(fact_of(condition)) else return none
   first = try steps.first()
   for index in steps { _ = groups.union(first, index) }
   steps.truncate(1)

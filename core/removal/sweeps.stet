@@ -2,7 +2,7 @@
 // taken out after each such sweep.
 
 import bitset { BitSet }
-import ../numbered { NumberedPlan }
+import ../numbered { NumberedPlan, fact_of }
 import ./dead_ends { DeadEnds }
 import ./repairs
 import ./timelines { Timelines }
@@ -105,7 +105,7 @@ fn Fallout.add(edit self, lines: Timelines, place: Size) -> Bool {
   claim never panics
 
   for slot, condition in lines.step(place).makes {
-    fact: Size = condition / 2
+    fact = fact_of(condition)
     (before, after) = lines.around_making(place, slot)
     holds_anyway =
       lines.holds_after(before, condition, edit @seen) != (@surprised.get(fact) == place)

@@ -4,7 +4,7 @@
 // A step is known here by its place in the sequence, and the goal comes after the last.
 
 import bitset { BitSet }
-import ../numbered { NumberedPlan, NumberedStep }
+import ../numbered { NumberedPlan, NumberedStep, fact_of }
 
 // A step needs or makes a condition. Either way, the condition holds just afterward. `slot` is
 // where the step lists it.
@@ -20,7 +20,7 @@ pub type Timelines {
   // For each place and each condition that its step makes, where that touch is among its fact's.
   spots: List<List<Size>>,
 }
-  claim @plan.is_well_formed(), @plan.are_steps(@sequence), @plan.start.size <= 2 * @touches.size
+  claim @plan.is_well_formed(), @plan.are_steps(@sequence), @plan.fact_count() <= @touches.size
   claim every all in @touches { are_in_order(all, @sequence.size) }
   claim every all in @touches { have_slots(@plan, @sequence, all) }
   claim has_each_slot(@plan, @sequence, @spots)
@@ -53,7 +53,7 @@ pub fn Timelines.new(plan: NumberedPlan, sequence: [Size]) -> Timelines {
   claim result.sequence == sequence
   claim never panics
 
-  var touches = List.filled(plan.start.size.ceil_div(2), List<Touch>())
+  var touches = List.filled(plan.fact_count(), List<Touch>())
   for place, index in sequence {
     add_touches(edit touches, place, plan.steps[index].needs, is_need: true)
     add_touches(edit touches, place, plan.steps[index].makes, is_need: false)
@@ -68,7 +68,7 @@ pub fn Timelines.new(plan: NumberedPlan, sequence: [Size]) -> Timelines {
 }
 
 fn add_touches(edit touches: [List<Touch>], place: Size, conditions: [Size], is_need: Bool) {
-  proved require every condition in conditions { condition < 2 * touches.size }
+  proved require every condition in conditions { fact_of(condition) < touches.size }
   proved require every all in touches { are_in_order(all, place) }
   claim every all in touches { are_in_order(all, place) }
   claim every fact, all in touches {
@@ -79,7 +79,7 @@ fn add_touches(edit touches: [List<Touch>], place: Size, conditions: [Size], is_
   }
 
   for slot, condition in conditions {
-    touches[condition / 2].push(Touch { place, condition, is_need, slot })
+    touches[fact_of(condition)].push(Touch { place, condition, is_need, slot })
   }
 }
 
@@ -121,7 +121,7 @@ pub fn Timelines.around(self, condition: Size, place: Size) -> ([Touch], [Touch]
   proved require condition < @plan.start.size
   claim every touch in result.0 { touch.place < place }
 
-  all = @touches[condition / 2]
+  all = @touches[fact_of(condition)]
   from = all.partition_point(touch => touch.place < place)
   rest = all[from..]
   (all[..from], rest[rest.find_where(touch => touch.place > place) else rest.size..])
@@ -134,7 +134,7 @@ pub fn Timelines.around_making(self, place: Size, slot: Size) -> ([Touch], [Touc
   claim never panics
 
   condition = @step(place).makes[slot]
-  (all, at) = (@touches[condition / 2][..], @spots[place][slot])
+  (all, at) = (@touches[fact_of(condition)][..], @spots[place][slot])
 
   // A removed step's spots are out of date.
   if all.get(at)?.place == place { (all[..at], all[at + 1..]) } else { @around(condition, place) }
@@ -212,9 +212,9 @@ pub fn Timelines.remove(edit self, place: Size) {
 
   @removed.add(place)
   for condition in @step(place).needs + @step(place).makes {
-    edit all = @touches[condition / 2]
+    edit all = @touches[fact_of(condition)]
     from = all.partition_point(touch => touch.place < place)
     all.remove_range(from, from + all[from..].partition_point(touch => touch.place == place))
-    @note_spots(condition / 2, from)
+    @note_spots(fact_of(condition), from)
   }
 }
