@@ -10,7 +10,7 @@ import ./problem {
   Problem, Solution, is_ordering, node_makes, node_needs, start_node, suppliers_are_enough,
 }
 import ./promises { leads, stage_of }
-import ./removal/needless { is_needed }
+import ./sequences { is_needed }
 
 // Two nodes, of which the first goes directly before the second.
 type Edge = (Size, Size)

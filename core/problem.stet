@@ -9,7 +9,7 @@ part proofs/problem
 import bitset { BitSet }
 import ./numbered { NumberedPlan, negation, opposite, position }
 import ./order { Order, lists_each_node, max_size }
-import ./removal/needless { is_part_of }
+import ./sequences { is_part_of }
 
 pub const start_node = 0
 

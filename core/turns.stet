@@ -13,8 +13,9 @@ import ./order { max_size }
 import ./plan { Plan }
 import ./problem { Problem }
 import ./promises
-import ./removal/needless { is_needed }
+import ./removal/needless
 import ./search { Found }
+import ./sequences { is_needed }
 
 // Enough to finish the search of most small plans, in under a millisecond.
 const trial_effort = 100_000
@@ -118,7 +119,7 @@ fn begin(plan: NumberedPlan, take problem: Problem, next_window: Size) -> (Probl
 
   found = search.begin(problem, next_window)
   all = recording(plan)
-  if needless.part_with(BitSet.of(problem.sequence), plan, all) is some(part) {
+  if sequences.part_with(BitSet.of(problem.sequence), plan, all) is some(part) {
     proof pigeonhole(part, index => index, problem.sequence)
     recorded = Problem.new(plan, all).with_only(plan, part)
     as_recorded = search.begin(recorded, next_window)

@@ -1,12 +1,6 @@
-// What ties the states that a sweep works out to the sequences that it tries.
+// Why a step that's the only source of a needed condition can't be idle.
 
-part of needless
-
-// Whether `holds` says which conditions hold once the first `count` steps of a sequence have run.
-spec fn is_state(plan: NumberedPlan, sequence: [Size], count: Int, holds: [Bool]) -> Bool {
-  holds.size == plan.start.size
-    and every condition, is_met in holds { is_met == plan.holds(sequence, count, condition) }
-}
+part of idle
 
 // Whether each condition would be false after the first `count` steps, if its source were left out.
 spec fn are_sources(plan: NumberedPlan, sequence: [Size], count: Int, sources: [Size?]) -> Bool {
