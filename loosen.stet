@@ -10,8 +10,8 @@ import ./core/explanation
 import ./core/loose_plan
 import ./core/plan as plans
 import ./core/promises
+import ./core/proposal
 import ./core/search
-import ./core/turns
 
 pub type Plan = plans.Plan
 pub type Step = plans.Step
@@ -103,7 +103,7 @@ pub fn partial_order(plan: Plan, effort: Size = default_effort) -> LoosePlan fai
   }
 
   plan.check()
-  loose = turns.propose(plan, effort)
+  loose = proposal.propose(plan, effort)
   if audit.first_fault(plan, loose) is some(fault) { panic("the search went wrong: {fault}") }
 
   proof promises.stages_are_parallel(plan, loose)
@@ -129,7 +129,7 @@ pub proof fn more_effort_is_never_worse(plan: Plan, less: Size, more: Size) {
   require plan.steps.size <= max_steps, plan.works(range_list(0, plan.steps.size)), less <= more
   claim not partial_order(plan, more).is_worse_than(partial_order(plan, less))
 
-  turns.more_effort_is_no_worse(plan, less, more)
+  proposal.more_effort_is_no_worse(plan, less, more)
 }
 
 // Describes what `partial_order` returned for this plan, for people to read. Steps are numbered

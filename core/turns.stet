@@ -5,46 +5,33 @@
 
 part proofs/turns
 
-import bitset { BitSet }
 import ./answer
 import ./loose_plan { LoosePlan }
 import ./numbered { NumberedPlan }
-import ./order { max_size }
 import ./plan { Plan }
 import ./problem { Problem }
 import ./promises
+import ./recording { works_as_recorded }
 import ./removal/needless
 import ./search { Found }
 import ./sequences { is_needed }
 
-// Enough to finish the search of most small plans, in under a millisecond.
-const trial_effort = 100_000
-
 // The steps that are left, the search on those, and the answer if no more turns are taken.
-type Progress { problem: Problem, found: Found, loose: LoosePlan }
+pub type Progress { problem: Problem, pub readonly found: Found, pub readonly loose: LoosePlan }
 
-pub spec fn can_loosen(source: Plan) -> Bool {
-  source.works(range_list(0, source.steps.size)) and source.steps.size + 2 <= max_size
-}
-
-pub fn propose(source: Plan, effort: Size) -> LoosePlan {
-  proved require can_loosen(source)
-  claim promises.are_kept(source, result)
+// Begins on a working part of the recording, with no effort spent.
+pub fn start_with(plan: NumberedPlan, kept: [Size]) -> Progress {
+  proved require works_as_recorded(plan), plan.is_carried_out_by(kept), kept.size <= plan.steps.size
+  claim result.is_settled(plan)
   claim never panics
 
-  // This is what lets `more_effort_is_no_worse` compare two calls.
-  claim NumberedPlan.of(source) returns _, first_turn(NumberedPlan.of(source)) returns _
-  claim result
-    == last_turn(NumberedPlan.of(source), first_turn(NumberedPlan.of(source)), effort).loose
-
-  plan = NumberedPlan.of(source)
-  proof numbering_works(source, plan)
-  progress = first_turn(plan).take_turns(plan, effort)
-  proof settled_keeps_promises(source, plan, progress)
-  progress.loose
+  fresh = Problem.new(plan, kept)
+  begun = search.begin(fresh, next_window: 0)
+  (problem, found) = recording.restore_suppliers(plan, fresh, begun)
+  settle(plan, problem, found)
 }
 
-fn Progress.take_turns(take self, plan: NumberedPlan, effort: Size) -> Progress {
+pub fn Progress.take_turns(take self, plan: NumberedPlan, effort: Size) -> Progress {
   proved require @is_settled(plan)
   claim result.is_settled(plan), result.loose == last_turn(plan, old self, effort).loose
   claim never panics
@@ -61,74 +48,6 @@ fn Progress.take_turns(take self, plan: NumberedPlan, effort: Size) -> Progress 
   }
 
   progress
-}
-
-// This turn's answer has had no search, so that no effort goes on steps that are about to be
-// removed.
-fn first_turn(plan: NumberedPlan) -> Progress {
-  proved require works_as_recorded(plan)
-  claim result.is_settled(plan)
-  claim never panics
-
-  recorded = recording(plan)
-  direct = needless.remove_detours_first(plan, recorded)
-    else return first_turn_with(plan, needless.remove(plan, recorded))
-  plain = first_turn_with(plan, direct)
-  shorter = needless.with_shortcuts(plan, recorded, direct) else return plain
-  with_detours = first_turn_with(plan, shorter)
-  if with_detours.saves_steps_over(plain, plan) { with_detours } else { plain }
-}
-
-// A search may find that the other way needs no more steps after all. Changing to it then could add
-// ordered pairs, which more effort must never do, so a short search on each settles it beforehand.
-fn Progress.saves_steps_over(self, other: Progress, plan: NumberedPlan) -> Bool {
-  proved require @is_settled(plan), other.is_settled(plan)
-  claim never panics
-
-  if @loose.kept.size >= other.loose.kept.size { return false }
-
-  // A search that's cut short shows too little to give up a shorter answer for.
-  rival = (copy other).take_turns(plan, trial_effort)
-  not rival.found.is_loosest
-    or (copy self).take_turns(plan, trial_effort).loose.kept.size < rival.loose.kept.size
-}
-
-fn first_turn_with(plan: NumberedPlan, kept: [Size]) -> Progress {
-  proved require works_as_recorded(plan), plan.is_carried_out_by(kept), kept.size <= plan.steps.size
-  claim result.is_settled(plan)
-  claim never panics
-
-  (problem, found) = begin(plan, Problem.new(plan, kept), next_window: 0)
-  settle(plan, problem, found)
-}
-
-fn recording(plan: NumberedPlan) -> List<Size> {
-  claim is_recording(plan, result)
-
-  List.filled_by(plan.steps.size, index => Size(index))
-}
-
-// Begins a search on the steps that are left. Removing steps opens the way to other suppliers, so
-// this goes back to the recorded ones unless the others are strictly looser. A search only ever
-// finds fewer pairs, so that stays true however far it goes.
-fn begin(plan: NumberedPlan, take problem: Problem, next_window: Size) -> (Problem, Found) {
-  proved require works_as_recorded(plan), problem.is_of(plan)
-  claim result.0.is_of(plan), result.0.is_solved_by(result.1.solution)
-  claim result.0.sequence.size <= (old problem).sequence.size
-  claim never panics
-
-  found = search.begin(problem, next_window)
-  all = recording(plan)
-  if sequences.part_with(BitSet.of(problem.sequence), plan, all) is some(part) {
-    proof pigeonhole(part, index => index, problem.sequence)
-    recorded = Problem.new(plan, all).with_only(plan, part)
-    as_recorded = search.begin(recorded, next_window)
-    if as_recorded.solution.order.pairs <= found.solution.order.pairs {
-      return (recorded, as_recorded)
-    }
-  }
-
-  (problem, found)
 }
 
 // Searches up to the next checkpoint. Returns none if there's nothing left to search for.
@@ -174,6 +93,7 @@ fn settle(plan: NumberedPlan, take problem: Problem, take found: Found) -> Progr
     rest = problem.narrowed(plan, found.solution, shorter)
 
     // Going back to the first window each time would starve the end of a large plan.
-    (problem, found) = begin(plan, rest, found.round.next_window)
+    begun = search.begin(rest, found.round.next_window)
+    (problem, found) = recording.restore_suppliers(plan, rest, begun)
   }
 }

@@ -13,10 +13,10 @@
 // 5. An idle step (idle.stet) is looked for if 2 and 3 removed nothing. Only this way is proved to
 //    miss no single step that could go.
 // 6. Shortcuts (shortcuts.stet) are detours that do a job in fewer steps. To find them, 2 to 5 are
-//    also run with the detours left in, and the two answers are compared.
+//    also run with the detours left in, and ../detour_choice.stet chooses between the answers.
 //
 // 1 and 6 only apply to the recording. The others run again whenever loosening has moved the steps
-// (turns.stet).
+// (../turns.stet).
 
 import bitset { BitSet }
 import ../numbered { NumberedPlan }
