@@ -105,46 +105,44 @@ fn makers_in(plan: NumberedPlan, sequence: [Size]) -> List<List<Size>> {
   makers
 }
 
-// The problem that's left when some steps are removed from a solution. `shorter` has to be a
-// working part of a sequence that the solution allows, so that each link that has both its ends is
-// intact.
-pub fn Problem.narrowed(self, plan: NumberedPlan, solution: Solution, shorter: [Size]) -> Problem {
-  proved require @is_of(plan), @is_solved_by(solution), @allows(solution.order, shorter)
-  proved require plan.is_carried_out_by(shorter), shorter.size <= @sequence.size
-  claim result.is_of(plan), result.sequence == shorter
-  claim never panics
+// Whose links stand when a problem is narrowed: those of whichever step last changed each need's
+// fact in its sequence, or those that a solution chose.
+pub type Suppliers = last_changers | chosen_in(read Solution)
 
-  var rest = Problem.new(plan, shorter)
-  nodes = @nodes_in(rest)
-  for id, need in @needs {
-    invariant rest.is_of(plan), rest.sequence == shorter
-
-    consumer = nodes[need.consumer] else continue
-    supplier = nodes[solution.suppliers[id]] else continue
-    proof link_survives(self, plan, solution, shorter, id, supplier, consumer)
-    rest.standing[Need { ..need, consumer }] = supplier
+// The problem that's left when only a working part of the steps is kept. Each need has the same
+// supplier as before, if that's still there. So the part has to be in an order that leaves those
+// links intact.
+pub fn Problem.narrowed(self, plan: NumberedPlan, part: [Size], suppliers: Suppliers) -> Problem {
+  proved require @is_of(plan), plan.is_carried_out_by(part), part.size <= @sequence.size
+  proved require match suppliers {
+    :last_changers => is_part_of(part, @sequence)
+    :chosen_in(solution) => @is_solved_by(solution) and @allows(solution.order, part)
   }
 
-  rest
-}
-
-// The problem for a working part of this one's sequence. Whichever step last changed a fact for a
-// need still supplies it, if that step is there.
-pub fn Problem.with_only(self, plan: NumberedPlan, part: [Size]) -> Problem {
-  proved require @is_of(plan), plan.is_carried_out_by(part)
-  proved require is_part_of(part, @sequence), part.size <= @sequence.size
   claim result.is_of(plan), result.sequence == part
   claim never panics
 
   var rest = Problem.new(plan, part)
   nodes = @nodes_in(rest)
-  for need in @needs {
+  for id, need in @needs {
     invariant rest.is_of(plan), rest.sequence == part
 
     consumer = nodes[need.consumer] else continue
-    changer = @earliest_supplier(need)
-    supplier = nodes[changer] else continue
-    proof lasts_in_a_part(self, plan, part, need, changer, supplier, consumer)
+    previous = match suppliers {
+      :last_changers => @earliest_supplier(need)
+      :chosen_in(solution) => solution.suppliers[id]
+    }
+
+    supplier = nodes[previous] else continue
+    match suppliers {
+      :last_changers => {
+        proof lasts_in_a_part(self, plan, part, need, previous, supplier, consumer)
+      }
+      :chosen_in(solution) => {
+        proof link_survives(self, plan, solution, part, id, supplier, consumer)
+      }
+    }
+
     rest.standing[Need { ..need, consumer }] = supplier
   }
 

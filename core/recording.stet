@@ -29,7 +29,7 @@ pub fn restore_suppliers(
   all = of(plan)
   if part_with(BitSet.of(problem.sequence), plan, all) is some(part) {
     proof pigeonhole(part, index => index, problem.sequence)
-    recorded = Problem.new(plan, all).with_only(plan, part)
+    recorded = Problem.new(plan, all).narrowed(plan, part, :last_changers)
     as_recorded = search.begin(recorded, found.round.next_window)
     if as_recorded.solution.order.pairs <= found.solution.order.pairs {
       return (recorded, as_recorded)

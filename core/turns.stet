@@ -90,7 +90,7 @@ fn settle(plan: NumberedPlan, take problem: Problem, take found: Found) -> Progr
     proof answer.kept_carries_it_out(loose, plan, problem, found.solution, kept)
     shorter = needless.remove(plan, kept)
     if shorter.size == kept.size { return Progress { problem, found, loose } }
-    rest = problem.narrowed(plan, found.solution, shorter)
+    rest = problem.narrowed(plan, shorter, :chosen_in(found.solution))
 
     // Going back to the first window each time would starve the end of a large plan.
     begun = search.begin(rest, found.round.next_window)
