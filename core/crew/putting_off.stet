@@ -7,6 +7,7 @@ import ../loose_plan { LoosePlan }
 import ../plan { Plan }
 import ./clashes { Clashes }
 import ./rules { finish_of }
+import ./runs { cannot_overlap, listed_by_start }
 import ./timetable { Run }
 
 // Moves each marked run as late as it can go, from the last listed to the first. The runs are
@@ -55,7 +56,7 @@ pub fn put_off_marked(
   }
 
   spec unlisted = settled
-  listed = settled.sorted_by(run => (run.start, run.step))
+  listed = listed_by_start(settled)
   proof more_runs_block_more(unlisted, listed, finish, chains, clashes)
   listed
 }
@@ -98,8 +99,4 @@ fn put_off(run: Run, others: [Run], finish: Int, chains: Chains, clashes: Clashe
   }
 
   Run { ..run, start: end - duration, end }
-}
-
-fn cannot_overlap(one: Run, other: Run, clashes: Clashes) -> Bool {
-  (one.worker is not none and one.worker == other.worker) or clashes.has(one.step, other.step)
 }

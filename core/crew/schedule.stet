@@ -3,15 +3,14 @@
 part proofs/schedule
 
 import ../audit
-import ../fact_sets
 import ../loose_plan { LoosePlan }
 import ../plan { Plan, without_marks }
 import ./draft { Draft }
-import ./holdups
 import ./putting_off
 import ./rules { runs_of }
 import ./slack
-import ./timetable { BadDuration, Holdup, Run, Slot, Timetable, TimetableRefusal, max_duration }
+import ./slots { slots_of }
+import ./timetable { BadDuration, Run, Timetable, TimetableRefusal, max_duration }
 
 // Fails with the first reason why there can be no timetable.
 pub fn check(plan: Plan, loose: LoosePlan, crew: Int) fails TimetableRefusal {
@@ -29,6 +28,8 @@ pub fn check(plan: Plan, loose: LoosePlan, crew: Int) fails TimetableRefusal {
   }
 }
 
+// Starts each step as soon as it can, puts off the marked ones, works out the slacks, and then
+// describes the runs as slots.
 pub fn of(plan: Plan, loose: LoosePlan, crew: Int) -> Timetable {
   proved require rules.is_workable(plan, loose), crew >= 1
   claim rules.is_feasible(plan, loose, crew, runs_of(result))
@@ -59,26 +60,9 @@ pub fn of(plan: Plan, loose: LoosePlan, crew: Int) -> Timetable {
   slacks = slack.slacks_of(runs, finish, chains, clashes)
   proof slack.slacks_are_exact(plan, loose, runs, chains, clashes, slacks)
 
-  (unmoved, sets) = (Set.of(early), fact_sets.of(plan))
-  slots = List.filled_by(runs.size, at => {
-    Run { step, start, end, worker } = runs[at]
-    held_up_by: Holdup? = if unmoved.has(runs[at]) {
-      holdups.of(plan, sets, runs[at], runs, chains, clashes)
-    } else {
-      :just_in_time
-    }
-
-    Slot { step, name: plan.steps[step].name, start, end, worker, slack: slacks[at], held_up_by }
-  })
-
-  made = Timetable {
-    slots,
-    finish,
-    lower_bound,
-    workers_used: Set.of(slots.filter_map(slot => slot.worker)).size,
-    crew,
-  }
-
+  slots = slots_of(plan, early, runs, slacks, chains, clashes)
+  workers_used = Set.of(slots.filter_map(slot => slot.worker)).size
+  made = Timetable { slots, finish, lower_bound, workers_used, crew }
   prove runs_of(made) == runs
   made
 }

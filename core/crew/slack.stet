@@ -7,6 +7,7 @@ import ../loose_plan { LoosePlan }
 import ../plan { Plan }
 import ./clashes { Clashes }
 import ./rules { finish_of }
+import ./runs { cannot_overlap }
 import ./timetable { Run }
 
 // Returns the slack of each run. They have to be listed by start.
@@ -37,7 +38,5 @@ pub fn slacks_of(runs: [Run], finish: Int, chains: Chains, clashes: Clashes) -> 
 
 // Whether a later run would have to wait for an earlier one.
 fn is_tied(earlier: Run, later: Run, chains: Chains, clashes: Clashes) -> Bool {
-  (earlier.worker is not none and earlier.worker == later.worker)
-    or clashes.has(earlier.step, later.step)
-    or chains.lead(earlier.step, later.step)
+  cannot_overlap(earlier, later, clashes) or chains.lead(earlier.step, later.step)
 }

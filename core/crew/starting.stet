@@ -8,6 +8,7 @@ import ../plan { Plan }
 import ../promises { leads }
 import ./clashes { Clashes }
 import ./rules
+import ./runs { listed_by_start }
 import ./timetable { Run, max_duration }
 
 // Returns a run for each kept step, listed by start and then by step.
@@ -83,7 +84,7 @@ pub fn start_all(
     runs.push(started)
   }
 
-  runs.sorted_by(run => (run.start, run.step))
+  listed_by_start(runs)
 }
 
 fn count_down(edit awaited: [Int], chains: Chains, started: Int, waiting: [Int]) {
