@@ -75,7 +75,7 @@ fn expect_safe(plan: Plan, loose: LoosePlan, crew: Int, seed: u64) {
     expect (slot.worker is none) == step.is_unattended and 0 <= (slot.worker else 0) < crew
     for now in slot.start..slot.end {
       by_others = effects.filter(((time, index)) => time <= now and index != slot.step)
-      expect model.meets(facts_after(plan, by_others), model.requirements(step))
+      expect model.meets(model.replay(plan, steps_of(by_others)), model.requirements(step))
     }
 
     for other in slots.filter(other => other.step != slot.step and overlap(slot, other)) {
@@ -85,16 +85,13 @@ fn expect_safe(plan: Plan, loose: LoosePlan, crew: Int, seed: u64) {
     }
   }
 
-  expect model.meets(facts_after(plan, effects), model.conditions(plan.goal, plan.goal_absent))
+  at_the_end = model.replay(plan, steps_of(effects))
+  expect model.meets(at_the_end, model.conditions(plan.goal, plan.goal_absent))
 }
 
 fn overlap(one: Slot, other: Slot) -> Bool { max(one.start, other.start) < min(one.end, other.end) }
 
-fn facts_after(plan: Plan, effects: [(Int, Int)]) -> List<Text> {
-  var facts = copy plan.start
-  for (_, index) in effects { facts = model.facts_after(facts, plan.steps[index]) }
-  facts
-}
+fn steps_of(effects: [(Int, Int)]) -> List<Int> { effects.map(((_, index)) => index) }
 
 test "following a timetable works" (seed: u64, steps: StepCount, facts: FactCount, crew: Crew) {
   plan = timed(random_plan(seed, steps, facts), seed, 4)

@@ -92,18 +92,12 @@ test "a detour goes if turning other steps round saves as many" {
   expect partial_order(plan).kept == [3, 0]
 }
 
-fn facts_before(plan: Plan, at: Size) -> Set<Text> {
-  var facts = copy plan.start
-  for step in plan.steps[..at] { facts = model.facts_after(facts, step) }
-  Set.of(facts)
-}
-
 // Steps that each change a few facts, and then one that puts them all back. Each leaves a trace for
 // that one to clear, so that none of them is part of any other detour.
 fn with_a_detour(plan: Plan, seed: u64, fact_count: Size) -> Plan {
   var rng = random.new(~seed), changed = Set<Text>(), detour = List<Step>()
   at = rng.below(plan.steps.size + 1)
-  facts = facts_before(plan, at)
+  facts = Set.of(model.replay(plan, model.recording(plan)[..at]))
   traces = List.filled_by(1 + rng.below(3), n => "trace {n}")
   for left in traces {
     drawn = List.filled_by(1 + rng.below(2), _ => "f{rng.below(fact_count)}")
@@ -124,14 +118,12 @@ fn with_a_detour(plan: Plan, seed: u64, fact_count: Size) -> Plan {
 
 // Whether any steps at all can be left out, so that the rest still run and end with the same facts.
 fn might_have_a_detour(plan: Plan) -> Bool {
-  size = plan.steps.size
-  for choice in 0..(1 << size) - 1 {
-    rest = List
-      .filled_by(size, at => at)
-      .filter(at => (choice >> at) % 2 == 1 or plan.steps[at].must_keep)
-    if rest.size == size or model.first_failure(plan, rest) is not none { continue }
-    shorter = Plan { ..plan, steps: rest.map(at => plan.steps[at]) }
-    if facts_before(shorter, rest.size) == facts_before(plan, size) { return true }
+  all = model.recording(plan)
+  ending = Set.of(model.replay(plan, all))
+  for choice in 0..(1 << all.size) - 1 {
+    rest = all.filter(at => (choice >> at) % 2 == 1 or plan.steps[at].must_keep)
+    if rest == all or model.first_failure(plan, rest) is not none { continue }
+    if Set.of(model.replay(plan, rest)) == ending { return true }
   }
 
   false

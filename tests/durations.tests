@@ -2,7 +2,7 @@
 
 import loosen { LoosePlan, Plan, Refusal, explain, partial_order }
 import random
-import ./plans { marked, random_plan, timed }
+import ./plans { marked, random_plan, shuffled, timed }
 
 type Outcome = loosened((LoosePlan, Text)) | refused(Refusal)
 
@@ -16,9 +16,8 @@ test "any durations leave the result, its explanation and a refusal as they were
   any_duration: Int,
 ) {
   working = random_plan(seed, 8, 3)
-  var shuffled = copy working, rng = random.new(seed)
-  rng.shuffle(edit shuffled.steps)
-  for plan in [working, shuffled] {
+  var rng = random.new(seed)
+  for plan in [working, shuffled(working, seed)] {
     var changed = timed(plan, seed, 9)
     changed.steps[rng.below(8)].duration = any_duration
     expect outcome_of(changed) == outcome_of(plan)
@@ -27,12 +26,10 @@ test "any durations leave the result, its explanation and a refusal as they were
 
 test "marks leave the result, its explanation and a refusal as they were" (seed: u64) {
   working = random_plan(seed, 8, 3)
-  var shuffled = copy working, rng = random.new(seed)
-  rng.shuffle(edit shuffled.steps)
 
   // This one has copies of a step that differ only in their marks.
   repeated = Plan { ..working, steps: working.steps.flat_map(step => [step, step]) }
-  for plan in [working, shuffled, repeated] {
+  for plan in [working, shuffled(working, seed), repeated] {
     expect outcome_of(marked(plan, seed, 50)) == outcome_of(plan)
   }
 }

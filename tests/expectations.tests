@@ -18,7 +18,7 @@ pub fn expect_rules(plan: Plan, loose: LoosePlan) {
 }
 
 fn expect_needed_steps(plan: Plan, loose: LoosePlan) {
-  expect (loose.kept + loose.removed).sorted() == List.filled_by(plan.steps.size, index => index)
+  expect (loose.kept + loose.removed).sorted() == model.recording(plan)
   expect loose.removed.is_sorted() and loose.removed.all(step => not plan.steps[step].must_keep)
   expect model.first_failure(plan, loose.kept) is none
   for step in loose.kept.filter(index => not plan.steps[index].must_keep) {

@@ -2,9 +2,8 @@
 // takes one line.
 
 import loosen { Condition, FailedStep, Plan, Step, explain, partial_order, timetable }
-import random
 import ./expectations { refusal_of }
-import ./plans { random_plan }
+import ./plans { map_facts, random_plan, shuffled }
 
 test "an explanation shows line breaks, and the link keeps the real ones" {
   fact = "built\r\nok"
@@ -70,22 +69,9 @@ table Piece       | given: Str                     | shown: Str {
 
 // Adds the same ending to every name and fact.
 fn with_ending(plan: Plan, ending: Str) -> Plan {
-  Plan {
-    start: ended(plan.start, ending),
-    steps: plan.steps.map(step => Step {
-      ..step,
-      name: step.name + ending,
-      needs: ended(step.needs, ending),
-      needs_absent: ended(step.needs_absent, ending),
-      adds: ended(step.adds, ending),
-      removes: ended(step.removes, ending),
-    }),
-    goal: ended(plan.goal, ending),
-    goal_absent: ended(plan.goal_absent, ending),
-  }
+  steps = plan.steps.map(step => Step { ..step, name: step.name + ending })
+  map_facts(Plan { ..plan, steps }, facts => facts.map(fact => fact + ending))
 }
-
-fn ended(facts: [Text], ending: Str) -> List<Text> { facts.map(fact => fact + ending) }
 
 // All the text that the package has for a plan.
 fn texts_of(plan: Plan) -> List<Text> {
@@ -101,9 +87,7 @@ test "any name or fact stays on its line, with only its line breaks changed" (
   given = pieces.map(piece => piece.given).join("")
   shown = pieces.map(piece => piece.shown).join("")
   working = random_plan(seed, 8, 3)
-  var shuffled = copy working, rng = random.new(seed)
-  rng.shuffle(edit shuffled.steps)
-  for plan in [working, shuffled, Plan { ..working, steps: [] }] {
+  for plan in [working, shuffled(working, seed), Plan { ..working, steps: [] }] {
     expect texts_of(with_ending(plan, given))
       == texts_of(with_ending(plan, "~")).map(text => text.replace("~", shown))
   }

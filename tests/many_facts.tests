@@ -1,7 +1,7 @@
 // Steps that list very many facts. Each test's time limit is part of what's tested.
 
 import loosen { Plan, Step, partial_order, timetable }
-import ./plans { keeping_all, random_plan }
+import ./plans { keeping_all, map_facts, random_plan }
 
 fn numbered(name: Str, count: Size) -> List<Text> {
   List.filled_by(count, n => "{name} {n.zero_pad(6)}")
@@ -38,32 +38,10 @@ test "a delivery of 200,000 parts for 10,000 jobs is loosened and timetabled qui
   expect timetable(plan, loose, 8).finish == 1_251
 }
 
-// The same plan, with many facts in place of each, which always go together.
-fn widened(plan: Plan, width: Size) -> Plan {
-  steps = plan.steps.map(step => Step {
-    ..step,
-    needs: copies(step.needs, width),
-    needs_absent: copies(step.needs_absent, width),
-    adds: copies(step.adds, width),
-    removes: copies(step.removes, width),
-  })
-
-  Plan {
-    start: copies(plan.start, width),
-    steps,
-    goal: copies(plan.goal, width),
-    goal_absent: copies(plan.goal_absent, width),
-  }
-}
-
-fn copies(facts: [Text], width: Size) -> List<Text> {
-  facts.flat_map(fact => numbered(fact, width))
-}
-
 test "a plan gets the same order and times, and quickly, with 60,000 facts in place of each" {
   set_time_limit(60s)
   narrow = keeping_all(random_plan(u64(each(0..4)), 4, 2))
-  wide = widened(narrow, 60_000)
+  wide = map_facts(narrow, facts => facts.flat_map(fact => numbered(fact, 60_000)))
   (expected, loose) = (partial_order(narrow, effort: 0), partial_order(wide, effort: 0))
   expect loose.stages == expected.stages and loose.ordered_pairs == expected.ordered_pairs
   expect timetable(wide, loose, 2).slots.map(slot => (slot.step, slot.start))

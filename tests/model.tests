@@ -12,6 +12,16 @@ pub fn facts_after(facts: [Text], step: Step) -> List<Text> {
   facts.filter(fact => not step.removes.has(fact)) + step.adds
 }
 
+// The sequence that was recorded, which is the index of each step in turn.
+pub fn recording(plan: Plan) -> List<Int> { List.filled_by(plan.steps.size, index => Int(index)) }
+
+// The facts that are true once some steps have taken effect, whether or not they could run.
+pub fn replay(plan: Plan, sequence: [Int]) -> List<Text> {
+  var facts = copy plan.start
+  for index in sequence { facts = facts_after(facts, plan.steps[index]) }
+  facts
+}
+
 pub fn meets(facts: [Text], wanted: [Condition]) -> Bool {
   wanted.all(condition => facts.has(condition.fact) == condition.is_true)
 }

@@ -1,6 +1,6 @@
 import loosen { Plan, Step, default_effort, explain, partial_order }
 import ./model
-import ./plans { interleaved, long_detour, random_detour, random_plan }
+import ./plans { interleaved, long_detour, partly_needed_detour, random_detour, random_plan }
 
 fn removed(steps: List<Step>, goal: Str) -> List<Int> {
   partial_order(Plan { start: ["in hand"], steps, goal: [goal] }).removed
@@ -139,9 +139,7 @@ test "any detour is removed, whatever else goes on during it" {
 test "no run of the kept steps can be left out, unless one of them has to be kept" {
   set_time_limit(120s)
   for seed in 0..1_000 {
-    // Part of the detour is needed, to reach a step in the middle.
-    var plan = random_detour(u64(seed), 4 + seed % 13, 3 + seed % 4)
-    plan.steps[plan.steps.size / 2].must_keep = true
+    plan = partly_needed_detour(u64(seed), 4 + seed % 13, 3 + seed % 4)
     kept = partial_order(plan, effort: 10_000).kept
     for from in 0..kept.size {
       for to in from + 1..=kept.size {

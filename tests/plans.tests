@@ -68,9 +68,16 @@ pub fn marked(plan: Plan, seed: u64, percent: Size) -> Plan {
   Plan { ..plan, steps }
 }
 
+// The same steps in a random sequence, which may not work.
+pub fn shuffled(plan: Plan, seed: u64) -> Plan {
+  var rng = random.new(seed), steps = copy plan.steps
+  rng.shuffle(edit steps)
+  Plan { ..plan, steps }
+}
+
 // The same steps, recorded in another sequence that works.
 pub fn recorded_again(plan: Plan, seed: u64) -> Plan {
-  var rng = random.new(seed), sequence = List.filled_by(plan.steps.size, index => Int(index))
+  var rng = random.new(seed), sequence = model.recording(plan)
   for _ in 0..200 {
     var moved = copy sequence
     step = moved.remove(rng.below(sequence.size))
@@ -81,20 +88,31 @@ pub fn recorded_again(plan: Plan, seed: u64) -> Plan {
   Plan { ..plan, steps: sequence.map(index => plan.steps[index]) }
 }
 
+// Changes every list of facts in a plan and its steps.
+pub fn map_facts(plan: Plan, change: fn([Text]) -> List<Text>) -> Plan {
+  Plan {
+    start: change(plan.start),
+    steps: plan.steps.map(step => Step {
+      ..step,
+      needs: change(step.needs),
+      needs_absent: change(step.needs_absent),
+      adds: change(step.adds),
+      removes: change(step.removes),
+    }),
+    goal: change(plan.goal),
+    goal_absent: change(plan.goal_absent),
+  }
+}
+
 // One plan that runs several in turn, each with facts of its own.
 pub fn joined(parts: [Plan]) -> Plan {
   var whole = Plan { steps: [], goal: [] }
   for number, part in parts {
-    whole.start += tagged(part.start, number)
-    whole.goal += tagged(part.goal, number)
-    whole.goal_absent += tagged(part.goal_absent, number)
-    whole.steps += part.steps.map(step => Step {
-      ..step,
-      needs: tagged(step.needs, number),
-      needs_absent: tagged(step.needs_absent, number),
-      adds: tagged(step.adds, number),
-      removes: tagged(step.removes, number),
-    })
+    tagged = map_facts(part, facts => facts.map(fact => "{number}.{fact}"))
+    whole.start += tagged.start
+    whole.steps += tagged.steps
+    whole.goal += tagged.goal
+    whole.goal_absent += tagged.goal_absent
   }
 
   whole
@@ -138,6 +156,13 @@ pub fn random_detour(seed: u64, steps_out: Size, fact_count: Size) -> Plan {
   Plan { start, steps, goal: start, goal_absent: all.filter(fact => not start.has(fact)) }
 }
 
+// A random detour with a step in the middle that has to be kept, so that part of it is needed.
+pub fn partly_needed_detour(seed: u64, steps_out: Size, fact_count: Size) -> Plan {
+  var plan = random_detour(seed, steps_out, fact_count)
+  plan.steps[plan.steps.size / 2].must_keep = true
+  plan
+}
+
 // A plan that's all one detour, whose steps make a long chain. Each spoils a fact of its own, and
 // puts right the one that was spoiled `lag` steps earlier. Some also need it to have been spoiled.
 pub fn long_detour(seed: u64, size: Size, lag: Size, needy_percent: Size) -> Plan {
@@ -160,8 +185,6 @@ pub fn long_detour(seed: u64, size: Size, lag: Size, needy_percent: Size) -> Pla
   goal = all.filter(fact => start.has(fact))
   Plan { start: goal, steps, goal, goal_absent: all.filter(fact => not start.has(fact)) }
 }
-
-fn tagged(facts: [Text], number: Int) -> List<Text> { facts.map(fact => "{number}.{fact}") }
 
 const absent_or_present: List<List<Text>> = [[], ["f"]]
 

@@ -2,6 +2,7 @@
 
 import ../core/numbered { NumberedPlan }
 import ../core/problem { Problem, Solution }
+import ../core/recording
 import ../core/relink { Bookmark }
 import ./plans { random_plan }
 
@@ -9,7 +10,7 @@ const ample_effort = 1 << 40
 
 fn random_problem(seed: Size) -> Problem {
   plan = NumberedPlan.of(random_plan(u64(seed), 8 + seed % 6, 2 + seed % 4))
-  Problem.new(plan, List.filled_by(plan.steps.size, index => Size(index)))
+  Problem.new(plan, recording.of(plan))
 }
 
 // Doubles the effort at each stop, as the checkpoints do, and returns what was spent in all.

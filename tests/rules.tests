@@ -1,10 +1,9 @@
 // The rules in NOTES.md, tried on random plans against the model.
 
 import loosen { partial_order }
-import random
 import ./expectations { expect_rules }
 import ./model
-import ./plans { random_plan }
+import ./plans { map_facts, random_plan, shuffled }
 
 // Few enough steps that a test can list every sequence of them.
 type FewSteps = Int where 0 <= it <= 7
@@ -47,9 +46,8 @@ test "a shuffled plan is refused where it first fails" (
   steps: FewSteps,
   facts: FactCount,
 ) {
-  var plan = random_plan(seed, steps, facts), rng = random.new(seed)
-  rng.shuffle(edit plan.steps)
-  expected = model.first_failure(plan, List.filled_by(steps, index => index))
+  plan = shuffled(random_plan(seed, steps, facts), seed)
+  expected = model.first_failure(plan, model.recording(plan))
   _ = partial_order(plan) catch refusal {
     expect expected == if refusal is :step_failed(step) { step.index } else { steps }
     return
@@ -110,7 +108,7 @@ test "every plan of up to three steps on one fact is loosened or rightly refused
   var loosened = 0
   for steps in plans.all_step_lists(each(0..=3)) {
     for plan in plans.all_plans_of(steps) {
-      failure = model.first_failure(plan, List.filled_by(steps.size, index => index))
+      failure = model.first_failure(plan, model.recording(plan))
       loose = partial_order(plan) catch refusal {
         expect failure == if refusal is :step_failed(step) { step.index } else { steps.size }
         continue
@@ -132,18 +130,6 @@ test "listing a fact twice is the same as listing it once" (
   facts: FactCount,
 ) {
   plan = random_plan(seed, steps, facts)
-  doubled = loosen.Plan {
-    start: plan.start + plan.start,
-    steps: plan.steps.map(step => loosen.Step {
-      ..step,
-      needs: step.needs + step.needs,
-      needs_absent: step.needs_absent + step.needs_absent,
-      adds: step.adds + step.adds,
-      removes: step.removes + step.removes,
-    }),
-    goal: plan.goal + plan.goal,
-    goal_absent: plan.goal_absent + plan.goal_absent,
-  }
-
+  doubled = map_facts(plan, listed => listed + listed)
   expect partial_order(doubled) == partial_order(plan)
 }

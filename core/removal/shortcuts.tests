@@ -1,4 +1,5 @@
 import ./sweeps
+import ../recording
 import ../../tests/model
 import ../../tests/plans { joined, random_plan }
 
@@ -10,7 +11,7 @@ test "the best of two ways works, and is no longer than either" {
     plan =
       joined(List.filled_by(12, n => random_plan(u64(12 * seed + n), seed % 150, 1 + seed % 23)))
     numbers = NumberedPlan.of(plan)
-    recorded = List.filled_by(plan.steps.size, index => Size(index))
+    recorded = recording.of(numbers)
     one = sweeps.steps_left(:forward, numbers, recorded)
     other = sweeps.steps_left(:backward, numbers, recorded)
     best = taken(numbers, one, other)
