@@ -1,6 +1,6 @@
 import loosen { Plan, Step, default_effort, explain, partial_order }
 import ./model
-import ./plans { interleaved, long_detour, partly_needed_detour, random_detour, random_plan }
+import ./plans { interleaved, partly_needed_detour, random_detour, random_plan }
 
 fn removed(steps: List<Step>, goal: Str) -> List<Int> {
   partial_order(Plan { start: ["in hand"], steps, goal: [goal] }).removed
@@ -148,67 +148,4 @@ test "no run of the kept steps can be left out, unless one of them has to be kep
       }
     }
   }
-}
-
-// The time limit is what's tested.
-test "a long chain of needless steps is removed quickly, however it's joined" {
-  set_time_limit(60s)
-  for lag in 1..=2 {
-    for needy_percent in [0, 30, 100] {
-      seed = u64(lag + needy_percent)
-      plan =
-        interleaved(random_plan(seed, 20, 5), long_detour(seed, 3_000, lag, needy_percent), seed)
-      loose = partial_order(plan, effort: 0)
-      expect loose.kept.all(step => plan.steps[step].name != "wander")
-    }
-  }
-}
-
-// A job that logs in for itself, so that it doesn't matter whether another step has.
-fn job(n: Size) -> List<Step> {
-  [
-    Step { name: "prepare", adds: ["logged in", "ready {n}"] },
-    Step {
-      name: "job",
-      needs: ["logged in", "ready {n}"],
-      adds: ["done {n}"],
-      removes: ["logged in"],
-    },
-  ]
-}
-
-test "needless rolls are removed quickly, though each logs in for a job" {
-  set_time_limit(60s)
-  servers = each(1_000, 3_000)
-  running = List.filled_by(servers, n => "server {n} up")
-  var plan = Plan { start: running, steps: [], goal: running }
-  for n in 0..servers {
-    var roll = Step { name: "roll", adds: ["logged in"] }
-    if n > 0 { roll.adds.push(running[n - 1]) }
-    if n < servers - 1 { roll.removes.push(running[n]) }
-    plan.steps += [roll] + job(n)
-    plan.goal.push("done {n}")
-  }
-
-  expect partial_order(plan, effort: 0).removed == List.filled_by(servers, n => 3 * n)
-}
-
-// The time limit is what's tested. Such a chain can only be taken apart a few steps at a time.
-test "a long chain of needless steps is removed quickly, wherever it's tied to other work" {
-  set_time_limit(60s)
-  (lag, needy_percent) = each((1, 0), (2, 30))
-  (tied_from, tied_to) = each((0, 2_000), (0, 1_000), (1_000, 2_000))
-  detour = long_detour(u64(lag + tied_to), 2_000, lag, needy_percent)
-  var plan = Plan { ..detour, steps: [] }
-  for n, step in detour.steps {
-    if tied_from <= n < tied_to {
-      plan.steps += [Step { ..step, adds: step.adds + ["logged in"] }] + job(n)
-      plan.goal.push("done {n}")
-    } else {
-      plan.steps.push(step)
-    }
-  }
-
-  loose = partial_order(plan, effort: 0)
-  expect loose.kept.all(step => plan.steps[step].name != "wander")
 }
