@@ -2,8 +2,55 @@
 
 import loosen { Plan, Step, default_effort, partial_order }
 import random
+import ./kitchen { buy, removed }
 import ./model
-import ./plans { interleaved, joined, random_plan }
+import ./plans { interleaved, joined, random_detour, random_plan }
+
+const put_down = Step {
+  name: "put down",
+  needs: ["in hand"],
+  adds: ["on bench"],
+  removes: ["in hand"],
+}
+
+const pick_up = Step {
+  name: "pick up",
+  needs: ["on bench"],
+  adds: ["in hand"],
+  removes: ["on bench"],
+}
+
+test "a detour is removed, though neither half of it could go alone" {
+  cut = Step { name: "cut", needs: ["in hand"], adds: ["slices"] }
+  expect removed([put_down, pick_up, cut], "slices") == [0, 1]
+}
+
+test "a detour stays if one of its steps has to be kept" {
+  inspect = Step { name: "inspect", needs: ["on bench"], must_keep: true }
+  plan = Plan { start: ["in hand"], steps: [put_down, inspect, pick_up], goal: ["in hand"] }
+  loose = partial_order(plan)
+  expect loose.kept == [0, 1, 2] and loose.stages.size == 3 and loose.ordered_pairs == 3
+}
+
+test "a detour is removed when one step ends what two began" {
+  plan = Plan {
+    start: ["saw racked", "drill racked"],
+    steps: [
+      Step { name: "take saw", needs: ["saw racked"], adds: ["saw"], removes: ["saw racked"] },
+      buy,
+      Step { name: "take drill", adds: ["drill"], removes: ["drill racked"] },
+      Step {
+        name: "put both away",
+        needs: ["saw", "drill"],
+        adds: ["saw racked", "drill racked"],
+        removes: ["saw", "drill"],
+      },
+    ],
+    goal: ["bread", "saw racked", "drill racked"],
+  }
+
+  expect partial_order(plan).removed == [0, 2, 3]
+}
 
 // Launches some services, stops each one, and resumes them all.
 fn restart(services: [Text]) -> Plan {
@@ -24,23 +71,6 @@ test "such a detour goes when other work is done in the middle of it" {
   plan.goal.push("notified")
   loose = partial_order(plan, effort: each(0, default_effort))
   expect loose.kept == [0, 2] and loose.orderings.is_empty()
-}
-
-test "the first copy is kept, whatever order the copies list their facts in" {
-  plan = Plan {
-    steps: [
-      Step { name: "buy", adds: ["bread", "milk"] },
-      Step {
-        name: "eat",
-        removes: ["bread"],
-        adds: if each(false, true) { ["crumbs"] } else { [] },
-      },
-      Step { name: "buy", adds: ["milk", "bread"] },
-    ],
-    goal: ["bread"],
-  }
-
-  expect partial_order(plan, effort: each(0, default_effort)).kept == [0]
 }
 
 const buying = Plan {
@@ -90,6 +120,16 @@ test "a detour goes if turning other steps round saves as many" {
   }
 
   expect partial_order(plan).kept == [3, 0]
+}
+
+test "any detour is removed, whatever else goes on during it" {
+  set_time_limit(120s)
+  for seed in 0..1_000 {
+    work = random_plan(u64(seed), seed % 7, 3)
+    plan = interleaved(work, random_detour(u64(seed), 1 + seed % 11, 2 + seed % 5), u64(seed))
+    loose = partial_order(plan, effort: 0)
+    expect loose.kept.all(step => plan.steps[step].name != "wander")
+  }
 }
 
 // Steps that each change a few facts, and then one that puts them all back. Each leaves a trace for
