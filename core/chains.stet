@@ -1,4 +1,5 @@
-// Which steps a loosened plan's orderings put before which, worked out afresh for the audit.
+// Which steps a loosened plan's orderings put before which, worked out from the result alone. The
+// audit and the making of a timetable both rely on it.
 
 import bitset { BitSet }
 import ./loose_plan { LoosePlan, Places, place }

@@ -28,7 +28,8 @@ pub data LoosePlan {
   kept: List<Int>,
   // The needless steps, in rising order.
   removed: List<Int>,
-  // The kept steps in groups, each as early as it can be. A group's steps can all run at once.
+  // The kept steps in groups, each as early as it can be. A group's steps can run in any order, or
+  // at once unless they clash.
   stages: List<List<Int>>,
   // None of these follows from the others. They're listed by the place of `after` in `kept`.
   orderings: List<Ordering>,

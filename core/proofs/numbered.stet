@@ -68,8 +68,3 @@ pub proof fn works_alike(numbered: NumberedPlan, plan: Plan, recorded: [Size]) {
     }
   }
 }
-
-pub proof fn is_then_well_formed(numbered: NumberedPlan, plan: Plan) {
-  require numbered.stands_for(plan)
-  claim numbered.is_well_formed()
-}
