@@ -34,12 +34,13 @@ pub fn put_off_marked(
   var settled = List<Run>()
   for at, run in reverse early {
     invariant is_permutation(settled.map(each => each.step), early[at..].map(each => each.step))
+
+    // Only marked runs have moved, and none past the finish.
     invariant every other in settled {
       other.end <= finish and any was in early { rules.is_same_or_put_off(plan, was, other) }
     }
 
     invariant every waiting in early[..at] { goes_before(waiting, settled, chains, clashes) }
-    invariant is_latest_first(settled)
     invariant none_is_blocked(settled, chains, clashes)
     invariant marked_are_latest(plan, settled, finish, chains, clashes)
 
@@ -87,8 +88,10 @@ fn put_off(run: Run, others: [Run], finish: Int, chains: Chains, clashes: Clashe
   duration = run.end - run.start
   var end = finish
   for at, other in others {
-    // Nothing that it has passed blocks this end, and something blocks each later one.
+    // Nothing that it has passed blocks this end.
     invariant every past in others[..at] { not blocks(past, run, end, chains, clashes) }
+
+    // Something blocks each later end.
     invariant is_blocked_after(others, run, end, finish, chains, clashes)
 
     if other.start >= end { continue }

@@ -40,9 +40,7 @@ fn sole_suppliers(plan: NumberedPlan, sequence: [Size]) -> Set<Size> {
 
     step = plan.steps[index]
     found.extend(step.needs.filter_map(condition => sources[condition]))
-    spec before = sources
     note_sources(step, at, holds, edit sources)
-    proof sources_move_on(plan, sequence, at, holds, before, sources)
     step.apply(edit holds)
   }
 

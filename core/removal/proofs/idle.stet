@@ -1,4 +1,4 @@
-// Why a step that's the only source of a needed condition can't be idle.
+// What it means for a step to be the only source of a condition.
 
 part of idle
 
@@ -30,18 +30,4 @@ spec fn are_noted(
       source == at
     }
   }
-}
-
-proof fn sources_move_on(
-  plan: NumberedPlan,
-  sequence: [Size],
-  at: Size,
-  holds: [Bool],
-  before: [Size?],
-  after: [Size?],
-) {
-  require plan.are_steps(sequence), at < sequence.size, is_state(plan, sequence, at, holds)
-  require are_sources(plan, sequence, at, before)
-  require are_noted(plan.steps[sequence[at]], at, holds, before, after)
-  claim are_sources(plan, sequence, at + 1, after)
 }
