@@ -20,12 +20,11 @@
 - If a step is recorded several times and one copy will do, the first copy that will do in its own place is kept. This outranks rule 14, so it holds even if that copy changed nothing as recorded. Copies may list their facts in any order. Once the steps have been loosened, a copy that's already gone isn't brought back.
 - The result may turn recorded steps round. A requirement can be supplied by a step that was recorded later, so the recorded sequence need not be one that the result allows.
 - Fewer steps wins over a looser order, so a step that's found to be needless goes even if keeping it would free others. A looser order wins over fewer stages.
+- A search stops at the last checkpoint that the effort covers, and those are `default_effort` halved or doubled any number of times. The first comes at about 30,000 for 100 steps, 31 million for 1,000, and `default_effort` from about 3,200. Any less effort is the same as 0.
 - Searching never keeps a step that `effort: 0` removes.
 - Each requirement has one supplier for all sequences. An order that's only safe because different steps would restore a fact in different sequences is never returned, and "loosest" doesn't count it.
 - A step that both adds and removes a fact leaves it true.
 - Facts are compared byte for byte. Listing one twice is the same as listing it once.
 - A refusal names one unmet requirement: the first in `needs`, or else the first in `needs_absent`. The goal is treated in the same way.
-- Two steps in one stage may set a fact to opposite values, if nothing relies on which of them wins. They clash, so a timetable doesn't overlap them.
 - `needs_absent` makes no clash. A step that adds such a fact is already ordered against the step that needs it absent, and one that only removes it does no harm.
-- A larger crew can finish later than a smaller one, since no worker is held back from a step that could start.
 - A timetable accepts any result that keeps its promises for the plan, wherever it came from, and even if the plan doesn't work as it's recorded. `is_loosest` isn't checked, since that would take a search.
